@@ -1,0 +1,20 @@
+# Notes
+
+## Open questions
+- **Does a transfer limit count places or courses?** It counts places here, so a transferred course
+  that the catalog lets fill two places uses two of the limit. That's the stricter reading, and the
+  one that flow matching can answer exactly.
+- **Does a retake replace the earlier grade?** Not here: any one attempt may count. Otherwise passing
+  a course again with a lower grade could lose a place, which SPEC.md forbids.
+- **Do credit hours or grade averages matter?** SPEC.md speaks only of places, so one course fills
+  one place, whatever its size.
+
+## Rules that must always hold
+1. No course fills two places unless the catalog explicitly permits it.
+2. A retaken course counts once, even under an equivalent code or from another school.
+3. A place is only filled by a course on my transcript that the requirement accepts, with a good
+   enough grade, and within the transfer limits.
+4. No valid way to graduate is hidden: no allowed assignment fills more places than the audit does.
+5. Adding a passed course never reduces the number of places filled.
+6. The order of the transcript never changes the verdict.
+7. A course that's said to help does fill another place, and none that would is left out.
