@@ -1,0 +1,136 @@
+// Compiles a catalog: checks its names, expands its groups, and gives equivalent codes one number.
+
+import graph { UnionFind }
+import ./source
+import ./transcript { Attempt, Letter }
+
+// Stands for a course, and for all the codes that are equivalent to it.
+pub type Course = Size
+
+pub type Catalog {
+  pub readonly degree: Text,
+  pub readonly year: Int,
+  pub readonly min_transfer_grade: Letter,
+  pub readonly pass_counts_as: Letter,
+  pub readonly max_transfer_places: u32?,
+  pub readonly requirements: List<Requirement>,
+  courses: Map<Text, Course>,
+}
+
+pub data Requirement {
+  name: Text,
+  places: u32,
+  max_transfer_places: u32,
+  min_grade: Letter,
+  // The courses that it accepts, each with the code that it was listed by.
+  courses: Map<Course, Text>,
+}
+
+pub type Problem =
+  | no_requirements
+  | repeated_requirement(Text)
+  | unknown_group(Text)
+  | too_few_courses(Text)
+
+pub Problem is Shown {
+  fn text(self) -> Text {
+    match self {
+      :no_requirements => "there are no requirements"
+      :repeated_requirement(name) => "two requirements are named \"{name}\""
+      :unknown_group(name) => "no group is named \"{name}\""
+      :too_few_courses(name) => "there aren't enough courses for anyone to fill \"{name}\""
+    }
+  }
+}
+
+pub fn compile(written: source.Catalog) -> Catalog {
+  // Such a catalog would let everyone graduate.
+  if written.requirements.is_empty() { fail Problem.no_requirements }
+
+  var names = Set<Text>()
+  for requirement in written.requirements {
+    if not names.add(requirement.name) { fail Problem.repeated_requirement(requirement.name) }
+  }
+
+  var courses = number_equivalents(written.equivalents)
+  requirements = written.requirements.map(each => compile_requirement(each, written, edit courses))
+
+  Catalog {
+    degree: written.degree,
+    year: written.year,
+    min_transfer_grade: written.min_transfer_grade,
+    pass_counts_as: written.pass_counts_as,
+    max_transfer_places: written.max_transfer_places,
+    requirements,
+    courses,
+  }
+}
+
+// Every number is less than the size of the result, so that size is free for the next course.
+fn number_equivalents(equivalents: [List<source.Name>]) -> Map<Text, Course> {
+  var courses = Map<Text, Course>(), classes = UnionFind.new()
+  for codes in equivalents {
+    numbers = codes.map(code => number_course(edit courses, code))
+    for number in numbers { _ = classes.union(numbers[0], number) }
+  }
+
+  for _, edit course in courses { course = classes.find(course) }
+  courses
+}
+
+fn number_course(edit courses: Map<Text, Course>, code: Str) -> Course {
+  unused_number = courses.size
+  courses.get_or_insert(code, unused_number)
+}
+
+fn compile_requirement(
+  requirement: source.Requirement,
+  written: source.Catalog,
+  edit courses: Map<Text, Course>,
+) -> Requirement {
+  var accepted = Map<Course, Text>()
+  for code in expand(requirement.courses, requirement.groups, written) {
+    _ = accepted.get_or_insert(number_course(edit courses, code), code)
+  }
+
+  if accepted.size < requirement.places { fail Problem.too_few_courses(requirement.name) }
+
+  Requirement {
+    name: requirement.name,
+    places: requirement.places,
+    max_transfer_places: requirement.max_transfer_places else requirement.places,
+    min_grade: stricter(requirement.min_grade, written.min_grade),
+    courses: accepted,
+  }
+}
+
+fn expand(
+  codes: [source.Name],
+  groups: [source.Name],
+  written: source.Catalog,
+) -> List<source.Name> {
+  var expanded = copy codes
+  for name in groups {
+    expanded.extend(written.groups.get(name) else fail Problem.unknown_group(name))
+  }
+
+  expanded
+}
+
+fn stricter(a: Letter, b: Letter) -> Letter {
+  if a.rank >= b.rank { a } else { b }
+}
+
+pub fn Catalog.course_of(self, code: Str) -> Course? { @courses.get(code) }
+
+// Whether this attempt's grade is good enough for that requirement.
+pub fn Catalog.meets_minimum(self, attempt: Attempt, requirement: Requirement) -> Bool {
+  // A course that was failed, dropped or left unfinished never counts.
+  claim if result {
+    attempt.grade is not :f | :no_pass | :withdrawn | :incomplete | :in_progress
+  }
+
+  rank = if attempt.grade == :pass { @pass_counts_as.rank } else { attempt.grade.rank }
+  rank >= requirement.min_grade.rank
+    and (not attempt.is_transfer or rank >= @min_transfer_grade.rank)
+}
