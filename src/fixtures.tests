@@ -18,3 +18,5 @@ pub fn attempt_of(word: Str) -> Attempt {
   grade = Grade.read(parts[1]) else panic("a test has a bad grade")
   Attempt { course: parts[0], grade, is_transfer: word.ends_with(":transfer") }
 }
+
+pub fn transcript_of(words: Str) -> List<Attempt> { words.words().map(attempt_of) }

@@ -1,0 +1,32 @@
+// The ways in which an attempt can fill a place.
+
+import ./catalog { Catalog, Course }
+import ./transcript { Attempt }
+
+// A course's right to fill one place. All its attempts and equivalents have the same ticket.
+pub data Ticket { course: Course }
+
+// An attempt in one of the places of the requirement with that index.
+pub data Placement { attempt: Attempt, requirement: Size, ticket: Ticket }
+
+// Returns the ticket that the attempt would spend on this requirement, if it's accepted there.
+pub fn ticket_for(catalog: Catalog, attempt: Attempt, requirement_index: Size) -> Ticket? {
+  requirement = try catalog.requirements.get(requirement_index)
+  course = try catalog.course_of(attempt.course)
+  if not requirement.courses.has(course) { return none }
+  if not catalog.meets_minimum(attempt, requirement) { return none }
+  Ticket { course }
+}
+
+// Returns every placement that would be allowed if it were the only one, in the attempts' order.
+pub fn candidates(catalog: Catalog, attempts: [Attempt]) -> List<Placement> {
+  var found = List<Placement>()
+  for attempt in attempts {
+    for requirement in 0..catalog.requirements.size {
+      ticket = ticket_for(catalog, attempt, requirement) else continue
+      found.push(Placement { attempt, requirement, ticket })
+    }
+  }
+
+  found
+}
