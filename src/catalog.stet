@@ -22,15 +22,20 @@ pub data Requirement {
   places: u32,
   max_transfer_places: u32,
   min_grade: Letter,
-  // The courses that it accepts, each with the code that it was listed by.
-  courses: Map<Course, Text>,
+  courses: Map<Course, Listing>,
 }
+
+// How a requirement accepts a course: the code that it was listed by, and the index of the permit,
+// if there is one, that lets it count here as well as elsewhere.
+pub data Listing { code: Text, permit: Size? = none }
 
 pub type Problem =
   | no_requirements
   | repeated_requirement(Text)
   | unknown_group(Text)
+  | unknown_requirement(Text)
   | too_few_courses(Text)
+  | overlapping_permits(code: Text, requirement: Text)
 
 pub Problem is Shown {
   fn text(self) -> Text {
@@ -38,7 +43,9 @@ pub Problem is Shown {
       :no_requirements => "there are no requirements"
       :repeated_requirement(name) => "two requirements are named \"{name}\""
       :unknown_group(name) => "no group is named \"{name}\""
+      :unknown_requirement(name) => "no requirement is named \"{name}\""
       :too_few_courses(name) => "there aren't enough courses for anyone to fill \"{name}\""
+      :overlapping_permits(code, name) => "two permits let {code} double count for \"{name}\""
     }
   }
 }
@@ -53,7 +60,15 @@ pub fn compile(written: source.Catalog) -> Catalog {
   }
 
   var courses = number_equivalents(written.equivalents)
-  requirements = written.requirements.map(each => compile_requirement(each, written, edit courses))
+  var requirements =
+    written.requirements.map(each => compile_requirement(each, written, edit courses))
+  for index, permit in written.double_counting {
+    permitted = expand(permit.courses, permit.groups, written).filter_map(code => courses.get(code))
+    for name in permit.requirements {
+      position = names.position(name) else fail Problem.unknown_requirement(name)
+      requirements[position].grant_permit(index, permitted)
+    }
+  }
 
   Catalog {
     degree: written.degree,
@@ -88,9 +103,9 @@ fn compile_requirement(
   written: source.Catalog,
   edit courses: Map<Text, Course>,
 ) -> Requirement {
-  var accepted = Map<Course, Text>()
+  var accepted = Map<Course, Listing>()
   for code in expand(requirement.courses, requirement.groups, written) {
-    _ = accepted.get_or_insert(number_course(edit courses, code), code)
+    _ = accepted.get_or_insert(number_course(edit courses, code), Listing { code })
   }
 
   if accepted.size < requirement.places { fail Problem.too_few_courses(requirement.name) }
@@ -101,6 +116,19 @@ fn compile_requirement(
     max_transfer_places: requirement.max_transfer_places else requirement.places,
     min_grade: stricter(requirement.min_grade, written.min_grade),
     courses: accepted,
+  }
+}
+
+fn Requirement.grant_permit(edit self, permit: Size, courses: [Course]) {
+  for course in courses {
+    edit listing = @courses.get(course) else continue
+
+    // It would be unclear which permit's one extra place the course had used.
+    if listing.permit is some(other) and other != permit {
+      fail Problem.overlapping_permits(listing.code, @name)
+    }
+
+    listing.permit = permit
   }
 }
 

@@ -7,7 +7,7 @@ test "a requirement accepts its own courses and its groups', each once" {
     "equivalents": [["OLD1", "CS1"]],
     "requirements": [{"name": "R", "places": 2, "courses": ["CS1"], "groups": ["math", "logic"]}]
     `)
-  expect catalog.requirements[0].courses.values() == ["CS1", "M1", "M2"]
+  expect catalog.requirements[0].courses.map((_, listing) => listing.code) == ["CS1", "M1", "M2"]
 }
 
 test "equivalence carries through a shared code" {
@@ -64,4 +64,14 @@ test "a value that's out of range is refused" {
     `"places": 1, "courses": [" "]`,
   )
   expect catalog_of(`"requirements": [{"name": "R", ` + members + `}]`) fails json.Error { .. }
+}
+
+test "mistakes in a permit are refused" {
+  start = `"requirements": [{"name": "R", "places": 1, "courses": ["X"]}], "double_counting": `
+  permit = `{"courses": ["X", "X"], "requirements": ["R"]}`
+  expect catalog_of("{start}[{permit}]").requirements.size == 1
+  expect catalog_of("{start}[{permit}, {permit}]") fails Problem.overlapping_permits("X", "R")
+  expect catalog_of(
+    start + `[{"courses": ["X"], "requirements": ["S"]}]`
+  ) fails Problem.unknown_requirement("S")
 }

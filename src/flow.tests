@@ -52,3 +52,16 @@ test "the degree's transfer limit is spent where a home attempt won't do" {
   expect chosen(catalog, "X:A:transfer X:C Y:A:transfer Y:C") == "X>Lax Y>Strict"
   expect chosen(catalog, "X:A:transfer Y:A:transfer Y:C").words().count() == 1
 }
+
+test "a permit gives its own courses one more place, among its own requirements" {
+  catalog = catalog_of(`
+    "requirements": [
+      {"name": "Core", "places": 2, "courses": ["X", "Y"]},
+      {"name": "Elective", "places": 1, "courses": ["X", "Y"]},
+      {"name": "Writing", "places": 2, "courses": ["X", "Y", "Z"]},
+      {"name": "Ethics", "places": 1, "courses": ["X", "Y", "W"]}
+    ],
+    "double_counting": [{"courses": ["X"], "requirements": ["Writing", "Ethics"]}]
+    `)
+  expect chosen(catalog, "X:A X:B Y:A") == "X>Core X>Writing Y>Core"
+}

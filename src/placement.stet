@@ -3,8 +3,9 @@
 import ./catalog { Catalog, Course }
 import ./transcript { Attempt }
 
-// A course's right to fill one place. All its attempts and equivalents have the same ticket.
-pub data Ticket { course: Course }
+// A course's right to fill one place. All its attempts and equivalents have the same ticket, and
+// each permit that covers it gives it one more.
+pub data Ticket { course: Course, permit: Size? }
 
 // An attempt in one of the places of the requirement with that index.
 pub data Placement { attempt: Attempt, requirement: Size, ticket: Ticket }
@@ -13,9 +14,9 @@ pub data Placement { attempt: Attempt, requirement: Size, ticket: Ticket }
 pub fn ticket_for(catalog: Catalog, attempt: Attempt, requirement_index: Size) -> Ticket? {
   requirement = try catalog.requirements.get(requirement_index)
   course = try catalog.course_of(attempt.course)
-  if not requirement.courses.has(course) { return none }
+  listing = try requirement.courses.get(course)
   if not catalog.meets_minimum(attempt, requirement) { return none }
-  Ticket { course }
+  Ticket { course, permit: listing.permit }
 }
 
 // Returns every placement that would be allowed if it were the only one, in the attempts' order.

@@ -18,6 +18,7 @@ pub data Catalog {
   // Each list has codes that stand for one course. Lists that have a code in common are joined.
   equivalents: List<List<Name>> = [],
   requirements: List<Requirement>,
+  double_counting: List<Permit> = [],
 }
 
 // Asks for `places` different courses, out of its own and those of its groups.
@@ -29,5 +30,9 @@ pub data Requirement {
   min_grade: Letter = :d_minus,
   max_transfer_places: u32?,
 }
+
+// Lets each of these courses fill one place among these requirements, besides any that it fills
+// elsewhere.
+pub data Permit { courses: List<Name> = [], groups: List<Name> = [], requirements: List<Name> }
 
 pub Catalog is Json
