@@ -1,0 +1,92 @@
+// A slow audit that tries every assignment. It reads the catalog as it was written, and calls none
+// of the library's code.
+
+import /src/source { Catalog }
+import /src/transcript { Attempt, Grade }
+
+pub data Seat { attempt: Attempt, requirement: Size }
+
+const letters: List<Text> = ["D-", "D", "D+", "C-", "C", "C+", "B-", "B", "B+", "A-", "A", "A+"]
+
+fn is_at_least(catalog: Catalog, grade: Grade, minimum: Grade) -> Bool {
+  letter = if grade == :pass { catalog.pass_counts_as.mark } else { grade.mark }
+  letters.find(letter) is some(earned) and letters[..earned + 1].has(minimum.mark)
+}
+
+pub fn equivalents_of(catalog: Catalog, code: Str) -> List<Text> {
+  var found: List<Text> = [code]
+  for _ in catalog.equivalents {
+    for codes in catalog.equivalents {
+      if not codes.any(each => found.has(each)) { continue }
+      for each in codes { found.push_unique(each) }
+    }
+  }
+
+  found
+}
+
+fn is_listed(catalog: Catalog, code: Str, courses: [Text], groups: [Text]) -> Bool {
+  equivalents_of(catalog, code).any(each => {
+    courses.has(each)
+      or catalog.groups.any(
+        (name, members) => groups.has(name) and members.any(member => member == each)
+      )
+  })
+}
+
+fn is_accepted(catalog: Catalog, seat: Seat) -> Bool {
+  requirement = catalog.requirements[seat.requirement]
+  grade = seat.attempt.grade
+  is_listed(catalog, seat.attempt.course, requirement.courses, requirement.groups)
+    and is_at_least(catalog, grade, catalog.min_grade)
+    and is_at_least(catalog, grade, requirement.min_grade)
+    and (not seat.attempt.is_transfer or is_at_least(catalog, grade, catalog.min_transfer_grade))
+}
+
+fn permit_of(catalog: Catalog, seat: Seat) -> Int? {
+  name = catalog.requirements[seat.requirement].name
+  catalog.double_counting.find_where(permit => {
+    permit.requirements.has(name)
+      and is_listed(catalog, seat.attempt.course, permit.courses, permit.groups)
+  })
+}
+
+pub fn can_add(catalog: Catalog, seats: [Seat], seat: Seat) -> Bool {
+  requirement = catalog.requirements[seat.requirement]
+  neighbors = seats.filter(each => each.requirement == seat.requirement)
+  if neighbors.size == requirement.places or not is_accepted(catalog, seat) { return false }
+
+  if seat.attempt.is_transfer {
+    if has_reached(neighbors, requirement.max_transfer_places) { return false }
+    if has_reached(seats, catalog.max_transfer_places) { return false }
+  }
+
+  codes = equivalents_of(catalog, seat.attempt.course)
+  not seats.any(
+    each => codes.has(each.attempt.course) and permit_of(catalog, each) == permit_of(catalog, seat)
+  )
+}
+
+fn has_reached(seats: [Seat], transfer_limit: u32?) -> Bool {
+  transfer_limit is some(limit) and seats.count(each => each.attempt.is_transfer) == limit
+}
+
+pub fn most_places(catalog: Catalog, transcript: [Attempt]) -> Int {
+  var options = List<Seat>()
+  for attempt in transcript {
+    for requirement in 0..catalog.requirements.size { options.push(Seat { attempt, requirement }) }
+  }
+
+  most_seats(catalog, [], options.filter(seat => is_accepted(catalog, seat)))
+}
+
+fn most_seats(catalog: Catalog, taken: [Seat], options: [Seat]) -> Int {
+  var most = taken.size
+  for index, seat in options {
+    if can_add(catalog, taken, seat) {
+      most = max(most, most_seats(catalog, taken + [seat], options[index + 1..]))
+    }
+  }
+
+  most
+}

@@ -1,0 +1,47 @@
+// Tries the rules in NOTES.md on many small catalogs and transcripts.
+
+import random
+import /src/audit { audit }
+import ./model { Seat }
+import ./samples { Sample, any_attempt, sample }
+
+test "the audit's assignment is allowed, and no other fills more places" {
+  var rng = random.new(each(0..3000))
+  Sample { written, catalog, transcript } = sample(edit rng)
+  report = audit(catalog, transcript)
+
+  var seats = List<Seat>()
+  for requirement, progress in report.requirements {
+    for attempt in progress.filled_by {
+      seat = Seat { attempt, requirement }
+      expect transcript.has(attempt) and model.can_add(written, seats, seat)
+      seats.push(seat)
+    }
+  }
+
+  most = model.most_places(written, transcript)
+  places = written.requirements.sum(requirement => Int(requirement.places))
+  expect (seats.size, report.filled, report.missing) == (most, most, places - most)
+  expect report.is_complete == (most == places)
+}
+
+test "one more attempt never loses a place" {
+  var rng = random.new(each(0..500))
+  Sample { catalog, transcript, .. } = sample(edit rng)
+  longer = transcript + [any_attempt(edit rng)]
+  expect audit(catalog, longer).filled >= audit(catalog, transcript).filled
+}
+
+test "taking every course again fills nothing more" {
+  var rng = random.new(each(0..500))
+  Sample { catalog, transcript, .. } = sample(edit rng)
+  expect audit(catalog, transcript + transcript).filled == audit(catalog, transcript).filled
+}
+
+test "shuffling the transcript changes nothing in the report" {
+  var rng = random.new(each(0..500))
+  Sample { catalog, transcript, .. } = sample(edit rng)
+  var shuffled = copy transcript
+  rng.shuffle(edit shuffled)
+  expect audit(catalog, shuffled) == audit(catalog, transcript)
+}

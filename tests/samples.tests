@@ -1,0 +1,76 @@
+// Makes small catalogs and transcripts from a few codes, so that the rules often collide.
+
+import random { Rng }
+import /src/catalog { Catalog, Problem, compile }
+import /src/source { Name, Permit, Requirement }
+import /src/transcript { Attempt, Grade, Letter }
+
+pub const codes: List<Name> = ["S", "T", "U", "V", "W", "X", "Y", "Z"]
+
+pub data Sample { written: source.Catalog, catalog: Catalog, transcript: List<Attempt> }
+
+pub fn sample(edit rng: Rng) -> Sample {
+  transcript = List.filled_by(rng.below(11), _ => any_attempt(edit rng))
+  for _ in 0..1000 {
+    written = any_catalog(edit rng)
+    catalog = compile(written) catch Problem(_) { continue }
+    return Sample { written, catalog, transcript }
+  }
+
+  panic("every catalog was refused")
+}
+
+pub fn any_attempt(edit rng: Rng) -> Attempt {
+  Attempt {
+    course: codes[rng.below(codes.size)],
+    grade: Grade.all[rng.below(Grade.all.size)],
+    is_transfer: rng.below(2) == 0,
+    term: "{rng.below(2)}",
+  }
+}
+
+fn any_catalog(edit rng: Rng) -> source.Catalog {
+  requirements = List.filled_by(1 + rng.below(4), index => Requirement {
+    name: "R{index}",
+    places: u32(1 + rng.below(3)),
+    courses: any_codes(edit rng, 6),
+    groups: any_groups(edit rng),
+    min_grade: any_minimum(edit rng, one_in: 2),
+    max_transfer_places: any_limit(edit rng),
+  })
+
+  permits = List.filled_by(rng.below(3), _ => Permit {
+    courses: any_codes(edit rng, 4),
+    groups: any_groups(edit rng),
+    requirements: requirements.filter(_ => rng.below(2) == 0).map(each => each.name),
+  })
+
+  source.Catalog {
+    degree: "BS",
+    year: 2026,
+    min_grade: any_minimum(edit rng, one_in: 6),
+    min_transfer_grade: any_minimum(edit rng, one_in: 4),
+    pass_counts_as: any_minimum(edit rng, one_in: 1),
+    max_transfer_places: any_limit(edit rng),
+    groups: Map.of_pairs([("group", any_codes(edit rng, 5))]),
+    equivalents: List.filled_by(rng.below(3), _ => any_codes(edit rng, 3)),
+    requirements,
+    double_counting: permits,
+  }
+}
+
+fn any_codes(edit rng: Rng, most: Size) -> List<Name> {
+  List.filled_by(rng.below(most + 1), _ => codes[rng.below(codes.size)])
+}
+
+fn any_groups(edit rng: Rng) -> List<Name> {
+  if rng.below(3) == 0 { ["group"] } else { [] }
+}
+
+fn any_minimum(edit rng: Rng, one_in: Size) -> Letter {
+  if rng.below(one_in) == 0 { Grade.all[rng.below(12)] } else { :d_minus }
+}
+
+fn any_limit(edit rng: Rng) -> u32? {
+  if rng.below(2) == 0 { u32(rng.below(3)) } else { none }
+}
