@@ -1,0 +1,27 @@
+fn degree_with(requirement: Str) -> Degree {
+  Degree.compile(`{"degree": "BS", "year": 2026, "requirements": [` + requirement + `]}`)
+}
+
+const core = `{"name": "Core", "places": 1, "courses": ["CS1"]}`
+
+test "a transcript in JSON gets a report in JSON" {
+  report = json.parse(degree_with(core).audit(`[{"course": "CS1", "grade": "B+"}]`))
+  expect report.at("is_complete").bool()
+  expect report.at("requirements").item(0).at("filled_by").item(0).at("grade").text() == "B+"
+}
+
+test "a refusal says what's wrong" {
+  expect degree_with(`{"name": "Core", "places": 1, "groups": ["art"]}`) fails Invalid {
+    message: `no group is named "art"`,
+  }
+
+  expect degree_with(core).audit(`[{"course": "CS1", "grade": "E"}]`) fails Invalid {
+    message: `"[0].grade": must be a letter from A+ to D-, or F, P, NP, W, I or IP`,
+  }
+}
+
+test "a misspelled limit is refused" {
+  expect degree_with(
+    `{"name": "Core", "places": 1, "courses": ["CS1"], "max_transfer": 0}`
+  ) fails Invalid { .. }
+}

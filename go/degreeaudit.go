@@ -1,0 +1,142 @@
+// Package degreeaudit checks a student's transcript against a degree's requirements.
+// It calls the Stet library, which has to be built into lib/ first (see README.md).
+package degreeaudit
+
+// #cgo LDFLAGS: ${SRCDIR}/lib/libdegree_audit.a
+// #include <stdlib.h>
+// #include "lib/degree_audit.h"
+import "C"
+
+import (
+	_ "embed"
+	"encoding/json"
+	"errors"
+	"fmt"
+	"runtime"
+	"strings"
+	"sync"
+	"unsafe"
+)
+
+// Go's cache doesn't look at an archive in LDFLAGS, so this makes it notice a new build.
+//
+//go:embed lib/libdegree_audit.a
+var _ string
+
+// Test for these with errors.Is. Any other error is a bug in the library, or a lack of memory.
+var (
+	ErrInvalidCatalog    = errors.New("invalid catalog")
+	ErrInvalidTranscript = errors.New("invalid transcript")
+	ErrClosed            = errors.New("the degree is closed")
+)
+
+// A Degree is one compiled catalog year of one degree. Many goroutines may use it at once.
+type Degree struct {
+	mutex  sync.RWMutex         // Keeps Close from freeing what an audit is reading.
+	heap   *C.degree_audit_Heap // Owns the handle's memory, and is nil once that's freed.
+	handle C.degree_audit_Degree
+}
+
+// Compile checks and compiles a catalog that's written in JSON. Close the result to free it.
+func Compile(catalogJSON []byte) (*Degree, error) {
+	heap := newHeap()
+	var result C.degree_audit_DegreeOrInvalid
+	err := call(func() C.degree_audit_TryStatus {
+		return C.degree_audit_try_Degree_compile(heap, borrow(catalogJSON), &result)
+	})
+	if err == nil && result.kind != C.degree_audit_DegreeOrInvalid_ok {
+		err = refusal(ErrInvalidCatalog, unsafe.Pointer(&result.anon0))
+	}
+	if err != nil {
+		freeHeap(heap)
+		return nil, err
+	}
+	return &Degree{heap: heap, handle: *(*C.degree_audit_Degree)(unsafe.Pointer(&result.anon0))}, nil
+}
+
+// Audit fills as many of the degree's places as the transcript can. Its order doesn't matter.
+func (d *Degree) Audit(transcript []Attempt) (*Report, error) {
+	if transcript == nil {
+		transcript = []Attempt{} // A nil slice would be written as null.
+	}
+	transcriptJSON, err := json.Marshal(transcript)
+	if err != nil {
+		return nil, err
+	}
+
+	d.mutex.RLock()
+	defer d.mutex.RUnlock()
+	if d.heap == nil {
+		return nil, ErrClosed
+	}
+
+	// Each audit has its own heap, so that one which stops doesn't take the Degree with it.
+	heap := newHeap()
+	defer freeHeap(heap)
+	var result C.degree_audit_TextOrInvalid
+	err = call(func() C.degree_audit_TryStatus {
+		return C.degree_audit_try_Degree_audit(heap, &d.handle, borrow(transcriptJSON), &result)
+	})
+	if err != nil {
+		return nil, err
+	}
+	if result.kind != C.degree_audit_TextOrInvalid_ok {
+		return nil, refusal(ErrInvalidTranscript, unsafe.Pointer(&result.anon0))
+	}
+	return decodeReport(goString(*(*C.degree_audit_Text)(unsafe.Pointer(&result.anon0))))
+}
+
+// Close waits for running audits, and frees the Degree. Closing it again does nothing.
+func (d *Degree) Close() {
+	d.mutex.Lock()
+	defer d.mutex.Unlock()
+	if d.heap != nil {
+		freeHeap(d.heap)
+		d.heap = nil
+	}
+}
+
+func decodeReport(reportJSON string) (*Report, error) {
+	decoder := json.NewDecoder(strings.NewReader(reportJSON))
+	decoder.DisallowUnknownFields() // Report has to keep up with the library's.
+	var report Report
+	if err := decoder.Decode(&report); err != nil {
+		return nil, fmt.Errorf("reading the library's report: %w", err)
+	}
+	return &report, nil
+}
+
+// call turns a panic in the library into an error.
+func call(export func() C.degree_audit_TryStatus) error {
+	// Why a call stopped is kept for each thread.
+	runtime.LockOSThread()
+	defer runtime.UnlockOSThread()
+	if export() != C.degree_audit_RETURNED {
+		return fmt.Errorf("the library stopped: %s", C.GoString(C.degree_audit_stopped()))
+	}
+	return nil
+}
+
+func refusal(kind error, invalid unsafe.Pointer) error {
+	return fmt.Errorf("%w: %s", kind, goString((*C.degree_audit_Invalid)(invalid).message))
+}
+
+// The library keeps pointers to its heap, so that has to be in C's memory.
+func newHeap() *C.degree_audit_Heap {
+	heap := C.malloc(C.sizeof_degree_audit_Heap) // Unlike calloc, cgo's malloc never returns nil.
+	clear(unsafe.Slice((*byte)(heap), C.sizeof_degree_audit_Heap))
+	return (*C.degree_audit_Heap)(heap)
+}
+
+func freeHeap(heap *C.degree_audit_Heap) {
+	C.degree_audit_free_heap(heap)
+	C.free(unsafe.Pointer(heap))
+}
+
+func borrow(data []byte) C.degree_audit_Bytes {
+	return C.degree_audit_Bytes{data: (*C.uint8_t)(unsafe.SliceData(data)), size: C.size_t(len(data))}
+}
+
+func goString(text C.degree_audit_Text) string {
+	return string(unsafe.Slice((*byte)(unsafe.Pointer(text.data)), text.size))
+}

@@ -1,0 +1,103 @@
+package degreeaudit
+
+import (
+	"errors"
+	"reflect"
+	"sync"
+	"testing"
+)
+
+const smallCatalog = `{
+	"degree": "BS", "year": 2026, "max_transfer_places": 1,
+	"requirements": [
+		{"name": "Math", "places": 1, "courses": ["STAT1", "MATH1"]},
+		{"name": "Core", "places": 1, "courses": ["STAT1"], "min_grade": "C"}
+	]
+}`
+
+var finished = []Attempt{{Course: "STAT1", Grade: "B"}, {Course: "MATH1", Grade: "P"}}
+
+func mustCompile(t testing.TB, catalog []byte) *Degree {
+	t.Helper()
+	degree, err := Compile(catalog)
+	if err != nil {
+		t.Fatal(err)
+	}
+	t.Cleanup(degree.Close)
+	return degree
+}
+
+func mustAudit(t testing.TB, degree *Degree, transcript []Attempt) *Report {
+	t.Helper()
+	report, err := degree.Audit(transcript)
+	if err != nil {
+		t.Fatal(err)
+	}
+	return report
+}
+
+func TestEveryFieldCrosses(t *testing.T) {
+	statistics := Attempt{Course: "STAT1", Grade: "B+", IsTransfer: true, Term: `Été "25"`}
+	got := mustAudit(t, mustCompile(t, []byte(smallCatalog)), []Attempt{statistics})
+	want := &Report{
+		Degree: "BS", Year: 2026, Filled: 1, Missing: 1,
+		Requirements: []Progress{
+			{Name: "Math", MinGrade: "D-", FilledBy: []Attempt{}, Missing: 1, Choices: []string{"STAT1", "MATH1"}},
+			{Name: "Core", MinGrade: "C", FilledBy: []Attempt{statistics}, Choices: []string{}},
+		},
+	}
+	if !reflect.DeepEqual(got, want) {
+		t.Errorf("got %+v, want %+v", got, want)
+	}
+}
+
+func TestNilTranscriptIsEmpty(t *testing.T) {
+	if report := mustAudit(t, mustCompile(t, []byte(smallCatalog)), nil); report.Missing != 2 {
+		t.Errorf("got %+v", report)
+	}
+}
+
+func TestInvalidCatalogIsRefused(t *testing.T) {
+	for _, catalog := range []string{"", "{", "\xff", `{"degree": "BS", "year": 1, "requirements": []}`} {
+		if _, err := Compile([]byte(catalog)); !errors.Is(err, ErrInvalidCatalog) {
+			t.Errorf("%q: got %v", catalog, err)
+		}
+	}
+}
+
+func TestDegreeSurvivesAnInvalidTranscript(t *testing.T) {
+	degree := mustCompile(t, []byte(smallCatalog))
+	if _, err := degree.Audit([]Attempt{{Course: "STAT1"}}); !errors.Is(err, ErrInvalidTranscript) {
+		t.Errorf("got %v", err)
+	}
+	if report := mustAudit(t, degree, finished); !report.IsComplete {
+		t.Errorf("got %+v", report)
+	}
+}
+
+func TestAuditsRunTogetherUntilClosed(t *testing.T) {
+	degree := mustCompile(t, []byte(smallCatalog))
+	want := mustAudit(t, degree, finished)
+	var workers sync.WaitGroup
+	for range 8 {
+		workers.Add(1)
+		go func() {
+			defer workers.Done()
+			defer degree.Close() // The first to finish closes it under the others.
+			for range 300 {
+				got, err := degree.Audit(finished)
+				if errors.Is(err, ErrClosed) {
+					return
+				}
+				if !reflect.DeepEqual(got, want) {
+					t.Errorf("got %+v, %v", got, err)
+					return
+				}
+			}
+		}()
+	}
+	workers.Wait()
+	if _, err := degree.Audit(finished); !errors.Is(err, ErrClosed) {
+		t.Errorf("got %v", err)
+	}
+}

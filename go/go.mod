@@ -1,0 +1,3 @@
+module degreeaudit
+
+go 1.22

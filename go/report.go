@@ -1,0 +1,33 @@
+package degreeaudit
+
+// A Grade is a letter from "A+" to "D-", or "P" (pass). "F", "NP" (no pass), "W" (withdrawn),
+// "I" (incomplete) and "IP" (in progress) are accepted too, and never count.
+type Grade string
+
+// An Attempt is one time that the student took a course.
+type Attempt struct {
+	Course     string `json:"course"`
+	Grade      Grade  `json:"grade"`
+	IsTransfer bool   `json:"is_transfer"`
+	Term       string `json:"term"` // Only a label, which the report repeats.
+}
+
+// A Report says how far a transcript goes toward a degree.
+type Report struct {
+	Degree       string     `json:"degree"`
+	Year         int        `json:"year"`
+	IsComplete   bool       `json:"is_complete"`
+	Filled       int        `json:"filled"`
+	Missing      int        `json:"missing"`
+	Requirements []Progress `json:"requirements"` // In the catalog's order.
+}
+
+// Progress is the state of one requirement.
+type Progress struct {
+	Name     string    `json:"name"`
+	MinGrade Grade     `json:"min_grade"`
+	FilledBy []Attempt `json:"filled_by"`
+	Missing  int       `json:"missing"`
+	// While places are missing, the courses that it accepts and that aren't filling it.
+	Choices []string `json:"choices"`
+}
