@@ -38,13 +38,15 @@ func mustAudit(t testing.TB, degree *Degree, transcript []Attempt) *Report {
 
 func TestEveryFieldCrosses(t *testing.T) {
 	statistics := Attempt{Course: "STAT1", Grade: "B+", IsTransfer: true, Term: `Été "25"`}
-	got := mustAudit(t, mustCompile(t, []byte(smallCatalog)), []Attempt{statistics})
+	dropped := Attempt{Course: "MATH1", Grade: "W"}
+	got := mustAudit(t, mustCompile(t, []byte(smallCatalog)), []Attempt{statistics, dropped})
 	want := &Report{
 		Degree: "BS", Year: 2026, Filled: 1, Missing: 1,
 		Requirements: []Progress{
 			{Name: "Math", MinGrade: "D-", FilledBy: []Attempt{}, Missing: 1, Choices: []string{"STAT1", "MATH1"}},
 			{Name: "Core", MinGrade: "C", FilledBy: []Attempt{statistics}, Choices: []string{}},
 		},
+		Helpful: []Suggestion{{Course: "MATH1", MinGrade: "D-", IsRetake: true}},
 	}
 	if !reflect.DeepEqual(got, want) {
 		t.Errorf("got %+v, want %+v", got, want)

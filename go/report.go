@@ -20,6 +20,8 @@ type Report struct {
 	Filled       int        `json:"filled"`
 	Missing      int        `json:"missing"`
 	Requirements []Progress `json:"requirements"` // In the catalog's order.
+	// Each of these would, by itself, fill at least one more place.
+	Helpful []Suggestion `json:"helpful"`
 }
 
 // Progress is the state of one requirement.
@@ -30,4 +32,11 @@ type Progress struct {
 	Missing  int       `json:"missing"`
 	// While places are missing, the courses that it accepts and that aren't filling it.
 	Choices []string `json:"choices"`
+}
+
+// A Suggestion is a course to pass at the university itself, with at least that grade.
+type Suggestion struct {
+	Course   string `json:"course"`
+	MinGrade Grade  `json:"min_grade"`
+	IsRetake bool   `json:"is_retake"` // The course or an equivalent is already on the transcript.
 }

@@ -1,6 +1,7 @@
 // Reports how far a transcript goes toward a degree.
 
 import json { Json }
+import ./advice { Suggestion, helpful_courses }
 import ./catalog { Catalog }
 import ./flow
 import ./placement { Placement, candidates }
@@ -13,6 +14,7 @@ pub data Report {
   filled: Int,
   missing: Int,
   requirements: List<Progress>,
+  helpful: List<Suggestion>,
 }
 
 pub data Progress {
@@ -39,6 +41,7 @@ pub fn audit(catalog: Catalog, transcript: [Attempt]) -> Report {
     filled: placements.size,
     missing: requirements.sum(each => each.missing),
     requirements,
+    helpful: helpful_courses(catalog, attempts, placements.size),
   }
 }
 

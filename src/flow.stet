@@ -118,3 +118,25 @@ pub fn choose(catalog: Catalog, candidates: [Placement]) -> List<Placement> {
 
   chosen
 }
+
+// Answers whether some further candidates would fill more places than are filled now.
+pub type Forecast { network: Network, filled: Size, answers: Map<List<(Int, Int)>, Bool> = Map() }
+
+pub fn Forecast.new(catalog: Catalog, candidates: [Placement], filled: Size) -> Forecast {
+  var network = Network(catalog)
+  for candidate in candidates { _ = network.add(candidate) }
+  Forecast { network, filled }
+}
+
+pub fn Forecast.gains_from(edit self, candidates: [Placement]) -> Bool {
+  var network = copy @network
+  for candidate in candidates { _ = network.add(candidate) }
+
+  // Most of a group's courses would add the same edges, so one flow answers for them all.
+  new_edges = network.edges.keys()[@network.edges.size..]
+  goal = @filled + 1
+  @answers.get_or_insert_by(new_edges, () => {
+    flow = network.cheapest_flow(goal)
+    flow.total == goal and network.is_within_transfer_limit(flow)
+  })
+}

@@ -2,8 +2,9 @@
 
 import random
 import /src/audit { audit }
+import /src/transcript { Attempt, Grade }
 import ./model { Seat }
-import ./samples { Sample, any_attempt, sample }
+import ./samples { Sample, any_attempt, codes, sample }
 
 test "the audit's assignment is allowed, and no other fills more places" {
   var rng = random.new(each(0..3000))
@@ -44,4 +45,20 @@ test "shuffling the transcript changes nothing in the report" {
   var shuffled = copy transcript
   rng.shuffle(edit shuffled)
   expect audit(catalog, shuffled) == audit(catalog, transcript)
+}
+
+test "a course and grade are suggested exactly when they would fill another place" {
+  var rng = random.new(each(0..500))
+  Sample { written, catalog, transcript } = sample(edit rng)
+  report = audit(catalog, transcript)
+  for course in codes {
+    equivalents = model.equivalents_of(written, course)
+    for grade in Grade.all.filter(each => each.rank > 0) {
+      helps = audit(catalog, transcript + [Attempt { course, grade }]).filled > report.filled
+      suggestions = report.helpful.count(
+        each => equivalents.has(each.course) and grade.rank >= each.min_grade.rank
+      )
+      expect suggestions == Int(helps)
+    }
+  }
 }

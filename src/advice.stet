@@ -1,0 +1,43 @@
+// Finds the courses that would bring a student closer to the degree.
+
+import ./catalog { Catalog, Course }
+import ./flow { Forecast }
+import ./placement { candidates }
+import ./transcript { Attempt, Grade }
+
+// A course to pass at the university itself, with at least that grade.
+pub data Suggestion { course: Text, min_grade: Grade, is_retake: Bool }
+
+// A course, and the grades at which one more requirement begins to accept it.
+type Offering { code: Text, thresholds: List<Grade> = [] }
+
+// Returns each course that would, by itself, fill more than `filled` places. It may do that
+// indirectly, by freeing another course or some of a transfer limit.
+pub fn helpful_courses(catalog: Catalog, attempts: [Attempt], filled: Size) -> List<Suggestion> {
+  attempted = Set.of(attempts.filter_map(attempt => catalog.course_of(attempt.course)))
+  var forecast = Forecast(catalog, candidates(catalog, attempts), filled)
+  var suggestions = List<Suggestion>()
+  for course, offering in offerings(catalog) {
+    for grade in offering.thresholds.sorted_by(each => each.rank) {
+      if forecast.gains_from(candidates(catalog, [Attempt { course: offering.code, grade }])) {
+        is_retake = attempted.has(course)
+        suggestions.push(Suggestion { course: offering.code, min_grade: grade, is_retake })
+        break
+      }
+    }
+  }
+
+  suggestions.sorted_by(each => each.course[..])
+}
+
+fn offerings(catalog: Catalog) -> Map<Course, Offering> {
+  var found = Map<Course, Offering>()
+  for requirement in catalog.requirements {
+    for course, listing in requirement.courses {
+      edit offering = found.get_or_insert(course, Offering { code: listing.code })
+      offering.thresholds.push_unique(requirement.min_grade)
+    }
+  }
+
+  found
+}
