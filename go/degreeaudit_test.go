@@ -47,6 +47,7 @@ func TestEveryFieldCrosses(t *testing.T) {
 			{Name: "Core", MinGrade: "C", FilledBy: []Attempt{statistics}, Choices: []string{}},
 		},
 		Helpful: []Suggestion{{Course: "MATH1", MinGrade: "D-", IsRetake: true}},
+		Unused:  []Unused{{Attempt: dropped, Reason: NotPassed}},
 	}
 	if !reflect.DeepEqual(got, want) {
 		t.Errorf("got %+v, want %+v", got, want)

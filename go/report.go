@@ -22,6 +22,7 @@ type Report struct {
 	Requirements []Progress `json:"requirements"` // In the catalog's order.
 	// Each of these would, by itself, fill at least one more place.
 	Helpful []Suggestion `json:"helpful"`
+	Unused  []Unused     `json:"unused"`
 }
 
 // Progress is the state of one requirement.
@@ -40,3 +41,21 @@ type Suggestion struct {
 	MinGrade Grade  `json:"min_grade"`
 	IsRetake bool   `json:"is_retake"` // The course or an equivalent is already on the transcript.
 }
+
+// Unused is an attempt that fills no place.
+type Unused struct {
+	Attempt Attempt `json:"attempt"`
+	Reason  Reason  `json:"reason"`
+}
+
+// A Reason says why an attempt is unused. It's the first of these that applies.
+type Reason string
+
+const (
+	NotPassed     Reason = "not_passed"
+	NotInDegree   Reason = "not_in_degree" // No requirement lists the course or an equivalent.
+	Repeated      Reason = "repeated"      // Another attempt at the same course counts instead.
+	GradeTooLow   Reason = "grade_too_low"
+	TransferLimit Reason = "transfer_limit"
+	NotNeeded     Reason = "not_needed" // Every requirement that would accept it is full.
+)

@@ -6,6 +6,7 @@ import ./catalog { Catalog }
 import ./flow
 import ./placement { Placement, candidates }
 import ./transcript { Attempt, Grade, in_standard_order }
+import ./unused { Unused, unused_attempts }
 
 pub data Report {
   degree: Text,
@@ -15,6 +16,7 @@ pub data Report {
   missing: Int,
   requirements: List<Progress>,
   helpful: List<Suggestion>,
+  unused: List<Unused>,
 }
 
 pub data Progress {
@@ -42,6 +44,7 @@ pub fn audit(catalog: Catalog, transcript: [Attempt]) -> Report {
     missing: requirements.sum(each => each.missing),
     requirements,
     helpful: helpful_courses(catalog, attempts, placements.size),
+    unused: unused_attempts(catalog, attempts, placements),
   }
 }
 

@@ -2,7 +2,7 @@
 
 import random
 import /src/audit { audit }
-import /src/transcript { Attempt, Grade }
+import /src/transcript { Attempt, Grade, in_standard_order }
 import ./model { Seat }
 import ./samples { Sample, any_attempt, codes, sample }
 
@@ -61,4 +61,14 @@ test "a course and grade are suggested exactly when they would fill another plac
       expect suggestions == Int(helps)
     }
   }
+}
+
+test "every attempt either fills a place or is explained" {
+  var rng = random.new(each(0..500))
+  Sample { catalog, transcript, .. } = sample(edit rng)
+  report = audit(catalog, transcript)
+  used = Set.of(report.requirements.flat_map(each => each.filled_by)).keys()
+  reported = used + report.unused.map(each => each.attempt)
+  expect in_standard_order(reported) == in_standard_order(transcript)
+  expect report.unused.all(each => each.reason != :transfer_limit or each.attempt.is_transfer)
 }

@@ -1,0 +1,52 @@
+// Explains why an attempt fills no place.
+
+import ./catalog { Catalog }
+import ./placement { Placement, candidates }
+import ./transcript { Attempt }
+
+// An attempt gets the first of these that applies.
+pub type Reason =
+  | not_passed
+  | not_in_degree
+  | repeated
+  | grade_too_low
+  | transfer_limit
+  | not_needed
+
+pub data Unused { attempt: Attempt, reason: Reason }
+
+// The placements have to be the best that these attempts allow.
+pub fn unused_attempts(
+  catalog: Catalog,
+  attempts: [Attempt],
+  placements: [Placement],
+) -> List<Unused> {
+  // Removing each one as it's met means that the second of two identical attempts is unused.
+  var used = Set.of(placements.map(each => each.attempt)), unused = List<Unused>()
+  for attempt in attempts {
+    if not used.swap_remove(attempt) {
+      unused.push(Unused { attempt, reason: reason_for(catalog, attempt, placements) })
+    }
+  }
+
+  unused
+}
+
+fn reason_for(catalog: Catalog, attempt: Attempt, placements: [Placement]) -> Reason {
+  if not attempt.grade.is_passing() { return :not_passed }
+
+  course = catalog.course_of(attempt.course) else return :not_in_degree
+  if not catalog.requirements.any(each => each.courses.has(course)) { return :not_in_degree }
+  if placements.any(each => each.ticket.course == course) { return :repeated }
+
+  options = candidates(catalog, [attempt])
+  if options.is_empty() { return :grade_too_low }
+
+  // Nothing but a transfer limit keeps an unused course out of an empty place that accepts it.
+  has_empty_place = options.any(option => {
+    filled = placements.count(each => each.requirement == option.requirement)
+    filled < catalog.requirements[option.requirement].places
+  })
+
+  if has_empty_place { :transfer_limit } else { :not_needed }
+}
