@@ -2,7 +2,7 @@
 // package in go/ makes. Catalogs, transcripts and reports cross as JSON.
 
 import json
-import ./src/audit { audit }
+import ./src/audit { audit, check_attainable }
 import ./src/catalog { Catalog, compile }
 import ./src/source
 import ./src/transcript { Attempt }
@@ -19,6 +19,7 @@ export fn Degree.compile(catalog_json: [u8]) -> Degree fails Invalid {
     fail Invalid { message: "{e}" }
   }
 
+  check_attainable(catalog) catch e { fail Invalid { message: "{e}" } }
   Degree { catalog }
 }
 

@@ -25,3 +25,9 @@ test "a misspelled limit is refused" {
     `{"name": "Core", "places": 1, "courses": ["CS1"], "max_transfer": 0}`
   ) fails Invalid { .. }
 }
+
+test "a catalog that nobody could complete is refused" {
+  expect degree_with(
+    core + `, {"name": "More", "places": 2, "courses": ["CS1", "CS2"]}`
+  ) fails Invalid { .. }
+}

@@ -2,7 +2,7 @@
 
 import json { Json }
 import ./advice { Suggestion, helpful_courses }
-import ./catalog { Catalog }
+import ./catalog { Catalog, Problem }
 import ./flow
 import ./placement { Placement, candidates }
 import ./transcript { Attempt, Grade, in_standard_order }
@@ -35,15 +35,16 @@ pub fn audit(catalog: Catalog, transcript: [Attempt]) -> Report {
   placements = flow.choose(catalog, candidates(catalog, attempts))
   requirements =
     List.filled_by(catalog.requirements.size, index => progress(catalog, placements, index))
+  is_complete = requirements.all(each => each.missing == 0)
 
   Report {
     degree: catalog.degree,
     year: catalog.year,
-    is_complete: requirements.all(each => each.missing == 0),
+    is_complete,
     filled: placements.size,
     missing: requirements.sum(each => each.missing),
     requirements,
-    helpful: helpful_courses(catalog, attempts, placements.size),
+    helpful: if is_complete { [] } else { helpful_courses(catalog, attempts, placements.size) },
     unused: unused_attempts(catalog, attempts, placements),
   }
 }
@@ -67,5 +68,19 @@ fn progress(catalog: Catalog, placements: [Placement], index: Size) -> Progress 
     filled_by: placed.map(each => each.attempt),
     missing,
     choices,
+  }
+}
+
+// Fails if even a student with the top grade in every course couldn't graduate, as when two
+// requirements need the same course and no permit lets it count twice.
+pub fn check_attainable(catalog: Catalog) {
+  var codes = Set<Text>()
+  for requirement in catalog.requirements {
+    for _, listing in requirement.courses { codes.add(listing.code) }
+  }
+
+  report = audit(catalog, codes.map(course => Attempt { course, grade: :a_plus }))
+  if report.requirements.first_where(each => each.missing > 0) is some(short) {
+    fail Problem.too_few_courses(short.name)
   }
 }
