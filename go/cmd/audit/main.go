@@ -1,0 +1,109 @@
+// Audit prints how a transcript stands under each of some catalog years.
+//
+//	audit TRANSCRIPT.json CATALOG.json...
+package main
+
+import (
+	"bytes"
+	"encoding/json"
+	"fmt"
+	"os"
+	"strings"
+
+	"degreeaudit"
+)
+
+func main() {
+	if len(os.Args) < 3 {
+		fmt.Fprintln(os.Stderr, "usage: audit TRANSCRIPT.json CATALOG.json...")
+		os.Exit(2)
+	}
+	if err := run(os.Args[1], os.Args[2:]...); err != nil {
+		fmt.Fprintln(os.Stderr, "audit:", err)
+		os.Exit(1)
+	}
+}
+
+func run(transcriptPath string, catalogPaths ...string) error {
+	transcript, err := readTranscript(transcriptPath)
+	if err != nil {
+		return err
+	}
+	for _, path := range catalogPaths {
+		report, err := audit(path, transcript)
+		if err != nil {
+			return err
+		}
+		printReport(report)
+	}
+	return nil
+}
+
+func readTranscript(path string) ([]degreeaudit.Attempt, error) {
+	data, err := os.ReadFile(path)
+	if err != nil {
+		return nil, err
+	}
+	decoder := json.NewDecoder(bytes.NewReader(data))
+	decoder.DisallowUnknownFields() // A misspelled is_transfer would dodge the transfer limits.
+	var transcript []degreeaudit.Attempt
+	if err := decoder.Decode(&transcript); err != nil {
+		return nil, fmt.Errorf("%s: %w", path, err)
+	}
+	if len(bytes.TrimSpace(data[decoder.InputOffset():])) > 0 {
+		return nil, fmt.Errorf("%s: there is more after the list of attempts", path)
+	}
+	return transcript, nil
+}
+
+func audit(catalogPath string, transcript []degreeaudit.Attempt) (*degreeaudit.Report, error) {
+	catalog, err := os.ReadFile(catalogPath)
+	if err != nil {
+		return nil, err
+	}
+	degree, err := degreeaudit.Compile(catalog)
+	if err != nil {
+		return nil, fmt.Errorf("%s: %w", catalogPath, err)
+	}
+	defer degree.Close()
+	return degree.Audit(transcript)
+}
+
+func printReport(report *degreeaudit.Report) {
+	verdict := "not complete"
+	if report.IsComplete {
+		verdict = "complete"
+	}
+	fmt.Printf("%s %d: %s, %d of %d places filled\n",
+		report.Degree, report.Year, verdict, report.Filled, report.Filled+report.Missing)
+
+	for _, progress := range report.Requirements {
+		var parts []string
+		for _, attempt := range progress.FilledBy {
+			parts = append(parts, describe(attempt))
+		}
+		if progress.Missing > 0 {
+			choices := strings.Join(progress.Choices, " ")
+			parts = append(parts, fmt.Sprintf("needs %d more of %s", progress.Missing, choices))
+		}
+		fmt.Printf("  %s: %s\n", progress.Name, strings.Join(parts, ", "))
+	}
+	for _, unused := range report.Unused {
+		reason := strings.ReplaceAll(string(unused.Reason), "_", " ")
+		fmt.Printf("  - unused: %s, %s\n", describe(unused.Attempt), reason)
+	}
+	for _, suggestion := range report.Helpful {
+		verb := "take"
+		if suggestion.IsRetake {
+			verb = "retake"
+		}
+		fmt.Printf("  + would help: %s %s, with %s or better\n", verb, suggestion.Course, suggestion.MinGrade)
+	}
+}
+
+func describe(attempt degreeaudit.Attempt) string {
+	if attempt.IsTransfer {
+		return fmt.Sprintf("%s (%s, transfer)", attempt.Course, attempt.Grade)
+	}
+	return fmt.Sprintf("%s (%s)", attempt.Course, attempt.Grade)
+}

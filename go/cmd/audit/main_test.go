@@ -1,0 +1,33 @@
+package main
+
+import "fmt"
+
+func Example() {
+	const examples = "../../examples/"
+	if err := run(examples+"transcript.json", examples+"cs-2026.json", examples+"cs-2024.json"); err != nil {
+		fmt.Println(err)
+	}
+	// Output:
+	// BS Computer Science 2026: not complete, 8 of 10 places filled
+	//   Core: CC:COMP1 (A, transfer), CS201 (B), needs 1 more of CS250
+	//   Mathematics: MATH140 (C+)
+	//   Electives: STAT200 (A-), CS310 (B-)
+	//   Humanities: PHIL220 (P), needs 1 more of HIST150 ART110 MUS120
+	//   Writing: CC:WRIT1 (B, transfer), PHIL220 (P)
+	//   - unused: CC:ART1 (B+, transfer), transfer limit
+	//   - unused: CS250 (D+), grade too low
+	//   - unused: CS201 (F), not passed
+	//   + would help: retake ART110, with D- or better
+	//   + would help: retake CS101, with C or better
+	//   + would help: retake CS250, with C or better
+	//   + would help: retake ENG101, with D- or better
+	//   + would help: take HIST150, with D- or better
+	//   + would help: take MUS120, with D- or better
+	// BS Computer Science 2024: complete, 10 of 10 places filled
+	//   Core: CC:COMP1 (A, transfer), CS201 (B), CS250 (D+)
+	//   Mathematics: MATH140 (C+)
+	//   Electives: STAT200 (A-), CS310 (B-)
+	//   Humanities: CC:ART1 (B+, transfer), PHIL220 (P)
+	//   Writing: CC:WRIT1 (B, transfer), PHIL220 (P)
+	//   - unused: CS201 (F), not passed
+}
