@@ -2,9 +2,9 @@
 
 import json { Json }
 import ./advice { Suggestion, helpful_courses }
+import ./assignment { best_assignment }
 import ./catalog { Catalog, Problem }
-import ./flow
-import ./placement { Placement, candidates }
+import ./placement { Placement }
 import ./transcript { Attempt, Grade, in_standard_order }
 import ./unused { Unused, unused_attempts }
 
@@ -32,7 +32,7 @@ pub Report is Json
 
 pub fn audit(catalog: Catalog, transcript: [Attempt]) -> Report {
   attempts = in_standard_order(transcript)
-  placements = flow.choose(catalog, candidates(catalog, attempts))
+  placements = best_assignment(catalog, attempts)
   requirements =
     List.filled_by(catalog.requirements.size, index => progress(catalog, placements, index))
   is_complete = requirements.all(each => each.missing == 0)

@@ -105,6 +105,8 @@ fn Network.largest_allowed_flow(self, size_over_limit: Int) -> Flow {
 // Chooses as many of the candidates as the catalog allows together. Of attempts that would do the
 // same job, it uses the first.
 pub fn choose(catalog: Catalog, candidates: [Placement]) -> List<Placement> {
+  claim every each in result { candidates.has(each) }
+
   var network = Network(catalog)
   edge_numbers = candidates.map(candidate => network.add(candidate))
 

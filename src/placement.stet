@@ -21,6 +21,11 @@ pub fn ticket_for(catalog: Catalog, attempt: Attempt, requirement_index: Size) -
 
 // Returns every placement that would be allowed if it were the only one, in the attempts' order.
 pub fn candidates(catalog: Catalog, attempts: [Attempt]) -> List<Placement> {
+  claim every each in result { is_candidate(catalog, attempts, each) }
+  claim every each: Placement {
+    if is_candidate(catalog, attempts, each) { result.has(each) }
+  }
+
   var found = List<Placement>()
   for attempt in attempts {
     for requirement in 0..catalog.requirements.size {
@@ -30,4 +35,31 @@ pub fn candidates(catalog: Catalog, attempts: [Attempt]) -> List<Placement> {
   }
 
   found
+}
+
+// ---- What the catalog allows ----
+
+pub spec fn is_candidate(catalog: Catalog, transcript: [Attempt], placement: Placement) -> Bool {
+  transcript.has(placement.attempt)
+    and ticket_for(catalog, placement.attempt, placement.requirement) == placement.ticket
+}
+
+// No ticket is spent twice, no requirement is overfilled, and every transfer limit is kept.
+pub spec fn fit_together(catalog: Catalog, placements: [Placement]) -> Bool {
+  placements.all_distinct(each => each.ticket)
+    and (every index, requirement in catalog.requirements {
+      placements.count(each => each.requirement == index) <= requirement.places
+        and placements.count(each => each.requirement == index and each.attempt.is_transfer)
+          <= requirement.max_transfer_places
+    })
+    and (if catalog.max_transfer_places is some(limit) {
+      placements.count(each => each.attempt.is_transfer) <= limit
+    } else {
+      true
+    })
+}
+
+pub spec fn is_allowed(catalog: Catalog, transcript: [Attempt], placements: [Placement]) -> Bool {
+  (every each in placements { is_candidate(catalog, transcript, each) })
+    and fit_together(catalog, placements)
 }

@@ -1,0 +1,31 @@
+// Has the flow propose an assignment, and checks it before anything is reported.
+
+import ./catalog { Catalog }
+import ./flow
+import ./placement { Placement, candidates, fit_together, is_allowed }
+import ./transcript { Attempt }
+
+pub fn best_assignment(catalog: Catalog, attempts: [Attempt]) -> List<Placement> {
+  claim is_allowed(catalog, attempts, result)
+
+  chosen = flow.choose(catalog, candidates(catalog, attempts))
+  if not keeps_limits(catalog, chosen) { panic("the flow broke one of the catalog's limits") }
+  chosen
+}
+
+fn keeps_limits(catalog: Catalog, placements: [Placement]) -> Bool {
+  claim result == fit_together(catalog, placements)
+
+  for index, placement in placements {
+    if placements[..index].any(each => each.ticket == placement.ticket) { return false }
+  }
+
+  for index, requirement in catalog.requirements {
+    filled = placements.count(each => each.requirement == index)
+    transfers = placements.count(each => each.requirement == index and each.attempt.is_transfer)
+    if filled > requirement.places or transfers > requirement.max_transfer_places { return false }
+  }
+
+  limit = catalog.max_transfer_places else return true
+  placements.count(each => each.attempt.is_transfer) <= limit
+}
