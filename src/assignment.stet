@@ -1,15 +1,23 @@
 // Has the flow propose an assignment, and checks it before anything is reported.
 
 import ./catalog { Catalog }
-import ./flow
+import ./flow { Proposal, propose }
 import ./placement { Placement, candidates, fit_together, is_allowed }
 import ./transcript { Attempt }
 
 pub fn best_assignment(catalog: Catalog, attempts: [Attempt]) -> List<Placement> {
   claim is_allowed(catalog, attempts, result)
+  claim every rival: List<Placement> {
+    if is_allowed(catalog, attempts, rival) { rival.size <= result.size }
+  }
 
-  chosen = flow.choose(catalog, candidates(catalog, attempts))
+  options = candidates(catalog, attempts)
+  Proposal { chosen, prices } = propose(catalog, options)
   if not keeps_limits(catalog, chosen) { panic("the flow broke one of the catalog's limits") }
+  if not prices.rule_out_more_than(chosen.size, catalog, options) {
+    panic("the flow may have missed a larger assignment")
+  }
+
   chosen
 }
 

@@ -10,6 +10,7 @@
 import graph { Flow }
 import ./catalog { Catalog }
 import ./placement { Placement, Ticket }
+import ./prices { Prices }
 
 type Node = Size
 
@@ -73,6 +74,10 @@ fn Network.add(edit self, candidate: Placement) -> Size? {
   @edges.size - 1
 }
 
+fn Network.graph_of(self, edges: [(Int, Int)]) -> graph.Network {
+  graph.Network.from_edges(@node_count, edges) else panic("the network is too large")
+}
+
 // Returns the largest flow of at most this size, with as few transfers as that size allows.
 fn Network.cheapest_flow(self, max_size: Int) -> Flow {
   network =
@@ -102,23 +107,78 @@ fn Network.largest_allowed_flow(self, size_over_limit: Int) -> Flow {
   best
 }
 
+// Returns the cost of sending one more unit to each node, by rerouting the flow where that's
+// needed. An extra edge from the source to the sink makes every node that carries flow reachable.
+fn Network.marginal_costs(self, flow: Flow, transfer_price: i32, bypass_cost: i32) -> List<Size> {
+  var moves: List<(Int, Int)> = [(source, sink)], costs: List<i32> = [bypass_cost]
+  for number, entry in @edges.entry_list() {
+    (from, to) = entry.key
+    cost = if entry.value.is_transfer { transfer_price } else { 0 }
+    if flow.edge_flows[number] < entry.value.capacity {
+      moves.push((from, to))
+      costs.push(cost)
+    }
+
+    if flow.edge_flows[number] > 0 {
+      moves.push((to, from))
+      costs.push(-cost)
+    }
+  }
+
+  // allow(slow-guard): it only checks the one start.
+  paths = @graph_of(moves).bellman_ford([source], costs) catch _ {
+    panic("the flow wasn't the cheapest")
+  }
+
+  to_sink = paths.cost(sink) else panic("the bypass reaches the sink")
+
+  // A node that's further than the sink is of no more use than one that's just as far.
+  List.filled_by(@node_count, node => min(paths.cost(node) else to_sink, to_sink))
+}
+
+// An edge's price is how much more it costs to reach its end than its start. The degree's transfer
+// limit only has a price if it's what stopped the flow. Otherwise this is just a minimum cut.
+fn Network.prices(self, flow: Flow, requirement_count: Size, binding_limit: u32?) -> Prices {
+  degree_transfer = Int(binding_limit is not none)
+  costs = @marginal_costs(flow, i32(degree_transfer), i32(binding_limit else 0) + 1)
+
+  Prices {
+    least_cost: costs[sink],
+    tickets: Map.of_pairs(@ticket_nodes.map((ticket, node) => (ticket, costs[node]))),
+    places: List.filled_by(
+      requirement_count,
+      index => costs[sink] - costs[requirement_node(index)],
+    ),
+    transfer_places: List.filled_by(requirement_count, index => {
+      max(costs[requirement_node(index)] - costs[gate_node(index)], 0)
+    }),
+    degree_transfer,
+  }
+}
+
+// An assignment, and the prices that show that none is larger.
+pub data Proposal { chosen: List<Placement>, prices: Prices }
+
 // Chooses as many of the candidates as the catalog allows together. Of attempts that would do the
 // same job, it uses the first.
-pub fn choose(catalog: Catalog, candidates: [Placement]) -> List<Placement> {
-  claim every each in result { candidates.has(each) }
+pub fn propose(catalog: Catalog, candidates: [Placement]) -> Proposal {
+  claim every each in result.chosen { candidates.has(each) }
 
   var network = Network(catalog)
   edge_numbers = candidates.map(candidate => network.add(candidate))
 
-  var flow = network.cheapest_flow(candidates.size)
-  if not network.is_within_transfer_limit(flow) { flow = network.largest_allowed_flow(flow.total) }
+  var flow = network.cheapest_flow(candidates.size), binding_limit: u32? = none
+  if not network.is_within_transfer_limit(flow) {
+    flow = network.largest_allowed_flow(flow.total)
+    binding_limit = catalog.max_transfer_places
+  }
 
   var chosen = List<Placement>()
   for index, candidate in candidates {
     if edge_numbers[index] is some(edge) and flow.edge_flows[edge] > 0 { chosen.push(candidate) }
   }
 
-  chosen
+  Proposal { chosen, prices: network.prices(flow, catalog.requirements.size, binding_limit) }
 }
 
 // Answers whether some further candidates would fill more places than are filled now.

@@ -3,7 +3,7 @@ import ./placement { candidates }
 
 // Describes the choice as "COURSE>REQUIREMENT ...".
 fn chosen(catalog: Catalog, transcript: Str) -> Text {
-  choose(catalog, candidates(catalog, transcript_of(transcript)))
+  propose(catalog, candidates(catalog, transcript_of(transcript))).chosen
     .map(each => "{each.attempt.course}>{catalog.requirements[each.requirement].name}")
     .sorted()
     .join(" ")

@@ -1,0 +1,38 @@
+import ./fixtures { catalog_of, transcript_of }
+import ./flow { propose }
+import ./placement { candidates }
+
+test "prices rule out only what's impossible, with or without a transfer limit" {
+  (limit, most) = each(("null", 2), ("1", 1))
+  catalog = catalog_of(
+    `"requirements": [{"name": "R", "places": 3, "courses": ["X", "Y", "Z"]}], "max_transfer_places": `
+      + limit
+  )
+  options = candidates(catalog, transcript_of("X:A:transfer Y:A:transfer"))
+  prices = propose(catalog, options).prices
+  expect prices.rule_out_more_than(most, catalog, options)
+  expect not prices.rule_out_more_than(most - 1, catalog, options)
+  expect not prices.rule_out_more_than(
+    most,
+    catalog,
+    options + candidates(catalog, transcript_of("Z:A")),
+  )
+}
+
+test "one spare transfer is no use when the next place would take two" {
+  (limit, most) = each(("1", 1), ("2", 2))
+  catalog = catalog_of(
+    `
+      "requirements": [
+        {"name": "Lax", "places": 1, "courses": ["X", "Y"]},
+        {"name": "Strict", "places": 1, "courses": ["X"], "min_grade": "A"}
+      ],
+      "max_transfer_places":
+      `
+      + limit
+  )
+  options = candidates(catalog, transcript_of("X:C X:A:transfer Y:A:transfer"))
+  proposal = propose(catalog, options)
+  expect proposal.chosen.size == most
+  expect proposal.prices.rule_out_more_than(most, catalog, options)
+}
