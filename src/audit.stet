@@ -4,7 +4,7 @@ import json { Json }
 import ./advice { Suggestion, helpful_courses }
 import ./assignment { best_assignment }
 import ./catalog { Catalog, Problem }
-import ./placement { Placement }
+import ./placement { Placement, is_allowed }
 import ./transcript { Attempt, Grade, in_standard_order }
 import ./unused { Unused, unused_attempts }
 
@@ -31,8 +31,39 @@ pub data Progress {
 pub Report is Json
 
 pub fn audit(catalog: Catalog, transcript: [Attempt]) -> Report {
+  claim any placements: List<Placement> {
+    is_allowed(catalog, transcript, placements) and result.shows(catalog, placements)
+  }
+
+  claim every rival: List<Placement> {
+    if is_allowed(catalog, transcript, rival) { rival.size <= result.filled }
+  }
+
   attempts = in_standard_order(transcript)
   placements = best_assignment(catalog, attempts)
+  prove is_allowed(catalog, transcript, placements)
+  report_on(catalog, attempts, placements)
+}
+
+// The report gives exactly these placements, and its counts and its verdict follow from them.
+pub spec fn Report.shows(self, catalog: Catalog, placements: [Placement]) -> Bool {
+  @filled == placements.size
+    and @missing == @requirements.sum(each => each.missing)
+    and @is_complete == @requirements.all(each => each.missing == 0)
+    and @requirements.size == catalog.requirements.size
+    and every index, each in @requirements { each.shows(catalog, placements, index) }
+}
+
+pub spec fn Progress.shows(self, catalog: Catalog, placements: [Placement], index: Int) -> Bool {
+  catalog.requirements.get(index) is some(requirement)
+    and @name == requirement.name
+    and @filled_by == placements.filter(each => each.requirement == index).map(each => each.attempt)
+    and @missing == requirement.places - placements.count(each => each.requirement == index)
+}
+
+fn report_on(catalog: Catalog, attempts: [Attempt], placements: [Placement]) -> Report {
+  claim result.shows(catalog, placements)
+
   requirements =
     List.filled_by(catalog.requirements.size, index => progress(catalog, placements, index))
   is_complete = requirements.all(each => each.missing == 0)
@@ -50,6 +81,8 @@ pub fn audit(catalog: Catalog, transcript: [Attempt]) -> Report {
 }
 
 fn progress(catalog: Catalog, placements: [Placement], index: Size) -> Progress {
+  claim result.shows(catalog, placements, index)
+
   requirement = catalog.requirements[index]
   placed = placements.filter(each => each.requirement == index)
   missing = requirement.places - placed.size

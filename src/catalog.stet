@@ -23,7 +23,7 @@ pub data Requirement {
   max_transfer_places: u32,
   min_grade: Letter,
   courses: Map<Course, Listing>,
-}
+} where places <= courses.size
 
 // How a requirement accepts a course: the code that it was listed by, and the index of the permit,
 // if there is one, that lets it count here as well as elsewhere.

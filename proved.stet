@@ -1,0 +1,51 @@
+// The rules in SPEC.md. They follow from the claims on `audit`, which say that its report shows an
+// allowed assignment, and that none is larger.
+
+import ./src/audit { audit }
+import ./src/catalog { Catalog }
+import ./src/placement { Placement, is_allowed }
+import ./src/transcript { Attempt, in_standard_order }
+
+// This covers retakes and equivalents too, since it doesn't matter which attempts the two are.
+pub proof fn a_course_fills_two_places_only_by_a_permit(
+  catalog: Catalog,
+  transcript: [Attempt],
+  placements: [Placement],
+  first: Size,
+  second: Size,
+) {
+  require is_allowed(catalog, transcript, placements), first < second < placements.size
+  require catalog.course_of(placements[first].attempt.course)
+    == catalog.course_of(placements[second].attempt.course)
+
+  claim placements[first].requirement != placements[second].requirement
+  claim has_permit(catalog, placements[first]) or has_permit(catalog, placements[second])
+}
+
+pub spec fn has_permit(catalog: Catalog, placement: Placement) -> Bool {
+  catalog.course_of(placement.attempt.course) is some(course)
+    and catalog.requirements.get(placement.requirement) is some(requirement)
+    and requirement.courses.get(course) is some(listing)
+    and listing.permit is not none
+}
+
+// `longer` has every attempt that `shorter` has, and any others, in any order.
+pub proof fn more_courses_never_fill_fewer_places(
+  catalog: Catalog,
+  shorter: [Attempt],
+  longer: [Attempt],
+) {
+  require every attempt in shorter { longer.has(attempt) }
+
+  claim if audit(catalog, shorter) returns before and audit(catalog, longer) returns after {
+    after.filled >= before.filled
+  }
+}
+
+pub proof fn order_never_changes_the_report(catalog: Catalog, a: [Attempt], b: [Attempt]) {
+  require is_permutation(a, b)
+
+  claim if audit(catalog, a) returns first and audit(catalog, b) returns second { first == second }
+
+  prove in_standard_order(a) == in_standard_order(b)
+}
