@@ -1,7 +1,7 @@
 // The rules in SPEC.md. They follow from the claims on `audit`, which say that its report shows an
 // allowed assignment, and that none is larger.
 
-import ./src/audit { audit }
+import ./src/audit { Report, audit }
 import ./src/catalog { Catalog }
 import ./src/placement { Placement, is_allowed }
 import ./src/transcript { Attempt, in_standard_order }
@@ -48,4 +48,55 @@ pub proof fn order_never_changes_the_report(catalog: Catalog, a: [Attempt], b: [
   claim if audit(catalog, a) returns first and audit(catalog, b) returns second { first == second }
 
   prove in_standard_order(a) == in_standard_order(b)
+}
+
+pub proof fn no_way_to_graduate_is_hidden(
+  catalog: Catalog,
+  transcript: [Attempt],
+  way: List<Placement>,
+) {
+  require is_allowed(catalog, transcript, way)
+  require every index, requirement in catalog.requirements {
+    filled_in(way, index) == requirement.places
+  }
+
+  claim if audit(catalog, transcript) returns report { report.is_complete }
+
+  prove every placements: List<Placement> {
+    if is_allowed(catalog, transcript, placements) and placements.size >= way.size {
+      every index in 0..catalog.requirements.size {
+        filled_in(placements, index) == filled_in(way, index)
+      }
+    }
+  } by {
+    no_shortfall(placements, way, catalog.requirements.size)
+  }
+}
+
+pub spec fn filled_in(placements: [Placement], requirement: Int) -> Int {
+  placements.count(each => each.requirement == requirement)
+}
+
+// If `a` never has more than `b` in any of the first requirements, it can't make up for having
+// less.
+proof fn no_shortfall(a: [Placement], b: [Placement], count: Int) {
+  require count >= 0, every index in 0..count { filled_in(a, index) <= filled_in(b, index) }
+
+  spec total_a = a.count(each => each.requirement < count)
+  spec total_b = b.count(each => each.requirement < count)
+  claim total_a <= total_b
+  claim if total_a == total_b {
+    every index in 0..count { filled_in(a, index) == filled_in(b, index) }
+  }
+
+  if count > 0 {
+    no_shortfall(a, b, count - 1)
+    split_off_last(a, count)
+    split_off_last(b, count)
+  }
+}
+
+proof fn split_off_last(placements: [Placement], count: Int) {
+  claim placements.count(each => each.requirement < count)
+    == placements.count(each => each.requirement < count - 1) + filled_in(placements, count - 1)
 }
