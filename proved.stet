@@ -92,7 +92,7 @@ proof fn no_shortfall(a: [Placement], b: [Placement], count: Int) {
   if count > 0 {
     no_shortfall(a, b, count - 1)
     split_off_last(a, count)
-    split_off_last(b, count)
+    split_off_last(b, count)  // Both totals split in the same way.
   }
 }
 

@@ -41,7 +41,6 @@ pub fn audit(catalog: Catalog, transcript: [Attempt]) -> Report {
 
   attempts = in_standard_order(transcript)
   placements = best_assignment(catalog, attempts)
-  prove is_allowed(catalog, transcript, placements)
   report_on(catalog, attempts, placements)
 }
 

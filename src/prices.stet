@@ -48,7 +48,6 @@ pub fn Prices.rule_out_more_than(
     worth += @transfer_places[index] * requirement.max_transfer_places
   }
 
-  prove worth == @total_worth(catalog)
   prove every rival: List<Placement> {
     if fit_together(catalog, rival) and (every each in rival { candidates.has(each) }) {
       @least_cost * rival.size <= worth

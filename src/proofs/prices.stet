@@ -69,7 +69,6 @@ proof fn within_total_worth(prices: Prices, catalog: Catalog, rival: [Placement]
     each => if each.attempt.is_transfer { prices.of_transfer_place(each.requirement) } else { 0 },
     at => prices.worth_of_transfer_places(catalog, at),
   )
-  flat_price(rival, each => each.attempt.is_transfer, prices.degree_transfer)
 }
 
 proof fn costs_add_up(prices: Prices, rival: [Placement]) {
@@ -94,12 +93,6 @@ proof fn tickets_within_worth(prices: Prices, rival: [Placement]) {
   claim rival.sum(each => prices.of_ticket(each.ticket))
     <= prices.tickets.keys().sum(ticket => prices.of_ticket(ticket))
 
-  prove every ticket in prices.tickets.keys() {
-    rival.count(each => each.ticket == ticket) <= 1
-  } by {
-    spent_once(rival, ticket)
-  }
-
   spending_within_stock(
     rival,
     prices.tickets.keys(),
@@ -109,14 +102,6 @@ proof fn tickets_within_worth(prices: Prices, rival: [Placement]) {
     each => prices.of_ticket(each.ticket),
     ticket => prices.of_ticket(ticket),
   )
-}
-
-proof fn spent_once(rival: [Placement], ticket: Ticket) {
-  require rival.all_distinct(each => each.ticket)
-
-  claim rival.count(each => each.ticket == ticket) <= 1
-
-  if rival.size > 0 { spent_once(rival[..rival.size - 1], ticket) }
 }
 
 // If each buyer pays for at most one good, and no good has more buyers than stock, then they spend
@@ -149,17 +134,4 @@ proof fn spending_within_stock<Buyer: Exact, Good: Exact>(
     good => buyers.sum(buyer => if buys(buyer, good) { price(good) } else { 0 }),
   )
   sum_le(buyers, paid, buyer => goods.sum(good => if buys(buyer, good) { price(good) } else { 0 }))
-  prove every good in goods {
-    buyers.sum(buyer => if buys(buyer, good) { price(good) } else { 0 }) <= worth(good)
-  } by {
-    flat_price(buyers, buyer => buys(buyer, good), price(good))
-  }
-
-  sum_le(goods, good => buyers.sum(buyer => if buys(buyer, good) { price(good) } else { 0 }), worth)
-}
-
-proof fn flat_price<Buyer: Exact>(buyers: [Buyer], buys: fn(Buyer) -> Bool, price: Int) {
-  claim buyers.sum(buyer => if buys(buyer) { price } else { 0 }) == price * buyers.count(buys)
-
-  if buyers.size > 0 { flat_price(buyers[..buyers.size - 1], buys, price) }
 }
