@@ -29,6 +29,18 @@ pub spec fn has_permit(catalog: Catalog, placement: Placement) -> Bool {
     and listing.permit is not none
 }
 
+pub proof fn only_passed_courses_count(
+  catalog: Catalog,
+  transcript: [Attempt],
+  placements: [Placement],
+) {
+  require is_allowed(catalog, transcript, placements)
+
+  claim every each in placements {
+    each.attempt.grade is not :f | :no_pass | :withdrawn | :incomplete | :in_progress
+  }
+}
+
 // `longer` has every attempt that `shorter` has, and any others, in any order.
 pub proof fn more_courses_never_fill_fewer_places(
   catalog: Catalog,
