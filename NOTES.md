@@ -18,3 +18,18 @@
 5. Adding a passed course never reduces the number of places filled.
 6. The order of the transcript never changes the verdict.
 7. A course that's said to help does fill another place, and none that would is left out.
+
+## Other rules
+- Course codes are compared exactly, so `cs101` isn't `CS101`. A code that no requirement lists is
+  reported as unused, and isn't an error. There's no "any course" elective: a group lists its courses.
+- A transfer with one of the university's own codes is that course. Give another school's codes a
+  prefix, and list them as equivalents.
+- Equivalence goes both ways, and carries through a shared code.
+- A transcript with an unknown grade is refused as a whole.
+- A course in progress doesn't count, and may be suggested as a retake.
+- Among assignments that fill as many places, the audit uses the fewest transfers, and then favors
+  the requirements with the fewest courses to spare. Other ties are settled the same way every time.
+- Suggestions are courses taken at the university, under the code that a requirement first lists.
+- A catalog is refused if it has no requirements, two of one name, an unknown field, group or
+  requirement, or two permits for the same course in the same requirement, or if nobody could
+  complete it.
