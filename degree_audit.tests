@@ -26,6 +26,26 @@ test "a misspelled limit is refused" {
   ) fails Invalid { .. }
 }
 
+test "an unknown or repeated name is refused anywhere in a catalog" {
+  start = `{"degree": "BS", "year": 2026, "requirements": [` + core + `], `
+  (good, bad) = each(
+    (`"max_transfer_places": 0`, `"max_transfers": 0`),
+    (`"min_grade": "B"`, `"min_grade": "B", "min_grade": "D"`),
+    (`"groups": {"art": ["X"]}`, `"groups": {"art": ["X"], "art": ["Y"]}`),
+    (
+      `"double_counting": [{"courses": ["CS1"], "requirements": ["Core"]}]`,
+      `"double_counting": [{"course": ["CS1"], "requirements": ["Core"]}]`,
+    ),
+  )
+  expect Degree.compile(start + good + `}`) succeeds
+  expect Degree.compile(start + bad + `}`) fails Invalid { .. }
+}
+
+test "a misspelled is_transfer is refused, since it would dodge the transfer limits" {
+  transcript = `[{"course": "CS1", "grade": "A", "transfer": true}]`
+  expect degree_with(core).audit(transcript) fails Invalid { .. }
+}
+
 test "a catalog that nobody could complete is refused" {
   expect degree_with(
     core + `, {"name": "More", "places": 2, "courses": ["CS1", "CS2"]}`

@@ -25,7 +25,7 @@ pub fn equivalents_of(catalog: Catalog, code: Str) -> List<Text> {
   found
 }
 
-fn is_listed(catalog: Catalog, code: Str, courses: [Text], groups: [Text]) -> Bool {
+pub fn is_listed(catalog: Catalog, code: Str, courses: [Text], groups: [Text]) -> Bool {
   equivalents_of(catalog, code).any(each => {
     courses.has(each)
       or catalog.groups.any(
@@ -43,12 +43,19 @@ fn is_accepted(catalog: Catalog, seat: Seat) -> Bool {
     and (not seat.attempt.is_transfer or is_at_least(catalog, grade, catalog.min_transfer_grade))
 }
 
+// The indexes of the permits that name both the course and the requirement.
+pub fn permits_for(catalog: Catalog, code: Str, requirement: Str) -> List<Int> {
+  var found = List<Int>()
+  for index, permit in catalog.double_counting {
+    if not permit.requirements.any(name => name == requirement) { continue }
+    if is_listed(catalog, code, permit.courses, permit.groups) { found.push(index) }
+  }
+
+  found
+}
+
 fn permit_of(catalog: Catalog, seat: Seat) -> Int? {
-  name = catalog.requirements[seat.requirement].name
-  catalog.double_counting.find_where(permit => {
-    permit.requirements.has(name)
-      and is_listed(catalog, seat.attempt.course, permit.courses, permit.groups)
-  })
+  permits_for(catalog, seat.attempt.course, catalog.requirements[seat.requirement].name).first()
 }
 
 pub fn can_add(catalog: Catalog, seats: [Seat], seat: Seat) -> Bool {

@@ -29,7 +29,7 @@ pub fn any_attempt(edit rng: Rng) -> Attempt {
   }
 }
 
-fn any_catalog(edit rng: Rng) -> source.Catalog {
+pub fn any_catalog(edit rng: Rng) -> source.Catalog {
   requirements = List.filled_by(1 + rng.below(4), index => Requirement {
     name: "R{index}",
     places: u32(1 + rng.below(3)),

@@ -1,0 +1,115 @@
+// A catalog is refused exactly when NOTES.md says, and for a mistake that it really has. These
+// cases go in as JSON, through the call that Go makes.
+
+import json
+import random { Rng }
+import /degree_audit { Degree }
+import /src/catalog { Problem }
+import /src/source { Catalog, Permit, Requirement }
+import ./model
+import ./samples { any_catalog, codes }
+
+test "a catalog is refused if it has a mistake, and otherwise someone can complete it" {
+  var rng = random.new(each(0..2000))
+  var written = any_catalog(edit rng)
+  if rng.below(4) == 0 { add_mistake(edit written, edit rng) }
+  messages = mistakes_in(written).map(mistake => "{mistake}")
+
+  degree = Degree.compile(json.encode(written)) catch refusal {
+    expect messages.has(refusal.message)
+    return
+  }
+
+  expect messages == []
+  everything = codes.map(code => `{"course": "` + code + `", "grade": "A+"}`).join(", ")
+  expect json.parse(degree.audit("[{everything}]")).at("is_complete").bool()
+}
+
+// Permits overlap and courses run short by chance. These are the mistakes that chance never makes.
+fn add_mistake(edit written: Catalog, edit rng: Rng) {
+  index = rng.below(written.requirements.size)
+  name = written.requirements[index].name
+  match rng.below(5) {
+    0 => (written.requirements, written.double_counting) = ([], [])
+    1 => written.requirements.push(Requirement {
+      name,
+      places: 1,
+      courses: codes,
+      max_transfer_places: none,
+    })
+    2 => written.requirements[index].groups.push("unknown")
+    3 => written.double_counting.push(Permit { groups: ["unknown"], requirements: [] })
+    else => written.double_counting.push(Permit { requirements: [name, "unknown"] })
+  }
+}
+
+fn mistakes_in(written: Catalog) -> List<Problem> {
+  var mistakes = naming_mistakes(written)
+  if written.requirements.is_empty() { mistakes.push(:no_requirements) }
+
+  short = shortfall(written, written.requirements)
+  for index, requirement in written.requirements {
+    for code in codes_listed(written, requirement) {
+      if model.permits_for(written, code, requirement.name).size > 1 {
+        mistakes.push(:overlapping_permits(code, requirement.name))
+      }
+    }
+
+    // Only a requirement that adds to the shortfall may be blamed for it.
+    others = written.requirements[..index] + written.requirements[index + 1..]
+    if short > 0 and shortfall(written, others) < short {
+      mistakes.push(:too_few_courses(requirement.name))
+    }
+  }
+
+  mistakes
+}
+
+fn naming_mistakes(written: Catalog) -> List<Problem> {
+  var mistakes = List<Problem>()
+  names = written.requirements.map(each => each.name)
+  for name in names {
+    if names.count(each => each == name) > 1 { mistakes.push(:repeated_requirement(name)) }
+  }
+
+  for name in written.double_counting.flat_map(each => each.requirements) {
+    if not names.has(name) { mistakes.push(:unknown_requirement(name)) }
+  }
+
+  groups = written.requirements.flat_map(each => each.groups)
+    + written.double_counting.flat_map(each => each.groups)
+  for name in groups {
+    if not written.groups.has(name) { mistakes.push(:unknown_group(name)) }
+  }
+
+  mistakes
+}
+
+// How many places stay empty for a student who has passed everything. By Hall's theorem, that's the
+// most by which some of the requirements ask for more places than their courses can fill.
+fn shortfall(written: Catalog, requirements: [Requirement]) -> Int {
+  rights = requirements.map(requirement => codes_listed(written, requirement).map(code => {
+    (
+      model.equivalents_of(written, code).sorted(),
+      model.permits_for(written, code, requirement.name),
+    )
+  }))
+
+  var worst = 0
+  for subset in 0..(1 << requirements.size) {
+    var places = 0, available = Set<(List<Text>, List<Int>)>()
+    for index, requirement in requirements {
+      if ((subset >> index) & 1) == 0 { continue }
+      places += requirement.places
+      available.extend(rights[index])
+    }
+
+    worst = max(worst, places - available.size)
+  }
+
+  worst
+}
+
+fn codes_listed(written: Catalog, requirement: Requirement) -> List<Text> {
+  codes.filter(code => model.is_listed(written, code, requirement.courses, requirement.groups))
+}
