@@ -1,7 +1,7 @@
 // A slow audit that tries every assignment. It reads the catalog as it was written, and calls none
 // of the library's code.
 
-import /src/source { Catalog }
+import /src/source { Catalog, Requirement }
 import /src/transcript { Attempt, Grade }
 
 pub data Seat { attempt: Attempt, requirement: Size }
@@ -78,22 +78,54 @@ fn has_reached(seats: [Seat], transfer_limit: u32?) -> Bool {
   transfer_limit is some(limit) and seats.count(each => each.attempt.is_transfer) == limit
 }
 
-pub fn most_places(catalog: Catalog, transcript: [Attempt]) -> Int {
+// How good an assignment is. `to_spare` has a number for each place that's filled, least first: how
+// many more courses its requirement lists than it needs.
+pub data Merit { filled: Int, transfers: Int, to_spare: List<Int> }
+
+fn Merit.is_better_than(self, other: Merit) -> Bool {
+  if @filled != other.filled { return @filled > other.filled }
+  if @transfers != other.transfers { return @transfers < other.transfers }
+  @to_spare < other.to_spare
+}
+
+pub fn merit_of(catalog: Catalog, seats: [Seat]) -> Merit {
+  Merit {
+    filled: seats.size,
+    transfers: seats.count(seat => seat.attempt.is_transfer),
+    to_spare: seats.map(seat => to_spare(catalog, catalog.requirements[seat.requirement])).sorted(),
+  }
+}
+
+fn to_spare(catalog: Catalog, requirement: Requirement) -> Int {
+  courses_of(catalog, requirement).size - requirement.places
+}
+
+// Each of the requirement's courses once, under the code that it first lists.
+pub fn courses_of(catalog: Catalog, requirement: Requirement) -> List<Text> {
+  var found = List<Text>()
+  for code in requirement.courses + requirement.groups.flat_map(name => catalog.groups[name]) {
+    if not equivalents_of(catalog, code).any(each => found.has(each)) { found.push(code) }
+  }
+
+  found
+}
+
+pub fn best_merit(catalog: Catalog, transcript: [Attempt]) -> Merit {
   var options = List<Seat>()
   for attempt in transcript {
     for requirement in 0..catalog.requirements.size { options.push(Seat { attempt, requirement }) }
   }
 
-  most_seats(catalog, [], options.filter(seat => is_accepted(catalog, seat)))
+  best_merit_from(catalog, [], options.filter(seat => is_accepted(catalog, seat)))
 }
 
-fn most_seats(catalog: Catalog, taken: [Seat], options: [Seat]) -> Int {
-  var most = taken.size
+fn best_merit_from(catalog: Catalog, taken: [Seat], options: [Seat]) -> Merit {
+  var best = merit_of(catalog, taken)
   for index, seat in options {
-    if can_add(catalog, taken, seat) {
-      most = max(most, most_seats(catalog, taken + [seat], options[index + 1..]))
-    }
+    if not can_add(catalog, taken, seat) { continue }
+    merit = best_merit_from(catalog, taken + [seat], options[index + 1..])
+    if merit.is_better_than(best) { best = merit }
   }
 
-  most
+  best
 }

@@ -6,7 +6,7 @@ import /src/transcript { Attempt, Grade, in_standard_order }
 import ./model { Seat }
 import ./samples { Sample, any_attempt, codes, sample }
 
-test "the audit's assignment is allowed, and no other fills more places" {
+test "the audit's assignment is allowed, and no other fills more places or wins a tie" {
   var rng = random.new(each(0..3000))
   Sample { written, catalog, transcript } = sample(edit rng)
   report = audit(catalog, transcript)
@@ -20,10 +20,27 @@ test "the audit's assignment is allowed, and no other fills more places" {
     }
   }
 
-  most = model.most_places(written, transcript)
+  best = model.best_merit(written, transcript)
+  expect model.merit_of(written, seats) == best
+
+  most = best.filled
   places = written.requirements.sum(requirement => Int(requirement.places))
   expect (seats.size, report.filled, report.missing) == (most, most, places - most)
   expect report.is_complete == (most == places)
+}
+
+test "a place shows its course's best attempt, of those at home or of those transferred" {
+  var rng = random.new(each(0..500))
+  Sample { written, catalog, transcript } = sample(edit rng)
+  for shown in audit(catalog, transcript).requirements.flat_map(each => each.filled_by) {
+    equivalents = model.equivalents_of(written, shown.course)
+    for other in transcript {
+      if equivalents.has(other.course) and other.is_transfer == shown.is_transfer {
+        // A P has no rank to compare.
+        expect shown.grade == :pass or shown.grade.rank >= other.grade.rank
+      }
+    }
+  }
 }
 
 test "one more attempt never loses a place" {
