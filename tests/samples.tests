@@ -9,10 +9,18 @@ pub const codes: List<Name> = ["S", "T", "U", "V", "W", "X", "Y", "Z"]
 
 pub data Sample { written: source.Catalog, catalog: Catalog, transcript: List<Attempt> }
 
+// Each test that calls this runs on both kinds of sample. Catalogs that `compile` refuses are left
+// to refusals.tests.
 pub fn sample(edit rng: Rng) -> Sample {
-  transcript = List.filled_by(rng.below(11), _ => any_attempt(edit rng))
+  is_busy = each(false, true)
+  transcript = if is_busy {
+    List.filled_by(4 + rng.below(4), _ => passed_attempt(edit rng))
+  } else {
+    List.filled_by(rng.below(11), _ => any_attempt(edit rng))
+  }
+
   for _ in 0..1000 {
-    written = any_catalog(edit rng)
+    written = if is_busy { busy_catalog(edit rng) } else { any_catalog(edit rng) }
     catalog = compile(written) catch Problem(_) { continue }
     return Sample { written, catalog, transcript }
   }
@@ -20,9 +28,35 @@ pub fn sample(edit rng: Rng) -> Sample {
   panic("every catalog was refused")
 }
 
+fn passed_attempt(edit rng: Rng) -> Attempt {
+  attempt = any_attempt(edit rng)
+  Attempt { ..attempt, grade: [Grade.a, :b, :c, :pass][rng.below(4)] }
+}
+
+// By chance alone, a course would seldom have two permits, or a code a chain of equivalents.
+fn busy_catalog(edit rng: Rng) -> source.Catalog {
+  var written = any_catalog(edit rng)
+  written.equivalents = List.filled_by(rng.below(5), _ => [any_code(edit rng), any_code(edit rng)])
+  written.groups["second"] = any_codes(edit rng, 8)
+  written.double_counting = List.filled_by(2, _ => Permit {
+    courses: any_codes(edit rng, 3),
+    groups: ["second"],
+    requirements: [],
+  })
+
+  for edit requirement in written.requirements {
+    if rng.below(4) > 0 { requirement.groups.push("second") }
+    if edit written.double_counting.get(rng.below(3)) is some(permit) {
+      permit.requirements.push(requirement.name)
+    }
+  }
+
+  written
+}
+
 pub fn any_attempt(edit rng: Rng) -> Attempt {
   Attempt {
-    course: codes[rng.below(codes.size)],
+    course: any_code(edit rng),
     grade: Grade.all[rng.below(Grade.all.size)],
     is_transfer: rng.below(2) == 0,
     term: "{rng.below(2)}",
@@ -59,8 +93,10 @@ pub fn any_catalog(edit rng: Rng) -> source.Catalog {
   }
 }
 
+fn any_code(edit rng: Rng) -> Name { codes[rng.below(codes.size)] }
+
 fn any_codes(edit rng: Rng, most: Size) -> List<Name> {
-  List.filled_by(rng.below(most + 1), _ => codes[rng.below(codes.size)])
+  List.filled_by(rng.below(most + 1), _ => any_code(edit rng))
 }
 
 fn any_groups(edit rng: Rng) -> List<Name> {
