@@ -110,13 +110,18 @@ pub fn courses_of(catalog: Catalog, requirement: Requirement) -> List<Text> {
   found
 }
 
-pub fn best_merit(catalog: Catalog, transcript: [Attempt]) -> Merit {
+// Every seat that would be allowed if it were the only one, apart from the transfer limits.
+pub fn options_for(catalog: Catalog, transcript: [Attempt]) -> List<Seat> {
   var options = List<Seat>()
   for attempt in transcript {
     for requirement in 0..catalog.requirements.size { options.push(Seat { attempt, requirement }) }
   }
 
-  best_merit_from(catalog, [], options.filter(seat => is_accepted(catalog, seat)))
+  options.filter(seat => is_accepted(catalog, seat))
+}
+
+pub fn best_merit(catalog: Catalog, transcript: [Attempt]) -> Merit {
+  best_merit_from(catalog, [], options_for(catalog, transcript))
 }
 
 fn best_merit_from(catalog: Catalog, taken: [Seat], options: [Seat]) -> Merit {

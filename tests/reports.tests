@@ -1,0 +1,89 @@
+// Compares what a report says beside its assignment with the catalog as it was written.
+
+import random
+import /src/audit { Report, audit }
+import /src/source { Catalog }
+import /src/transcript { Attempt }
+import /src/unused { Reason }
+import ./model { Seat }
+import ./samples { Sample, sample }
+
+test "each requirement shows its minimum, and while it's unfinished, the courses left to choose" {
+  var rng = random.new(each(0..1000))
+  Sample { written, catalog, transcript } = sample(edit rng)
+  report = audit(catalog, transcript)
+  for index, requirement in written.requirements {
+    progress = report.requirements[index]
+    expect progress.min_grade.rank == max(requirement.min_grade.rank, written.min_grade.rank)
+
+    left = model.courses_of(written, requirement)
+      .filter(code => not has_course(written, progress.filled_by, code))
+    expect progress.choices == if progress.filled_by.size < requirement.places { left } else { [] }
+  }
+}
+
+test "a suggestion has its course's first code, and is a retake if any equivalent was attempted" {
+  var rng = random.new(each(0..1000))
+  Sample { written, catalog, transcript } = sample(edit rng)
+  listed = written.requirements.flat_map(each => model.courses_of(written, each))
+  helpful = audit(catalog, transcript).helpful
+  expect helpful.map(each => each.course).is_sorted()
+
+  for suggestion in helpful {
+    equivalents = model.equivalents_of(written, suggestion.course)
+    expect listed.first_where(code => equivalents.has(code)) == suggestion.course
+    expect suggestion.is_retake == has_course(written, transcript, suggestion.course)
+  }
+}
+
+test "an unused attempt has the first reason that's true of it" {
+  var rng = random.new(each(0..1000))
+  Sample { written, catalog, transcript } = sample(edit rng)
+  report = audit(catalog, transcript)
+  seats = seats_in(report)
+  for unused in report.unused {
+    expect Reason.all.first_where(reason => is_true(reason, written, seats, unused.attempt))
+      == unused.reason
+  }
+}
+
+// Each reason has its own test, so none is given just because the others don't apply.
+fn is_true(reason: Reason, written: Catalog, seats: [Seat], attempt: Attempt) -> Bool {
+  options = model.options_for(written, [attempt])
+  match reason {
+    :not_passed => attempt.grade.mark is "F" | "NP" | "W" | "I" | "IP"
+    :not_in_degree => not written.requirements.any(
+      each => model.is_listed(written, attempt.course, each.courses, each.groups)
+    )
+    :repeated => has_course(written, seats.map(seat => seat.attempt), attempt.course)
+    :grade_too_low => options.is_empty()
+    :transfer_limit => options.any(seat => {
+      not model.can_add(written, seats, seat)
+        and model.can_add(without_transfer_limits(written), seats, seat)
+    })
+    :not_needed => options.all(seat => {
+      seats.count(each => each.requirement == seat.requirement)
+        == written.requirements[seat.requirement].places
+    })
+  }
+}
+
+fn without_transfer_limits(take written: Catalog) -> Catalog {
+  written.max_transfer_places = none
+  for edit requirement in written.requirements { requirement.max_transfer_places = none }
+  written
+}
+
+fn seats_in(report: Report) -> List<Seat> {
+  var seats = List<Seat>()
+  for requirement, progress in report.requirements {
+    for attempt in progress.filled_by { seats.push(Seat { attempt, requirement }) }
+  }
+
+  seats
+}
+
+fn has_course(written: Catalog, attempts: [Attempt], code: Str) -> Bool {
+  equivalents = model.equivalents_of(written, code)
+  attempts.any(attempt => equivalents.has(attempt.course))
+}
