@@ -151,8 +151,15 @@ fn stricter(a: Letter, b: Letter) -> Letter {
 
 pub fn Catalog.course_of(self, code: Str) -> Course? { @courses.get(code) }
 
+pub spec fn Catalog.is_good_enough(self, attempt: Attempt, requirement: Requirement) -> Bool {
+  attempt.grade.is_at_least(requirement.min_grade, @pass_counts_as)
+    and (not attempt.is_transfer or attempt.grade.is_at_least(@min_transfer_grade, @pass_counts_as))
+}
+
 // Whether this attempt's grade is good enough for that requirement.
 pub fn Catalog.meets_minimum(self, attempt: Attempt, requirement: Requirement) -> Bool {
+  claim result == @is_good_enough(attempt, requirement)
+
   // A course that was failed, dropped or left unfinished never counts.
   claim if result {
     attempt.grade is not :f | :no_pass | :withdrawn | :incomplete | :in_progress

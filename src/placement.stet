@@ -39,9 +39,14 @@ pub fn candidates(catalog: Catalog, attempts: [Attempt]) -> List<Placement> {
 
 // ---- What the catalog allows ----
 
+// This mustn't call `ticket_for` or `meets_minimum`, or a slip there would change the claims too.
 pub spec fn is_candidate(catalog: Catalog, transcript: [Attempt], placement: Placement) -> Bool {
   transcript.has(placement.attempt)
-    and ticket_for(catalog, placement.attempt, placement.requirement) == placement.ticket
+    and catalog.course_of(placement.attempt.course) == placement.ticket.course
+    and catalog.requirements.get(placement.requirement) is some(requirement)
+    and requirement.courses.get(placement.ticket.course) is some(listing)
+    and listing.permit == placement.ticket.permit
+    and catalog.is_good_enough(placement.attempt, requirement)
 }
 
 // No ticket is spent twice, no requirement is overfilled, and every transfer limit is kept.

@@ -37,6 +37,11 @@ pub Grade is FromText {
 
 pub fn Grade.is_passing(self) -> Bool { @rank > 0 or self == :pass }
 
+// This goes by the table's order, and the code by its ranks, so a slip in either fails a proof.
+pub spec fn Grade.is_at_least(self, minimum: Grade, pass_counts_as: Grade) -> Bool {
+  Int(if self == :pass { pass_counts_as } else { self }) <= Int(minimum)
+}
+
 // A grade that a catalog can ask for.
 pub type Letter = Grade where it.rank > 0, "must be a letter from A+ to D-"
 
