@@ -2,7 +2,7 @@
 // allowed assignment, and that none is larger.
 
 import ./src/audit { Report, audit }
-import ./src/catalog { Catalog }
+import ./src/catalog { Catalog, Course }
 import ./src/placement { Placement, is_allowed }
 import ./src/transcript { Attempt, in_standard_order }
 
@@ -28,6 +28,30 @@ pub spec fn has_permit(catalog: Catalog, placement: Placement) -> Bool {
     and requirement.courses.get(course) is some(listing)
     and listing.permit is not none
 }
+
+// A course fills at most one place without a permit, and at most one under each permit.
+pub proof fn each_permit_gives_one_more_place(
+  catalog: Catalog,
+  transcript: [Attempt],
+  placements: [Placement],
+  course: Course,
+  permits: [Int],
+) {
+  require is_allowed(catalog, transcript, placements)
+  require every requirement in catalog.requirements {
+    if requirement.courses.get(course) is some(listing) and listing.permit is some(permit) {
+      permits.has(permit)
+    }
+  }
+
+  claim placements.count(each => catalog.course_of(each.attempt.course) == course)
+    <= 1 + permits.size
+
+  spec own = placements.filter(each => catalog.course_of(each.attempt.course) == course)
+  pigeonhole(own, each => permit_number(each), [-1] + permits)
+}
+
+spec fn permit_number(placement: Placement) -> Int { placement.ticket.permit else -1 }
 
 pub proof fn only_passed_courses_count(
   catalog: Catalog,
