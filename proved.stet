@@ -2,7 +2,8 @@
 // allowed assignment, and that none is larger.
 
 import ./src/audit { Report, audit }
-import ./src/catalog { Catalog, Course }
+import ./src/catalog { Catalog }
+import ./src/numbering { Course }
 import ./src/placement { Placement, is_allowed }
 import ./src/transcript { Attempt, in_standard_order }
 

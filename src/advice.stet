@@ -1,6 +1,7 @@
 // Finds the courses that would bring a student closer to the degree.
 
-import ./catalog { Catalog, Course }
+import ./catalog { Catalog }
+import ./numbering { Course }
 import ./flow { Forecast }
 import ./placement { candidates }
 import ./transcript { Attempt, Grade }

@@ -1,11 +1,9 @@
 // Compiles a catalog: checks its names, expands its groups, and gives equivalent codes one number.
 
-import graph { UnionFind }
+import ./meaning { is_same_course }
+import ./numbering { Course, is_numbering, number_course, number_equivalents }
 import ./source
 import ./transcript { Attempt, Letter }
-
-// Stands for a course, and for all the codes that are equivalent to it.
-pub type Course = Size
 
 pub type Catalog {
   pub readonly degree: Text,
@@ -51,6 +49,8 @@ pub Problem is Shown {
 }
 
 pub fn compile(written: source.Catalog) -> Catalog {
+  claim if succeeds { result.is_compiled_from(written) }
+
   // Such a catalog would let everyone graduate.
   if written.requirements.is_empty() { fail Problem.no_requirements }
 
@@ -59,9 +59,14 @@ pub fn compile(written: source.Catalog) -> Catalog {
     if not names.add(requirement.name) { fail Problem.repeated_requirement(requirement.name) }
   }
 
-  var courses = number_equivalents(written.equivalents)
-  var requirements =
-    written.requirements.map(each => compile_requirement(each, written, edit courses))
+  var courses = number_equivalents(written)
+  var requirements = List<Requirement>()
+  for requirement in written.requirements {
+    invariant is_numbering(written, courses)
+
+    requirements.push(compile_requirement(requirement, written, edit courses))
+  }
+
   for index, permit in written.double_counting {
     permitted = expand(permit.courses, permit.groups, written).filter_map(code => courses.get(code))
     for name in permit.requirements {
@@ -81,30 +86,18 @@ pub fn compile(written: source.Catalog) -> Catalog {
   }
 }
 
-// Every number is less than the size of the result, so that size is free for the next course.
-fn number_equivalents(equivalents: [List<source.Name>]) -> Map<Text, Course> {
-  var courses = Map<Text, Course>(), classes = UnionFind.new()
-  for codes in equivalents {
-    numbers = codes.map(code => number_course(edit courses, code))
-    for number in numbers { _ = classes.union(numbers[0], number) }
-  }
-
-  for _, edit course in courses { course = classes.find(course) }
-  courses
-}
-
-fn number_course(edit courses: Map<Text, Course>, code: Str) -> Course {
-  unused_number = courses.size
-  courses.get_or_insert(code, unused_number)
-}
-
 fn compile_requirement(
   requirement: source.Requirement,
   written: source.Catalog,
   edit courses: Map<Text, Course>,
 ) -> Requirement {
+  proved require is_numbering(written, courses)
+  claim is_numbering(written, courses)
+
   var accepted = Map<Course, Listing>()
   for code in expand(requirement.courses, requirement.groups, written) {
+    invariant is_numbering(written, courses)
+
     _ = accepted.get_or_insert(number_course(edit courses, code), Listing { code })
   }
 
@@ -168,4 +161,16 @@ pub fn Catalog.meets_minimum(self, attempt: Attempt, requirement: Requirement) -
   rank = if attempt.grade == :pass { @pass_counts_as.rank } else { attempt.grade.rank }
   rank >= requirement.min_grade.rank
     and (not attempt.is_transfer or rank >= @min_transfer_grade.rank)
+}
+
+// ---- What it means to be compiled correctly ----
+
+pub spec fn Catalog.is_compiled_from(self, written: source.Catalog) -> Bool {
+  every a: Text {
+    every b: Text {
+      if @course_of(a) is some(course) {
+        (@course_of(b) == course) == is_same_course(written, a, b)
+      }
+    }
+  }
 }

@@ -1,6 +1,7 @@
 // The ways in which an attempt can fill a place.
 
-import ./catalog { Catalog, Course }
+import ./catalog { Catalog }
+import ./numbering { Course }
 import ./transcript { Attempt }
 
 // A course's right to fill one place. All its attempts and equivalents have the same ticket, and

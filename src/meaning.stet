@@ -1,0 +1,20 @@
+// What a catalog means as it was written. Only claims use these definitions, and they call none of
+// the code that compiles or audits.
+
+import ./source { Catalog }
+
+// Two codes are one course if no way of numbering codes can tell them apart without splitting a
+// list of equivalents. So equivalence goes both ways, and carries through a shared code.
+pub spec fn is_same_course(written: Catalog, a: Str, b: Str) -> Bool {
+  every numbers: Map<Text, Size> {
+    if splits_no_list(written, numbers) { numbers.get(a) == numbers.get(b) }
+  }
+}
+
+pub spec fn splits_no_list(written: Catalog, numbers: Map<Text, Size>) -> Bool {
+  every codes in written.equivalents {
+    every code in codes {
+      numbers.has(code) and numbers.get(code) == numbers.get(codes[0])
+    }
+  }
+}
