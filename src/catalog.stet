@@ -1,7 +1,9 @@
 // Compiles a catalog: checks its names, expands its groups, and gives equivalent codes one number.
 
-import ./meaning { is_same_course }
-import ./numbering { Course, is_numbering, number_course, number_equivalents }
+part proofs/catalog
+
+import ./meaning { is_listed, is_named, is_same_course }
+import ./numbering { Course, is_numbering, keeps_numbers, number_course, number_equivalents }
 import ./source
 import ./transcript { Attempt, Letter }
 
@@ -61,15 +63,20 @@ pub fn compile(written: source.Catalog) -> Catalog {
 
   var courses = number_equivalents(written)
   var requirements = List<Requirement>()
-  for requirement in written.requirements {
+  for index, requirement in written.requirements {
     invariant is_numbering(written, courses)
+    invariant requirements.size == index and are_as_written(requirements, written, courses)
 
     requirements.push(compile_requirement(requirement, written, edit courses))
   }
 
   for index, permit in written.double_counting {
+    invariant are_as_written(requirements, written, courses)
+
     permitted = expand(permit.courses, permit.groups, written).filter_map(code => courses.get(code))
     for name in permit.requirements {
+      invariant are_as_written(requirements, written, courses)
+
       position = names.position(name) else fail Problem.unknown_requirement(name)
       requirements[position].grant_permit(index, permitted)
     }
@@ -92,11 +99,21 @@ fn compile_requirement(
   edit courses: Map<Text, Course>,
 ) -> Requirement {
   proved require is_numbering(written, courses)
-  claim is_numbering(written, courses)
+  claim is_numbering(written, courses) and keeps_numbers(old courses, courses)
+  claim if succeeds { result.is_as_written(requirement, written, courses) }
 
   var accepted = Map<Course, Listing>()
-  for code in expand(requirement.courses, requirement.groups, written) {
-    invariant is_numbering(written, courses)
+  codes = expand(requirement.courses, requirement.groups, written)
+  for at, code in codes {
+    invariant is_numbering(written, courses) and keeps_numbers(old courses, courses)
+    invariant every course, listing in accepted {
+      courses.get(listing.code) == course
+        and is_named(written, listing.code, requirement.courses, requirement.groups)
+    }
+
+    invariant every earlier in codes[..at] {
+      courses.get(earlier) is some(course) and accepted.has(course)
+    }
 
     _ = accepted.get_or_insert(number_course(edit courses, code), Listing { code })
   }
@@ -113,7 +130,11 @@ fn compile_requirement(
 }
 
 fn Requirement.grant_permit(edit self, permit: Size, courses: [Course]) {
+  claim @differs_only_in_permits(old self)
+
   for course in courses {
+    invariant @differs_only_in_permits(old self)
+
     edit listing = @courses.get(course) else continue
 
     // It would be unclear which permit's one extra place the course had used.
@@ -130,8 +151,18 @@ fn expand(
   groups: [source.Name],
   written: source.Catalog,
 ) -> List<source.Name> {
+  claim if succeeds {
+    every code: Text {
+      (any each in result { each == code }) == is_named(written, code, codes, groups)
+    }
+  }
+
   var expanded = copy codes
-  for name in groups {
+  for at, name in groups {
+    invariant every code: Text {
+      (any each in expanded { each == code }) == is_named(written, code, codes, groups[..at])
+    }
+
     expanded.extend(written.groups.get(name) else fail Problem.unknown_group(name))
   }
 
@@ -166,11 +197,46 @@ pub fn Catalog.meets_minimum(self, attempt: Attempt, requirement: Requirement) -
 // ---- What it means to be compiled correctly ----
 
 pub spec fn Catalog.is_compiled_from(self, written: source.Catalog) -> Bool {
-  every a: Text {
-    every b: Text {
-      if @course_of(a) is some(course) {
-        (@course_of(b) == course) == is_same_course(written, a, b)
+  @degree == written.degree
+    and @year == written.year
+    and @min_transfer_grade == written.min_transfer_grade
+    and @pass_counts_as == written.pass_counts_as
+    and @max_transfer_places == written.max_transfer_places
+    and @requirements.size == written.requirements.size
+    and (every index, requirement in @requirements {
+      requirement.has_terms_of(written.requirements[index], written)
+        and @lists_same_courses(requirement, written.requirements[index], written)
+    })
+    and every a: Text {
+      every b: Text {
+        if @course_of(a) is some(course) {
+          (@course_of(b) == course) == is_same_course(written, a, b)
+        }
       }
     }
-  }
+}
+
+// Grades are in order from best to worst, so the stricter minimum is the earlier one.
+spec fn Requirement.has_terms_of(
+  self,
+  original: source.Requirement,
+  written: source.Catalog,
+) -> Bool {
+  @name == original.name
+    and @places == original.places
+    and @max_transfer_places == (original.max_transfer_places else original.places)
+    and Int(@min_grade) == min(Int(original.min_grade), Int(written.min_grade))
+}
+
+spec fn Catalog.lists_same_courses(
+  self,
+  requirement: Requirement,
+  original: source.Requirement,
+  written: source.Catalog,
+) -> Bool {
+  (every course, listing in requirement.courses { @course_of(listing.code) == course })
+    and every code: Text {
+      (@course_of(code) is some(course) and requirement.courses.has(course))
+        == is_listed(written, code, original.courses, original.groups)
+    }
 }

@@ -1,7 +1,7 @@
 // What a catalog means as it was written. Only claims use these definitions, and they call none of
 // the code that compiles or audits.
 
-import ./source { Catalog }
+import ./source { Catalog, Name }
 
 // Two codes are one course if no way of numbering codes can tell them apart without splitting a
 // list of equivalents. So equivalence goes both ways, and carries through a shared code.
@@ -16,5 +16,19 @@ pub spec fn splits_no_list(written: Catalog, numbers: Map<Text, Size>) -> Bool {
     every code in codes {
       numbers.has(code) and numbers.get(code) == numbers.get(codes[0])
     }
+  }
+}
+
+// This very code is among the courses, or in one of the groups.
+pub spec fn is_named(written: Catalog, code: Str, courses: [Name], groups: [Name]) -> Bool {
+  (any each in courses { each == code }) or any name in groups {
+    written.groups.get(name) is some(members) and any each in members { each == code }
+  }
+}
+
+// The code, or one of its equivalents, is among the courses or in one of the groups.
+pub spec fn is_listed(written: Catalog, code: Str, courses: [Name], groups: [Name]) -> Bool {
+  any named: Text {
+    is_named(written, named, courses, groups) and is_same_course(written, named, code)
   }
 }

@@ -17,6 +17,12 @@ pub spec fn is_numbering(written: source.Catalog, courses: Map<Text, Course>) ->
     }
 }
 
+pub spec fn keeps_numbers(earlier: Map<Text, Course>, later: Map<Text, Course>) -> Bool {
+  every code: Text {
+    if earlier.has(code) { later.get(code) == earlier.get(code) }
+  }
+}
+
 pub fn number_equivalents(written: source.Catalog) -> Map<Text, Course> {
   claim is_numbering(written, result)
 
@@ -75,10 +81,7 @@ spec fn Classes.joins_only_equivalents(self, written: source.Catalog) -> Bool {
 
 fn Classes.add(edit self, code: Str) -> Size {
   claim @numbers.get(code) == result
-  claim every other: Text {
-    if (old @numbers).has(other) { @numbers.get(other) == (old @numbers).get(other) }
-  }
-
+  claim keeps_numbers(old @numbers, @numbers)
   claim every a: Text {
     every b: Text { @joins(a, b) == (old self).joins(a, b) }
   }

@@ -1,0 +1,40 @@
+part of catalog
+
+// Unlike `lists_same_courses`, this plainly stays true as more codes are numbered.
+spec fn Requirement.is_as_written(
+  self,
+  original: source.Requirement,
+  written: source.Catalog,
+  courses: Map<Text, Course>,
+) -> Bool {
+  @has_terms_of(original, written)
+    and (every course, listing in @courses {
+      courses.get(listing.code) == course
+        and is_named(written, listing.code, original.courses, original.groups)
+    })
+    and every code: Text {
+      if is_named(written, code, original.courses, original.groups) {
+        courses.get(code) is some(course) and @courses.has(course)
+      }
+    }
+}
+
+spec fn are_as_written(
+  requirements: [Requirement],
+  written: source.Catalog,
+  courses: Map<Text, Course>,
+) -> Bool {
+  requirements.size <= written.requirements.size and every index, requirement in requirements {
+    requirement.is_as_written(written.requirements[index], written, courses)
+  }
+}
+
+spec fn Requirement.differs_only_in_permits(self, other: Requirement) -> Bool {
+  @name == other.name
+    and @places == other.places
+    and @max_transfer_places == other.max_transfer_places
+    and @min_grade == other.min_grade
+    and every course: Course {
+      @courses.get(course)?.code == other.courses.get(course)?.code
+    }
+}
