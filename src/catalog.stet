@@ -2,7 +2,7 @@
 
 part proofs/catalog
 
-import ./meaning { is_listed, is_named, is_same_course }
+import ./meaning { is_listed, is_named, is_same_course, permit_covers }
 import ./numbering { Course, is_numbering, keeps_numbers, number_course, number_equivalents }
 import ./source
 import ./transcript { Attempt, Letter }
@@ -56,30 +56,14 @@ pub fn compile(written: source.Catalog) -> Catalog {
   // Such a catalog would let everyone graduate.
   if written.requirements.is_empty() { fail Problem.no_requirements }
 
-  var names = Set<Text>()
-  for requirement in written.requirements {
-    if not names.add(requirement.name) { fail Problem.repeated_requirement(requirement.name) }
-  }
-
+  names = requirement_names(written)
   var courses = number_equivalents(written)
-  var requirements = List<Requirement>()
-  for index, requirement in written.requirements {
-    invariant is_numbering(written, courses)
-    invariant requirements.size == index and are_as_written(requirements, written, courses)
-
-    requirements.push(compile_requirement(requirement, written, edit courses))
-  }
-
-  for index, permit in written.double_counting {
+  var requirements = compile_requirements(written, edit courses)
+  for index in 0..written.double_counting.size {
     invariant are_as_written(requirements, written, courses)
+    invariant every each in requirements { each.has_permits_before(index, written) }
 
-    permitted = expand(permit.courses, permit.groups, written).filter_map(code => courses.get(code))
-    for name in permit.requirements {
-      invariant are_as_written(requirements, written, courses)
-
-      position = names.position(name) else fail Problem.unknown_requirement(name)
-      requirements[position].grant_permit(index, permitted)
-    }
+    apply_permit(edit requirements, index, written, names, courses)
   }
 
   Catalog {
@@ -93,6 +77,43 @@ pub fn compile(written: source.Catalog) -> Catalog {
   }
 }
 
+fn requirement_names(written: source.Catalog) -> Set<Text> {
+  claim if succeeds { are_names_of(result, written.requirements) }
+
+  var names = Set<Text>()
+  for index, requirement in written.requirements {
+    invariant are_names_of(names, written.requirements[..index])
+
+    if not names.add(requirement.name) { fail Problem.repeated_requirement(requirement.name) }
+  }
+
+  names
+}
+
+fn compile_requirements(
+  written: source.Catalog,
+  edit courses: Map<Text, Course>,
+) -> List<Requirement> {
+  proved require is_numbering(written, courses)
+  claim if succeeds {
+    is_numbering(written, courses)
+      and result.size == written.requirements.size
+      and are_as_written(result, written, courses)
+      and every each in result { have_no_permits(each.courses) }
+  }
+
+  var requirements = List<Requirement>()
+  for index, requirement in written.requirements {
+    invariant is_numbering(written, courses)
+    invariant requirements.size == index and are_as_written(requirements, written, courses)
+    invariant every each in requirements { have_no_permits(each.courses) }
+
+    requirements.push(compile_requirement(requirement, written, edit courses))
+  }
+
+  requirements
+}
+
 fn compile_requirement(
   requirement: source.Requirement,
   written: source.Catalog,
@@ -100,12 +121,15 @@ fn compile_requirement(
 ) -> Requirement {
   proved require is_numbering(written, courses)
   claim is_numbering(written, courses) and keeps_numbers(old courses, courses)
-  claim if succeeds { result.is_as_written(requirement, written, courses) }
+  claim if succeeds {
+    result.is_as_written(requirement, written, courses) and have_no_permits(result.courses)
+  }
 
   var accepted = Map<Course, Listing>()
   codes = expand(requirement.courses, requirement.groups, written)
   for at, code in codes {
     invariant is_numbering(written, courses) and keeps_numbers(old courses, courses)
+    invariant have_no_permits(accepted)
     invariant every course, listing in accepted {
       courses.get(listing.code) == course
         and is_named(written, listing.code, requirement.courses, requirement.groups)
@@ -129,11 +153,79 @@ fn compile_requirement(
   }
 }
 
+fn apply_permit(
+  edit requirements: List<Requirement>,
+  index: Size,
+  written: source.Catalog,
+  names: Set<Text>,
+  courses: Map<Text, Course>,
+) {
+  proved require is_numbering(written, courses), are_names_of(names, written.requirements)
+  proved require are_as_written(requirements, written, courses)
+  proved require every each in requirements { each.has_permits_before(index, written) }
+  claim requirements.size == old requirements.size
+  claim if succeeds { are_as_written(requirements, written, courses) }
+  claim if succeeds {
+    every each in requirements { each.has_permits_before(index + 1, written) }
+  }
+
+  permit = written.double_counting[index]
+  permitted = permitted_courses(permit, written, courses)
+  for at, name in permit.requirements {
+    invariant requirements.size == old requirements.size
+    invariant every position, each in requirements {
+      each.differs_only_in_permits((old requirements)[position])
+    }
+
+    invariant every position, each in requirements {
+      if (any done in permit.requirements[..at] { done == each.name }) {
+        each.has_gained_permit((old requirements)[position], index, permitted)
+      } else {
+        identical(each, (old requirements)[position])
+      }
+    }
+
+    position = names.position(name) else fail Problem.unknown_requirement(name)
+    prove every other, each in requirements { (each.name == name) == (other == position) }
+    requirements[position].grant_permit(index, permitted)
+  }
+
+  prove every position, each in requirements {
+    each.is_as_written(written.requirements[position], written, courses)
+  } by {
+    stays_as_written(
+      (old requirements)[position],
+      each,
+      written.requirements[position],
+      written,
+      courses,
+    )
+  }
+}
+
+// A code that has no number is in no requirement, so it's left out.
+fn permitted_courses(
+  permit: source.Permit,
+  written: source.Catalog,
+  courses: Map<Text, Course>,
+) -> List<Course> {
+  proved require is_numbering(written, courses)
+  claim if succeeds {
+    every code, course in courses {
+      result.has(course) == is_listed(written, code, permit.courses, permit.groups)
+    }
+  }
+
+  expand(permit.courses, permit.groups, written).filter_map(code => courses.get(code))
+}
+
 fn Requirement.grant_permit(edit self, permit: Size, courses: [Course]) {
   claim @differs_only_in_permits(old self)
+  claim if succeeds { @has_gained_permit(old self, permit, courses) }
 
-  for course in courses {
+  for at, course in courses {
     invariant @differs_only_in_permits(old self)
+    invariant @has_gained_permit(old self, permit, courses[..at])
 
     edit listing = @courses.get(course) else continue
 
@@ -206,6 +298,7 @@ pub spec fn Catalog.is_compiled_from(self, written: source.Catalog) -> Bool {
     and (every index, requirement in @requirements {
       requirement.has_terms_of(written.requirements[index], written)
         and @lists_same_courses(requirement, written.requirements[index], written)
+        and requirement.has_permits_before(written.double_counting.size, written)
     })
     and every a: Text {
       every b: Text {
@@ -239,4 +332,14 @@ spec fn Catalog.lists_same_courses(
       (@course_of(code) is some(course) and requirement.courses.has(course))
         == is_listed(written, code, original.courses, original.groups)
     }
+}
+
+// Each course has the permit that covers it here, if one of the first `count` does. So no two do.
+spec fn Requirement.has_permits_before(self, count: Int, written: source.Catalog) -> Bool {
+  every _, listing in @courses {
+    every index: Size {
+      (listing.permit == index)
+        == (index < count and permit_covers(written, index, listing.code, @name))
+    }
+  }
 }

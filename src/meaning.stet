@@ -32,3 +32,10 @@ pub spec fn is_listed(written: Catalog, code: Str, courses: [Name], groups: [Nam
     is_named(written, named, courses, groups) and is_same_course(written, named, code)
   }
 }
+
+// The permit with this index lists the course, and names the requirement.
+pub spec fn permit_covers(written: Catalog, index: Int, code: Str, requirement: Str) -> Bool {
+  written.double_counting.get(index) is some(permit)
+    and is_listed(written, code, permit.courses, permit.groups)
+    and any name in permit.requirements { name == requirement }
+}

@@ -38,3 +38,41 @@ spec fn Requirement.differs_only_in_permits(self, other: Requirement) -> Bool {
       @courses.get(course)?.code == other.courses.get(course)?.code
     }
 }
+
+// These courses have the permit now, and had no other. The rest have what they had.
+spec fn Requirement.has_gained_permit(
+  self,
+  before: Requirement,
+  permit: Size,
+  courses: [Course],
+) -> Bool {
+  every course, listing in @courses {
+    before.courses.get(course) is some(was)
+      and if courses.has(course) {
+        listing.permit == permit and (was.permit is none or was.permit == permit)
+      } else {
+        listing.permit == was.permit
+      }
+  }
+}
+
+spec fn are_names_of(names: Set<Text>, requirements: [source.Requirement]) -> Bool {
+  names.size == requirements.size
+    and every index, requirement in requirements { names.position(requirement.name) == index }
+}
+
+spec fn have_no_permits(listings: Map<Course, Listing>) -> Bool {
+  every _, listing in listings { listing.permit is none }
+}
+
+proof fn stays_as_written(
+  before: Requirement,
+  after: Requirement,
+  original: source.Requirement,
+  written: source.Catalog,
+  courses: Map<Text, Course>,
+) {
+  require before.is_as_written(original, written, courses), after.differs_only_in_permits(before)
+
+  claim after.is_as_written(original, written, courses)
+}
