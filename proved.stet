@@ -1,11 +1,76 @@
 // The rules in SPEC.md. They follow from the claims on `audit`, which say that its report shows an
 // allowed assignment, and that none is larger.
 
+part src/proofs/written
+
 import ./src/audit { Report, audit }
-import ./src/catalog { Catalog }
+import ./src/catalog { Catalog, compile }
+import ./src/meaning {
+  Seat, accepts, allows, fills_every_place, is_listed, is_same_course, may_both_count, seats_in,
+  uses_permit,
+}
 import ./src/numbering { Course }
-import ./src/placement { Placement, is_allowed }
+import ./src/placement { Placement, Ticket, is_allowed, is_candidate }
+import ./src/source
 import ./src/transcript { Attempt, in_standard_order }
+
+// ---- From the catalog as it was written to the report ----
+
+pub proof fn a_report_keeps_the_written_rules(written: source.Catalog, transcript: [Attempt]) {
+  claim if compile(written) returns catalog and audit(catalog, transcript) returns report {
+    any seats: List<Seat> {
+      allows(written, transcript, seats) and is_report_of(report, written, seats)
+    }
+  }
+
+  if compile(written) returns catalog and audit(catalog, transcript) returns report {
+    prove every placements: List<Placement> {
+      if is_allowed(catalog, transcript, placements) and report.shows(catalog, placements) {
+        any seats: List<Seat> {
+          allows(written, transcript, seats) and is_report_of(report, written, seats)
+        }
+      }
+    } by {
+      allowed_alike(written, catalog, transcript, placements, placements.map(each => seat_of(each)))
+      shown_alike(written, catalog, report, placements, placements.map(each => seat_of(each)))
+    }
+  }
+}
+
+// The report gives exactly these seats, and its counts and its verdict follow from them.
+pub spec fn is_report_of(report: Report, written: source.Catalog, seats: [Seat]) -> Bool {
+  report.filled == seats.size
+    and report.is_complete == fills_every_place(written, seats)
+    and report.requirements.size == written.requirements.size
+    and every index, progress in report.requirements {
+      progress.name == written.requirements[index].name
+        and progress.missing == written.requirements[index].places - seats_in(seats, index)
+        and progress.filled_by
+          == seats.filter(seat => seat.requirement == index).map(seat => seat.attempt)
+    }
+}
+
+pub proof fn no_written_way_does_better(
+  written: source.Catalog,
+  transcript: [Attempt],
+  way: List<Seat>,
+) {
+  require allows(written, transcript, way)
+
+  claim if compile(written) returns catalog and audit(catalog, transcript) returns report {
+    report.filled >= way.size and (report.is_complete or not fills_every_place(written, way))
+  }
+
+  if compile(written) returns catalog {
+    spec placements = way.map(seat => placement_of(catalog, seat))
+    allowed_alike(written, catalog, transcript, placements, way)
+    if fills_every_place(written, way) {
+      no_way_to_graduate_is_hidden(catalog, transcript, placements)
+    }
+  }
+}
+
+// ---- Of any compiled catalog ----
 
 // This covers retakes and equivalents too, since it doesn't matter which attempts the two are.
 pub proof fn a_course_fills_two_places_only_by_a_permit(

@@ -2,6 +2,7 @@
 // the code that compiles or audits.
 
 import ./source { Catalog, Name }
+import ./transcript { Attempt }
 
 // Two codes are one course if no way of numbering codes can tell them apart without splitting a
 // list of equivalents. So equivalence goes both ways, and carries through a shared code.
@@ -38,4 +39,58 @@ pub spec fn permit_covers(written: Catalog, index: Int, code: Str, requirement: 
   written.double_counting.get(index) is some(permit)
     and is_listed(written, code, permit.courses, permit.groups)
     and any name in permit.requirements { name == requirement }
+}
+
+// ---- What the catalog allows ----
+
+// An attempt in one of the places of the requirement with that index.
+pub data Seat { attempt: Attempt, requirement: Size }
+
+pub spec fn allows(written: Catalog, transcript: [Attempt], seats: [Seat]) -> Bool {
+  (every seat in seats { transcript.has(seat.attempt) and accepts(written, seat) })
+    and (every second in 0..seats.size {
+      every first in 0..second { may_both_count(written, seats[first], seats[second]) }
+    })
+    and keeps_limit(seats.count(seat => seat.attempt.is_transfer), written.max_transfer_places)
+    and every index, requirement in written.requirements {
+      seats_in(seats, index) <= requirement.places
+        and keeps_limit(
+          seats.count(seat => seat.requirement == index and seat.attempt.is_transfer),
+          requirement.max_transfer_places,
+        )
+    }
+}
+
+pub spec fn accepts(written: Catalog, seat: Seat) -> Bool {
+  requirement = written.requirements.get(seat.requirement) else return false
+  grade = seat.attempt.grade
+  is_listed(written, seat.attempt.course, requirement.courses, requirement.groups)
+    and grade.is_at_least(written.min_grade, written.pass_counts_as)
+    and grade.is_at_least(requirement.min_grade, written.pass_counts_as)
+    and (not seat.attempt.is_transfer
+      or grade.is_at_least(written.min_transfer_grade, written.pass_counts_as))
+}
+
+// Two seats of one course need a permit that covers just one of them, whichever attempts they are.
+pub spec fn may_both_count(written: Catalog, a: Seat, b: Seat) -> Bool {
+  not is_same_course(written, a.attempt.course, b.attempt.course) or any index: Size {
+    uses_permit(written, a, index) != uses_permit(written, b, index)
+  }
+}
+
+pub spec fn uses_permit(written: Catalog, seat: Seat, index: Int) -> Bool {
+  written.requirements.get(seat.requirement) is some(requirement)
+    and permit_covers(written, index, seat.attempt.course, requirement.name)
+}
+
+pub spec fn fills_every_place(written: Catalog, seats: [Seat]) -> Bool {
+  every index, requirement in written.requirements { seats_in(seats, index) == requirement.places }
+}
+
+pub spec fn seats_in(seats: [Seat], requirement: Int) -> Int {
+  seats.count(seat => seat.requirement == requirement)
+}
+
+spec fn keeps_limit(count: Int, limit: u32?) -> Bool {
+  if limit is some(most) { count <= most } else { true }
 }

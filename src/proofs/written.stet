@@ -1,0 +1,144 @@
+part of proved
+
+// A placement is a seat and the ticket that it spends. These lemmas carry facts between the two.
+
+spec fn seat_of(placement: Placement) -> Seat {
+  Seat { attempt: placement.attempt, requirement: placement.requirement }
+}
+
+// The ticket means nothing unless the requirement lists the course.
+spec fn placement_of(catalog: Catalog, seat: Seat) -> Placement {
+  course = catalog.course_of(seat.attempt.course) else 0
+  permit: Size? = if catalog.requirements.get(seat.requirement) is some(requirement)
+      and requirement.courses.get(course) is some(listing) {
+    listing.permit
+  } else {
+    none
+  }
+
+  Placement {
+    attempt: seat.attempt,
+    requirement: seat.requirement,
+    ticket: Ticket { course, permit },
+  }
+}
+
+spec fn are_paired(placements: [Placement], seats: [Seat]) -> Bool {
+  placements.size == seats.size
+    and every at, placement in placements { seat_of(placement) == seats[at] }
+}
+
+proof fn accepted_alike(
+  written: source.Catalog,
+  catalog: Catalog,
+  transcript: [Attempt],
+  seat: Seat,
+) {
+  require catalog.is_compiled_from(written)
+
+  claim is_candidate(catalog, transcript, placement_of(catalog, seat))
+    == (transcript.has(seat.attempt) and accepts(written, seat))
+}
+
+proof fn ticket_is_as_written(written: source.Catalog, catalog: Catalog, seat: Seat) {
+  require catalog.is_compiled_from(written), accepts(written, seat)
+
+  spec ticket = placement_of(catalog, seat).ticket
+  claim catalog.course_of(seat.attempt.course) == ticket.course
+  claim every index: Size {
+    (ticket.permit == index) == uses_permit(written, seat, index)
+  }
+}
+
+proof fn clash_alike(written: source.Catalog, catalog: Catalog, a: Seat, b: Seat) {
+  require catalog.is_compiled_from(written), accepts(written, a), accepts(written, b)
+
+  claim may_both_count(written, a, b)
+    == (placement_of(catalog, a).ticket != placement_of(catalog, b).ticket)
+
+  ticket_is_as_written(written, catalog, a)
+  ticket_is_as_written(written, catalog, b)
+}
+
+proof fn counted_alike(placements: [Placement], seats: [Seat], index: Int) {
+  require are_paired(placements, seats)
+
+  claim filled_in(placements, index) == seats_in(seats, index)
+  claim placements.count(each => each.attempt.is_transfer)
+    == seats.count(seat => seat.attempt.is_transfer)
+  claim placements.count(each => each.requirement == index and each.attempt.is_transfer)
+    == seats.count(seat => seat.requirement == index and seat.attempt.is_transfer)
+  claim placements.filter(each => each.requirement == index).map(each => each.attempt)
+    == seats.filter(seat => seat.requirement == index).map(seat => seat.attempt)
+
+  if seats.size > 0 {
+    counted_alike(placements[..seats.size - 1], seats[..seats.size - 1], index)
+  }
+}
+
+proof fn allowed_alike(
+  written: source.Catalog,
+  catalog: Catalog,
+  transcript: [Attempt],
+  placements: [Placement],
+  seats: [Seat],
+) {
+  require catalog.is_compiled_from(written), placements.size == seats.size
+  require every at, seat in seats { placements[at] == placement_of(catalog, seat) }
+
+  claim is_allowed(catalog, transcript, placements) == allows(written, transcript, seats)
+  claim every index in 0..written.requirements.size {
+    filled_in(placements, index) == seats_in(seats, index)
+  } by {
+    counted_alike(placements, seats, index)
+  }
+
+  prove every at, seat in seats {
+    is_candidate(catalog, transcript, placements[at])
+      == (transcript.has(seat.attempt) and accepts(written, seat))
+  } by {
+    accepted_alike(written, catalog, transcript, seat)
+  }
+
+  prove every second in 0..seats.size {
+    every first in 0..second {
+      if accepts(written, seats[first]) and accepts(written, seats[second]) {
+        may_both_count(written, seats[first], seats[second])
+          == (placements[first].ticket != placements[second].ticket)
+      }
+    }
+  } by {
+    clash_alike(written, catalog, seats[first], seats[second])
+  }
+
+  counted_alike(placements, seats, 0)
+  prove every index in 0..written.requirements.size {
+    filled_in(placements, index) == seats_in(seats, index)
+      and placements.count(each => each.requirement == index and each.attempt.is_transfer)
+        == seats.count(seat => seat.requirement == index and seat.attempt.is_transfer)
+  } by {
+    counted_alike(placements, seats, index)
+  }
+}
+
+proof fn shown_alike(
+  written: source.Catalog,
+  catalog: Catalog,
+  report: Report,
+  placements: [Placement],
+  seats: List<Seat>,
+) {
+  require catalog.is_compiled_from(written),
+    are_paired(placements, seats),
+    report.shows(catalog, placements)
+
+  claim is_report_of(report, written, seats)
+
+  prove every index, progress in report.requirements {
+    filled_in(placements, index) == seats_in(seats, index)
+      and progress.filled_by
+        == seats.filter(seat => seat.requirement == index).map(seat => seat.attempt)
+  } by {
+    counted_alike(placements, seats, index)
+  }
+}
