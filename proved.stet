@@ -70,6 +70,26 @@ pub proof fn no_written_way_does_better(
   }
 }
 
+// The harm to rule out, whatever `allows` says of pairs: however often a course is retaken, under
+// whichever codes, it fills one place and at most one more for each permit that lists it.
+pub proof fn a_course_never_outruns_its_permits(
+  written: source.Catalog,
+  transcript: [Attempt],
+  seats: List<Seat>,
+  code: Text,
+) {
+  require allows(written, transcript, seats)
+
+  claim if compile(written) returns _ {
+    seats.count(seat => is_same_course(written, code, seat.attempt.course))
+      <= 1 + written.double_counting.count(
+        permit => is_listed(written, code, permit.courses, permit.groups)
+      )
+  }
+
+  if compile(written) returns catalog { within_permits(written, catalog, transcript, seats, code) }
+}
+
 // ---- Of any compiled catalog ----
 
 // This covers retakes and equivalents too, since it doesn't matter which attempts the two are.

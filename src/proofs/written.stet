@@ -142,3 +142,46 @@ proof fn shown_alike(
     counted_alike(placements, seats, index)
   }
 }
+
+proof fn within_permits(
+  written: source.Catalog,
+  catalog: Catalog,
+  transcript: [Attempt],
+  seats: List<Seat>,
+  code: Text,
+) {
+  require catalog.is_compiled_from(written), allows(written, transcript, seats)
+
+  spec permits = permits_listing(written, code, written.double_counting)
+  claim seats.count(seat => is_same_course(written, code, seat.attempt.course)) <= 1 + permits.size
+
+  spec placements = seats.map(seat => placement_of(catalog, seat))
+  allowed_alike(written, catalog, transcript, placements, seats)
+  prove every seat in seats {
+    catalog.course_of(seat.attempt.course) is not none
+      and is_same_course(written, code, seat.attempt.course)
+        == (catalog.course_of(seat.attempt.course) == catalog.course_of(code))
+  } by {
+    ticket_is_as_written(written, catalog, seat)
+  }
+
+  if catalog.course_of(code) is some(course) {
+    each_permit_gives_one_more_place(catalog, transcript, placements, course, permits)
+  }
+}
+
+spec fn permits_listing(written: source.Catalog, code: Text, permits: [source.Permit]) -> [Int] {
+  claim result.size
+    == permits.count(permit => is_listed(written, code, permit.courses, permit.groups))
+  claim every index, permit in permits {
+    if is_listed(written, code, permit.courses, permit.groups) { result.has(index) }
+  }
+
+  last = permits.last() else return []
+  earlier = permits_listing(written, code, permits[..permits.size - 1])
+  if is_listed(written, code, last.courses, last.groups) {
+    earlier + [permits.size - 1]
+  } else {
+    earlier
+  }
+}
