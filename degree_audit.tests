@@ -20,6 +20,28 @@ test "a refusal says what's wrong" {
   }
 }
 
+test "by default the lowest passing grades count, and transfers have no limit" {
+  degree = degree_with(`{"name": "Core", "places": 3, "courses": ["X", "Y", "Z"]}`)
+  report = degree.audit(`
+    [
+      {"course": "X", "grade": "D-", "is_transfer": true},
+      {"course": "Y", "grade": "P", "is_transfer": true},
+      {"course": "Z", "grade": "A", "is_transfer": true}
+    ]
+    `)
+  expect json.parse(report).at("is_complete").bool()
+}
+
+test "by default a P is worth only a D-" {
+  degree = degree_with(`{"name": "Core", "places": 1, "courses": ["X"], "min_grade": "D"}`)
+  expect not json.parse(degree.audit(`[{"course": "X", "grade": "P"}]`)).at("is_complete").bool()
+}
+
+test "one unknown grade refuses a transcript that's otherwise complete" {
+  transcript = `[{"course": "CS1", "grade": "A"}, {"course": "ART1", "grade": "a"}]`
+  expect degree_with(core).audit(transcript) fails Invalid { .. }
+}
+
 test "a misspelled limit is refused" {
   expect degree_with(
     `{"name": "Core", "places": 1, "courses": ["CS1"], "max_transfer": 0}`

@@ -54,6 +54,29 @@ func TestEveryFieldCrosses(t *testing.T) {
 	}
 }
 
+func TestEveryReasonCrosses(t *testing.T) {
+	degree := mustCompile(t, []byte(`{
+		"degree": "BS", "year": 2026, "max_transfer_places": 0,
+		"requirements": [
+			{"name": "Full", "places": 1, "courses": ["X", "Y"]},
+			{"name": "Empty", "places": 1, "courses": ["Z"], "min_grade": "B"}
+		]
+	}`))
+	for _, want := range []Unused{
+		{Attempt{Course: "Z", Grade: "F"}, NotPassed},
+		{Attempt{Course: "ART1", Grade: "A"}, NotInDegree},
+		{Attempt{Course: "X", Grade: "B"}, Repeated},
+		{Attempt{Course: "Z", Grade: "C"}, GradeTooLow},
+		{Attempt{Course: "Z", Grade: "A", IsTransfer: true}, TransferLimit},
+		{Attempt{Course: "Y", Grade: "A", IsTransfer: true}, NotNeeded},
+	} {
+		got := mustAudit(t, degree, []Attempt{{Course: "X", Grade: "A"}, want.Attempt}).Unused
+		if len(got) != 1 || got[0] != want {
+			t.Errorf("got %+v, want %+v", got, want)
+		}
+	}
+}
+
 func TestNilTranscriptIsEmpty(t *testing.T) {
 	if report := mustAudit(t, mustCompile(t, []byte(smallCatalog)), nil); report.Missing != 2 {
 		t.Errorf("got %+v", report)

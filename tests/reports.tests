@@ -1,7 +1,9 @@
 // Compares what a report says beside its assignment with the catalog as it was written.
 
+import json
 import random
-import /src/audit { Report, audit }
+import /degree_audit { Degree }
+import /src/audit { Report, audit, check_attainable }
 import /src/source { Catalog }
 import /src/transcript { Attempt }
 import /src/unused { Reason }
@@ -34,6 +36,15 @@ test "a suggestion has its course's first code, and is a retake if any equivalen
     expect listed.first_where(code => equivalents.has(code)) == suggestion.course
     expect suggestion.is_retake == has_course(written, transcript, suggestion.course)
   }
+}
+
+test "the calls that Go makes give the same report, in JSON" {
+  var rng = random.new(each(0..500))
+  Sample { written, catalog, transcript } = sample(edit rng)
+  check_attainable(catalog) catch _ { return }  // refusals.tests covers these.
+
+  report_json = Degree.compile(json.encode(written)).audit(json.encode(transcript))
+  expect json.decode_strict<Report>(report_json) == audit(catalog, transcript)
 }
 
 test "an unused attempt has the first reason that's true of it" {
