@@ -213,7 +213,7 @@ proof fn no_shortfall(a: [Placement], b: [Placement], count: Int) {
 
   if count > 0 {
     no_shortfall(a, b, count - 1)
-    split_off_last(a, count)
+    split_off_last(a, count)  // A total is the earlier requirements' places and the last one's.
     split_off_last(b, count)  // Both totals split in the same way.
   }
 }

@@ -81,9 +81,7 @@ fn requirement_names(written: source.Catalog) -> Set<Text> {
   claim if succeeds { are_names_of(result, written.requirements) }
 
   var names = Set<Text>()
-  for index, requirement in written.requirements {
-    invariant are_names_of(names, written.requirements[..index])
-
+  for requirement in written.requirements {
     if not names.add(requirement.name) { fail Problem.repeated_requirement(requirement.name) }
   }
 
@@ -104,9 +102,7 @@ fn compile_requirements(
 
   var requirements = List<Requirement>()
   for index, requirement in written.requirements {
-    invariant is_numbering(written, courses)
     invariant requirements.size == index and are_as_written(requirements, written, courses)
-    invariant every each in requirements { have_no_permits(each.courses) }
 
     requirements.push(compile_requirement(requirement, written, edit courses))
   }
@@ -129,7 +125,6 @@ fn compile_requirement(
   codes = expand(requirement.courses, requirement.groups, written)
   for at, code in codes {
     invariant is_numbering(written, courses) and keeps_numbers(old courses, courses)
-    invariant have_no_permits(accepted)
     invariant every course, listing in accepted {
       courses.get(listing.code) == course
         and is_named(written, listing.code, requirement.courses, requirement.groups)
@@ -172,11 +167,6 @@ fn apply_permit(
   permit = written.double_counting[index]
   permitted = permitted_courses(permit, written, courses)
   for at, name in permit.requirements {
-    invariant requirements.size == old requirements.size
-    invariant every position, each in requirements {
-      each.differs_only_in_permits((old requirements)[position])
-    }
-
     invariant every position, each in requirements {
       if (any done in permit.requirements[..at] { done == each.name }) {
         each.has_gained_permit((old requirements)[position], index, permitted)
@@ -250,11 +240,7 @@ fn expand(
   }
 
   var expanded = copy codes
-  for at, name in groups {
-    invariant every code: Text {
-      (any each in expanded { each == code }) == is_named(written, code, codes, groups[..at])
-    }
-
+  for name in groups {
     expanded.extend(written.groups.get(name) else fail Problem.unknown_group(name))
   }
 

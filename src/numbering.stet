@@ -28,13 +28,9 @@ pub fn number_equivalents(written: source.Catalog) -> Map<Text, Course> {
 
   var classes = Classes { numbers: Map(), sets: UnionFind.new() }
   for index, codes in written.equivalents {
-    invariant classes.joins_only_equivalents(written)
-    invariant every earlier in written.equivalents[..index] { classes.joins_all(earlier) }
-
-    for at, code in codes {
+    for code in codes {
       invariant classes.joins_only_equivalents(written)
       invariant every earlier in written.equivalents[..index] { classes.joins_all(earlier) }
-      invariant classes.joins_all(codes[..at])
 
       prove is_same_course(written, codes[0], code)
       classes.join(codes[0], code)

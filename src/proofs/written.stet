@@ -161,8 +161,6 @@ proof fn within_permits(
     catalog.course_of(seat.attempt.course) is not none
       and is_same_course(written, code, seat.attempt.course)
         == (catalog.course_of(seat.attempt.course) == catalog.course_of(code))
-  } by {
-    ticket_is_as_written(written, catalog, seat)
   }
 
   if catalog.course_of(code) is some(course) {
