@@ -25,11 +25,15 @@
 - A transfer with one of the university's own codes is that course. Give another school's codes a
   prefix, and list them as equivalents.
 - Equivalence goes both ways, and carries through a shared code.
-- A transcript with an unknown grade is refused as a whole.
+- A transcript with an unknown grade or field is refused as a whole.
 - A course in progress doesn't count, and may be suggested as a retake.
 - Among assignments that fill as many places, the audit uses the fewest transfers, and then favors
   the requirements with the fewest courses to spare. Other ties are settled the same way every time.
 - Suggestions are courses taken at the university, under the code that a requirement first lists.
+- Of a course's attempts at home, or of those transferred, a place shows the one with the best letter.
 - A catalog is refused if it has no requirements, two of one name, an unknown field, group or
-  requirement, or two permits for the same course in the same requirement, or if nobody could
-  complete it.
+  requirement, a repeated field or group, a blank name or code, a value that's out of range, or two
+  permits for the same course in a requirement that lists it, or if nobody could complete it.
+- A permit does nothing for a course in a requirement that doesn't list it, and that isn't an error.
+- A permit's requirements share its one extra place. So to count a course in both Core and Writing,
+  a permit names just one of them. Naming both lets it count in either, and isn't refused.

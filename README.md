@@ -76,26 +76,44 @@ requirement's `Choices`.
 
 ## How sure it is
 
-**Checked on every audit,** by checks that are proved sound:
-- Every place is filled by an attempt on the transcript that the requirement accepts. No requirement
+[src/meaning.stet](src/meaning.stet) says what a catalog allows as it was written, and calls none of
+the code that compiles or audits. [proved.stet](proved.stet) has the main claims.
+
+**Proved** of every catalog that compiles:
+- Two codes are one course exactly when its lists of equivalents link them.
+- Each requirement keeps its places, its transfer limit, and exactly its courses and its groups'.
+  The degree keeps its transfer limit.
+- A course has a permit in a requirement exactly when that permit lists both.
+- A requirement accepts an attempt exactly when it lists the course, and the grade meets its minimum,
+  the degree's and, for a transfer, the transfer minimum. A failed, withdrawn or unfinished attempt
+  is never accepted.
+
+**Checked on every audit,** by checks that are proved to mean this of the written catalog:
+- Every filled place has an attempt on the transcript that the requirement accepts. No requirement
   is overfilled, and no transfer limit is passed.
-- No course fills two places without a permit, or two places of one requirement. Retakes and
-  equivalents are one course.
+- A course fills at most one place, and one more for each permit that lists it, among that permit's
+  requirements. It never fills two places of one requirement. Retakes and equivalents are one course.
 - No allowed assignment fills more places.
 
 The flow search isn't proved. If its answer failed a check, `Audit` would return an error and no
 report. That this never happens is only tested.
 
-**Proved** of every report that's given ([proved.stet](proved.stet), and `audit` in
-[src/audit.stet](src/audit.stet)):
+**Proved** of every report that's given:
 - It shows the assignment that was checked, and says "complete" exactly when no place is missing.
-- If there's any allowed way to fill every place, it says "complete".
+- If the written catalog allows any way to fill every place, it says "complete".
 - Adding attempts never reduces the number of places filled.
 - The order of the transcript changes nothing in it.
-- A failed, withdrawn or unfinished attempt never counts.
 
-**Only tested.** All of that is about the compiled catalog. Compiling its groups, equivalents, limits
-and permits, and deciding whether a requirement accepts an attempt, are tested against a separate
-model that tries every assignment, on 3,000 generated cases. The helpful courses are tested by adding
-each course at each grade and auditing again. The choices, the reasons for unused attempts, JSON and
-the Go package are tested by examples.
+The proofs begin after the JSON is read, and end before the report is written as JSON. They rely on
+the claims of Stet's own libraries. They don't say that a good catalog is accepted.
+
+**Only tested:**
+
+| What | How |
+|-|-|
+| A catalog is refused exactly when NOTES.md says, for a mistake that it has | Against a separate model, on 2,000 generated catalogs. Unknown or repeated fields, and values out of range, by examples |
+| An audit gives a report, and settles ties by transfers and then by courses to spare | Against a model that tries every assignment, on 6,000 generated cases |
+| The choices, a suggestion's code, `is_retake`, and the reasons for unused attempts | Against that model, on 2,000 cases |
+| The helpful courses are exactly those that would fill another place | By adding each course and auditing again, on 1,000 small cases and 100 crowded ones |
+| JSON, including the grades' marks and the defaults | By examples, and by passing generated cases through it |
+| The Go package, audits that run at once, and a degree of 420 places | By examples |

@@ -1,5 +1,5 @@
-// The rules in SPEC.md. They follow from the claims on `audit`, which say that its report shows an
-// allowed assignment, and that none is larger.
+// The rules in SPEC.md. They follow from the claim on `compile`, that it keeps a catalog's meaning,
+// and those on `audit`, that its report shows an allowed assignment and that none is larger.
 
 part src/proofs/written
 
