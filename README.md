@@ -83,7 +83,7 @@ the code that compiles or audits. [proved.stet](proved.stet) has the main claims
 - Two codes are one course exactly when its lists of equivalents link them.
 - Each requirement keeps its places, its transfer limit, and exactly its courses and its groups'.
   The degree keeps its transfer limit.
-- A course has a permit in a requirement exactly when that permit lists both.
+- A requirement's course has a permit there exactly when that permit lists them both.
 - A requirement accepts an attempt exactly when it lists the course, and the grade meets its minimum,
   the degree's and, for a transfer, the transfer minimum. A failed, withdrawn or unfinished attempt
   is never accepted.
