@@ -1,9 +1,15 @@
 package main
 
-import "fmt"
+import (
+	"fmt"
+	"os"
+	"path/filepath"
+	"testing"
+)
+
+const examples = "../../examples/"
 
 func Example() {
-	const examples = "../../examples/"
 	if err := run(examples+"transcript.json", examples+"cs-2026.json", examples+"cs-2024.json"); err != nil {
 		fmt.Println(err)
 	}
@@ -30,4 +36,20 @@ func Example() {
 	//   Humanities: CC:ART1 (B+, transfer), PHIL220 (P)
 	//   Writing: CC:WRIT1 (B, transfer), PHIL220 (P)
 	//   - unused: CS201 (F), not passed
+}
+
+// runOn audits a transcript file that has this text.
+func runOn(t *testing.T, transcriptJSON string) error {
+	t.Helper()
+	path := filepath.Join(t.TempDir(), "transcript.json")
+	if err := os.WriteFile(path, []byte(transcriptJSON), 0o600); err != nil {
+		t.Fatal(err)
+	}
+	return run(path, examples+"cs-2026.json")
+}
+
+func TestTwoAttemptsRunTogetherAreRefused(t *testing.T) {
+	if runOn(t, `[{"course": "CS101", "grade": "A", "course": "CS201", "grade": "B"}]`) == nil {
+		t.Error("a report was printed without CS101")
+	}
 }
