@@ -4,6 +4,8 @@ import (
 	"fmt"
 	"os"
 	"path/filepath"
+	"slices"
+	"strings"
 	"testing"
 )
 
@@ -51,5 +53,41 @@ func runOn(t *testing.T, transcriptJSON string) error {
 func TestTwoAttemptsRunTogetherAreRefused(t *testing.T) {
 	if runOn(t, `[{"course": "CS101", "grade": "A", "course": "CS201", "grade": "B"}]`) == nil {
 		t.Error("a report was printed without CS101")
+	}
+}
+
+// Each field of an attempt is damaged in each way that would leave a reader to guess.
+func TestNothingInATranscriptIsGuessed(t *testing.T) {
+	fields := []string{`"course": "CS101"`, `"grade": "A"`, `"is_transfer": true`, `"term": "Fall"`}
+	const requiredCount = 2
+	transcriptOf := func(fields []string) string { return "[{" + strings.Join(fields, ", ") + "}]" }
+
+	good := transcriptOf(fields)
+	if err := runOn(t, good); err != nil {
+		t.Fatal(err)
+	}
+
+	damaged := []string{"", "null", "[null]", good + good}
+	for index, field := range fields {
+		name, value, _ := strings.Cut(field, ": ")
+		replacements := [][]string{
+			{field, field},
+			{field, strings.ToUpper(name) + ": " + value},
+			{`"x` + field[1:]},
+			{name + ": null"},
+			{name + ": 1"},
+			{name + ": \"\xff\""},
+		}
+		if index < requiredCount {
+			replacements = append(replacements, nil)
+		}
+		for _, replacement := range replacements {
+			damaged = append(damaged, transcriptOf(slices.Concat(fields[:index], replacement, fields[index+1:])))
+		}
+	}
+	for _, transcript := range damaged {
+		if runOn(t, transcript) == nil {
+			t.Errorf("a report was printed for %#q", transcript)
+		}
 	}
 }
