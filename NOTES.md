@@ -25,7 +25,8 @@
 - A transfer with one of the university's own codes is that course. Give another school's codes a
   prefix, and list them as equivalents.
 - Equivalence goes both ways, and carries through a shared code.
-- A transcript with an unknown grade or field is refused as a whole.
+- A transcript is refused as a whole if it has an unknown grade or, in JSON, a field that's unknown,
+  repeated or null, or an attempt without a course or a grade.
 - A course in progress doesn't count, and may be suggested as a retake.
 - Among assignments that fill as many places, the audit uses the fewest transfers, and then favors
   the requirements with the fewest courses to spare. Other ties are settled the same way every time.

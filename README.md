@@ -52,7 +52,8 @@ fmt.Println(report.IsComplete, report.Missing, report.Helpful[0].Course) // fals
 ```
 
 Compile each catalog year once, and share it between goroutines. The library stores nothing, so the
-records service chooses the student's year and passes the whole transcript.
+records service chooses the student's year and passes the whole transcript. If that's in JSON, give
+it to `AuditJSON` as it is, since Go's own reader would guess at a repeated or null field.
 [go/report.go](go/report.go) describes the report. A 42-place degree takes under 10 ms to audit.
 
 `Helpful` lists the courses that would each fill another place by themselves. It can be empty while

@@ -63,7 +63,12 @@ func (d *Degree) Audit(transcript []Attempt) (*Report, error) {
 	if err != nil {
 		return nil, err
 	}
+	return d.AuditJSON(transcriptJSON)
+}
 
+// AuditJSON is Audit for a list of attempts that's written in JSON. It refuses a field that's
+// unknown, repeated or null, and a missing course or grade, where encoding/json would guess.
+func (d *Degree) AuditJSON(transcriptJSON []byte) (*Report, error) {
 	d.mutex.RLock()
 	defer d.mutex.RUnlock()
 	if d.heap == nil {
@@ -74,7 +79,7 @@ func (d *Degree) Audit(transcript []Attempt) (*Report, error) {
 	heap := newHeap()
 	defer freeHeap(heap)
 	var result C.degree_audit_TextOrInvalid
-	err = call(func() C.degree_audit_TryStatus {
+	err := call(func() C.degree_audit_TryStatus {
 		return C.degree_audit_try_Degree_audit(heap, &d.handle, borrow(transcriptJSON), &result)
 	})
 	if err != nil {

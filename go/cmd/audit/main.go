@@ -4,8 +4,6 @@
 package main
 
 import (
-	"bytes"
-	"encoding/json"
 	"fmt"
 	"os"
 	"strings"
@@ -25,38 +23,26 @@ func main() {
 }
 
 func run(transcriptPath string, catalogPaths ...string) error {
-	transcript, err := readTranscript(transcriptPath)
+	transcript, err := os.ReadFile(transcriptPath)
 	if err != nil {
 		return err
 	}
 	for _, path := range catalogPaths {
-		report, err := audit(path, transcript)
+		degree, err := compile(path)
 		if err != nil {
 			return err
+		}
+		report, err := degree.AuditJSON(transcript)
+		degree.Close()
+		if err != nil {
+			return fmt.Errorf("%s: %w", transcriptPath, err)
 		}
 		printReport(report)
 	}
 	return nil
 }
 
-func readTranscript(path string) ([]degreeaudit.Attempt, error) {
-	data, err := os.ReadFile(path)
-	if err != nil {
-		return nil, err
-	}
-	decoder := json.NewDecoder(bytes.NewReader(data))
-	decoder.DisallowUnknownFields() // A misspelled is_transfer would dodge the transfer limits.
-	var transcript []degreeaudit.Attempt
-	if err := decoder.Decode(&transcript); err != nil {
-		return nil, fmt.Errorf("%s: %w", path, err)
-	}
-	if len(bytes.TrimSpace(data[decoder.InputOffset():])) > 0 {
-		return nil, fmt.Errorf("%s: there is more after the list of attempts", path)
-	}
-	return transcript, nil
-}
-
-func audit(catalogPath string, transcript []degreeaudit.Attempt) (*degreeaudit.Report, error) {
+func compile(catalogPath string) (*degreeaudit.Degree, error) {
 	catalog, err := os.ReadFile(catalogPath)
 	if err != nil {
 		return nil, err
@@ -65,8 +51,7 @@ func audit(catalogPath string, transcript []degreeaudit.Attempt) (*degreeaudit.R
 	if err != nil {
 		return nil, fmt.Errorf("%s: %w", catalogPath, err)
 	}
-	defer degree.Close()
-	return degree.Audit(transcript)
+	return degree, nil
 }
 
 func printReport(report *degreeaudit.Report) {
