@@ -91,3 +91,17 @@ func TestNothingInATranscriptIsGuessed(t *testing.T) {
 		}
 	}
 }
+
+func TestAReportThatCannotBeWrittenIsAnError(t *testing.T) {
+	readOnly, err := os.Open(os.DevNull)
+	if err != nil {
+		t.Fatal(err)
+	}
+	defer readOnly.Close()
+	defer func(stdout *os.File) { os.Stdout = stdout }(os.Stdout)
+	os.Stdout = readOnly
+
+	if run(examples+"transcript.json", examples+"cs-2026.json") == nil {
+		t.Error("the report was lost without an error")
+	}
+}
