@@ -4,6 +4,7 @@
 package main
 
 import (
+	"bufio"
 	"fmt"
 	"os"
 	"strings"
@@ -37,7 +38,9 @@ func run(transcriptPath string, catalogPaths ...string) error {
 		if err != nil {
 			return fmt.Errorf("%s: %w", transcriptPath, err)
 		}
-		printReport(report)
+		if err := printReport(report); err != nil {
+			return err
+		}
 	}
 	return nil
 }
@@ -54,12 +57,13 @@ func compile(catalogPath string) (*degreeaudit.Degree, error) {
 	return degree, nil
 }
 
-func printReport(report *degreeaudit.Report) {
+func printReport(report *degreeaudit.Report) error {
+	out := bufio.NewWriter(os.Stdout) // It keeps the first error for Flush to return.
 	verdict := "not complete"
 	if report.IsComplete {
 		verdict = "complete"
 	}
-	fmt.Printf("%s %d: %s, %d of %d places filled\n",
+	fmt.Fprintf(out, "%s %d: %s, %d of %d places filled\n",
 		report.Degree, report.Year, verdict, report.Filled, report.Filled+report.Missing)
 
 	for _, progress := range report.Requirements {
@@ -71,19 +75,20 @@ func printReport(report *degreeaudit.Report) {
 			choices := strings.Join(progress.Choices, " ")
 			parts = append(parts, fmt.Sprintf("needs %d more of %s", progress.Missing, choices))
 		}
-		fmt.Printf("  %s: %s\n", progress.Name, strings.Join(parts, ", "))
+		fmt.Fprintf(out, "  %s: %s\n", progress.Name, strings.Join(parts, ", "))
 	}
 	for _, unused := range report.Unused {
 		reason := strings.ReplaceAll(string(unused.Reason), "_", " ")
-		fmt.Printf("  - unused: %s, %s\n", describe(unused.Attempt), reason)
+		fmt.Fprintf(out, "  - unused: %s, %s\n", describe(unused.Attempt), reason)
 	}
 	for _, suggestion := range report.Helpful {
 		verb := "take"
 		if suggestion.IsRetake {
 			verb = "retake"
 		}
-		fmt.Printf("  + would help: %s %s, with %s or better\n", verb, suggestion.Course, suggestion.MinGrade)
+		fmt.Fprintf(out, "  + would help: %s %s, with %s or better\n", verb, suggestion.Course, suggestion.MinGrade)
 	}
+	return out.Flush()
 }
 
 func describe(attempt degreeaudit.Attempt) string {
