@@ -2,10 +2,12 @@ package degreeaudit
 
 import (
 	"encoding/json"
+	"errors"
 	"fmt"
 	"math/rand"
 	"slices"
 	"testing"
+	"time"
 )
 
 // largeCase makes a degree whose requirements each have 3 places and 40 courses, many of them
@@ -69,6 +71,60 @@ func TestThousandsOfRetakesCountOnce(t *testing.T) {
 	}
 	if got := mustAudit(t, degree, transcript).Filled; got != want {
 		t.Errorf("got %d places, want %d", got, want)
+	}
+}
+
+// openCatalog makes a degree whose electives are any of this many courses. If it has a mistake,
+// that's a second requirement for a course that the core needs, so nobody could complete it.
+func openCatalog(t testing.TB, courseCount int, hasMistake bool) []byte {
+	var courses []string
+	for index := range courseCount {
+		courses = append(courses, fmt.Sprint("C", index))
+	}
+	requirements := []map[string]any{
+		{"name": "Core", "places": 10, "courses": courses[:10]},
+		{"name": "Upper", "places": 12, "courses": courses[courseCount/2:], "min_grade": "C"},
+		{"name": "Electives", "places": 20, "courses": courses},
+	}
+	if hasMistake {
+		requirements = append(requirements, map[string]any{"name": "Capstone", "places": 1, "courses": courses[:1]})
+	}
+	catalog, err := json.Marshal(map[string]any{"degree": "BS", "year": 2026, "requirements": requirements})
+	if err != nil {
+		t.Fatal(err)
+	}
+	return catalog
+}
+
+// timeOf takes the best of several runs, since a busy machine only ever adds time.
+func timeOf(work func()) time.Duration {
+	var times []time.Duration
+	for range 5 {
+		start := time.Now()
+		work()
+		times = append(times, time.Since(start))
+	}
+	return slices.Min(times)
+}
+
+func timeToAccept(t testing.TB, courseCount int) time.Duration {
+	catalog := openCatalog(t, courseCount, false)
+	return timeOf(func() { mustCompile(t, catalog) })
+}
+
+func timeToRefuse(t testing.TB, courseCount int) time.Duration {
+	catalog := openCatalog(t, courseCount, true)
+	return timeOf(func() {
+		if _, err := Compile(catalog); !errors.Is(err, ErrInvalidCatalog) {
+			t.Fatalf("got %v", err)
+		}
+	})
+}
+
+func TestRefusingACatalogIsAboutAsQuickAsAcceptingIt(t *testing.T) {
+	accept, refuse := timeToAccept(t, 20_000), timeToRefuse(t, 20_000)
+	if refuse > 10*accept {
+		t.Errorf("accepting took %v, and refusing %v", accept, refuse)
 	}
 }
 
