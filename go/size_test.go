@@ -121,10 +121,31 @@ func timeToRefuse(t testing.TB, courseCount int) time.Duration {
 	})
 }
 
+func timeToAudit(t testing.TB, courseCount int) time.Duration {
+	degree := mustCompile(t, openCatalog(t, courseCount, false))
+	var transcript []Attempt
+	for index := range 30 {
+		transcript = append(transcript, Attempt{Course: fmt.Sprint("C", index*courseCount/30), Grade: "B"})
+	}
+	return timeOf(func() { mustAudit(t, degree, transcript) })
+}
+
 func TestRefusingACatalogIsAboutAsQuickAsAcceptingIt(t *testing.T) {
 	accept, refuse := timeToAccept(t, 20_000), timeToRefuse(t, 20_000)
 	if refuse > 10*accept {
 		t.Errorf("accepting took %v, and refusing %v", accept, refuse)
+	}
+}
+
+// With 64 times the courses, a call should take some 64 times as long, and not 64 squared.
+func TestTimeGrowsInStepWithTheCourses(t *testing.T) {
+	for name, timeFor := range map[string]func(testing.TB, int) time.Duration{
+		"accepting": timeToAccept, "refusing": timeToRefuse, "auditing": timeToAudit,
+	} {
+		small, large := timeFor(t, 400), timeFor(t, 64*400)
+		if large > 10*64*small {
+			t.Errorf("%s went from %v to %v", name, small, large)
+		}
 	}
 }
 
