@@ -111,8 +111,12 @@ pub fn check_attainable(catalog: Catalog) {
     for _, listing in requirement.courses { codes.add(listing.code) }
   }
 
-  report = audit(catalog, codes.map(course => Attempt { course, grade: :a_plus }))
-  if report.requirements.first_where(each => each.missing > 0) is some(short) {
-    fail Problem.too_few_courses(short.name)
+  // A whole report would also try each course against this transcript, in quadratic time.
+  attempts = in_standard_order(codes.map(course => Attempt { course, grade: :a_plus }))
+  placements = best_assignment(catalog, attempts)
+  for index, requirement in catalog.requirements {
+    if placements.count(each => each.requirement == index) < requirement.places {
+      fail Problem.too_few_courses(requirement.name)
+    }
   }
 }
