@@ -73,3 +73,8 @@ test "a catalog that nobody could complete is refused" {
     core + `, {"name": "More", "places": 2, "courses": ["CS1", "CS2"]}`
   ) fails Invalid { .. }
 }
+
+test "a group whose name was left blank is refused" {
+  start = `{"degree": "BS", "year": 2026, "requirements": [` + core + `], `
+  expect Degree.compile(start + `"groups": {"": ["CS2"]}}`) fails Invalid { .. }
+}
