@@ -25,6 +25,20 @@ test "a catalog is refused if it has a mistake, and otherwise someone can comple
   expect json.parse(degree.audit("[{everything}]")).at("is_complete").bool()
 }
 
+test "no text in a catalog may be blank, wherever it is" {
+  var rng = random.new(each(0..200))
+  catalog_json = json.encode(any_catalog(edit rng))
+  _ = Degree.compile(catalog_json) catch _ { return }
+
+  // None of these catalogs has a quote inside a text, so every other part is one.
+  parts: List<Text> = catalog_json.split('"').map(part => copy part)
+  for index in 1..parts.size by 2 {
+    var blanked = copy parts
+    blanked[index] = ["", " "][rng.below(2)]
+    expect Degree.compile(blanked.join(`"`)) fails _
+  }
+}
+
 // Permits overlap and courses run short by chance. These are the mistakes that chance never makes.
 fn add_mistake(edit written: Catalog, edit rng: Rng) {
   index = rng.below(written.requirements.size)
