@@ -14,7 +14,7 @@ pub data Catalog {
   min_transfer_grade: Letter = :d_minus,
   pass_counts_as: Letter = :d_minus,
   max_transfer_places: u32?,
-  groups: Map<Text, List<Name>> = Map(),
+  groups: Map<Name, List<Name>> = Map(),
   // Each list has codes that stand for one course. Lists that have a code in common are joined.
   equivalents: List<List<Name>> = [],
   requirements: List<Requirement>,
