@@ -54,11 +54,12 @@ fmt.Println(report.IsComplete, report.Missing, report.Helpful[0].Course) // fals
 Compile each catalog year once, and share it between goroutines. The library stores nothing, so the
 records service chooses the student's year and passes the whole transcript. If that's in JSON, give
 it to `AuditJSON` as it is, since Go's own reader would guess at a repeated or null field.
-[go/report.go](go/report.go) describes the report. A 42-place degree takes under 10 ms to audit.
+[go/report.go](go/report.go) describes the report. A 42-place degree takes under 10 ms to audit if
+it lists a few hundred courses, and about 75 ms if it lists 10,000.
 
-`Helpful` lists the courses that would each fill another place by themselves. It can be empty while
-places are missing, when only two courses together would gain one, so also show each unfinished
-requirement's `Choices`.
+`Helpful` lists the courses that would each fill another place by themselves. It leaves out one
+that only helps together with another, even if it's required, and can be empty while places are
+missing. So also show each unfinished requirement's `Choices` and `MinGrade`.
 
 ## Write a catalog
 
@@ -73,7 +74,7 @@ requirement's `Choices`.
 | `min_grade`, `min_transfer_grade` | The lowest grade that counts anywhere, and the lowest for a transfer. Both default to D-. An attempt has to meet every minimum that applies. |
 | `pass_counts_as` | The letter that a P is worth. It defaults to D-. |
 | `max_transfer_places` | How many of the degree's places transfers may fill. There's no limit by default. |
-| `double_counting` | Permits. Each lets its `courses` and `groups` fill one place each among its `requirements`, besides any that they fill elsewhere. |
+| `double_counting` | Permits. Each lets its `courses` and `groups` fill one place each among its `requirements`, besides any that they fill elsewhere. To count a course in both Core and Writing, name only one of them. |
 
 ## How sure it is
 
@@ -102,7 +103,8 @@ report. That this never happens is only tested.
 **Proved** of every report that's given:
 - It shows the assignment that was checked, and says "complete" exactly when no place is missing.
 - If the written catalog allows any way to fill every place, it says "complete".
-- Adding attempts never reduces the number of places filled.
+- Adding attempts never reduces the total of places filled. One requirement may lose a place to
+  another.
 - The order of the transcript changes nothing in it.
 
 The proofs begin after the JSON is read, and end before the report is written as JSON. They rely on
@@ -112,9 +114,11 @@ the claims of Stet's own libraries. They don't say that a good catalog is accept
 
 | What | How |
 |-|-|
-| A catalog is refused exactly when NOTES.md says, for a mistake that it has | Against a separate model, on 2,000 generated catalogs. Unknown or repeated fields, and values out of range, by examples |
+| A catalog is refused exactly when NOTES.md says, for a mistake that it has | Against a separate model, on 2,000 generated catalogs. Blanks by blanking each text in turn. Unknown or repeated fields, and values out of range, by examples |
 | An audit gives a report, and settles ties by transfers and then by courses to spare | Against a model that tries every assignment, on 6,000 generated cases |
 | The choices, a suggestion's code, `is_retake`, and the reasons for unused attempts | Against that model, on 2,000 cases |
 | The helpful courses are exactly those that would fill another place | By adding each course and auditing again, on 1,000 small cases and 100 crowded ones |
 | JSON, including the grades' marks and the defaults | By examples, and by passing generated cases through it |
 | The Go package, audits that run at once, and a degree of 420 places | By examples |
+| The command refuses a damaged transcript, and fails if it can't write its report | By damaging each field in turn, and by an example |
+| Time grows in step with the number of courses that a catalog lists | By timing 400 and 25,600 |
