@@ -1,33 +1,7 @@
 # Notes
 
 ## Open questions
-- **Does a transfer limit count places or courses?** It counts places here, so a transferred course
-  that the catalog lets fill two places uses two of the limit. That's the stricter reading, and the
-  one that flow matching can answer exactly.
-- **Does a retake replace the earlier grade?** Not here: any one attempt may count. Otherwise passing
-  a course again with a lower grade could lose a place, which SPEC.md forbids.
-- **Do credit hours or grade averages matter?** SPEC.md speaks only of places, so one course fills
-  one place, whatever its size.
-- **What should a permit that names two requirements mean?** Here they share its one extra place.
-  With a permit for X in Core and Writing, X fills only one of those, and may also fill Electives,
-  which the permit never named. To count X in both, a permit names just one of them. It could
-  instead mean "these together and no others", which flow matching can't answer in general.
-- **Should a code that the catalog uses nowhere else be refused?** It isn't, so a misspelling goes
-  unnoticed. In a permit it loses the student a place. In `equivalents` it lets a course count under
-  both its numbers, if requirements list both. Catching it would take a list of all valid codes.
-- **Can a transfer stand for either of two courses?** Not here. Listing CC:1 with CS101 and again
-  with CS102 makes those one course, so a student who passed both fills one place. The alternative
-  is a one-way list.
-- **Should the catalog say which codes are another school's?** It can't, so only `is_transfer` tells.
-  A CC:1 without it escapes the transfer limits, another school's CS101 counts as ours, and a CC:1
-  that a requirement lists may be suggested as a course to take here.
-- **Should a report point out a required course that needs a better grade?** If Core needs a B in X
-  and the student has a C, X sits in Electives, and its retake isn't suggested until other courses
-  can fill them. Its reason is then `not_needed`, and not `grade_too_low`. A transfer likewise gets
-  `not_needed` if its requirements are full, even where only a limit stops it from freeing a course.
-- **Should a tie go to the required course before it saves a transfer?** It doesn't. With a
-  transferred A in that X, Core is filled. Add a C at home, and that goes in Electives while Core
-  shows X missing, until other courses fill the electives. The total and the verdict are the same.
+None.
 
 ## Rules that must always hold
 1. No course fills two places unless the catalog explicitly permits it.
@@ -56,4 +30,22 @@
 - A catalog is refused if it has no requirements, two of one name, an unknown field, group or
   requirement, a repeated field or group, a blank name or code, a value that's out of range, or two
   permits for the same course in a requirement that lists it, or if nobody could complete it.
-- A permit does nothing for a course in a requirement that doesn't list it, and that isn't an error.
+- A permit that names two or more different requirements is refused unless it has `"only_one": true`.
+  The error names them, and gives both ways out. The field changes nothing in any other permit.
+- Each code in a permit's `courses` must be listed by a requirement that the permit names: directly,
+  through a group or under an equivalent code. Otherwise the catalog is refused, and the code is named.
+  The permit's `groups` may hold other courses, for which it does nothing.
+- Where requirements list one course under several codes, directly or through their groups, one list
+  of equivalents must hold them all. Otherwise the catalog is refused, and those codes are named.
+
+### Settled by the owner
+- A transfer limit counts places, so a transferred course that fills two places uses two of it.
+- Any one attempt may count, and a retake replaces no grade.
+- One course fills one place, with no credit hours or averages.
+- Only `is_transfer` marks a transfer, and the records service answers for it.
+- There are no one-way equivalents, and there's no list of valid codes. So a misspelled code goes
+  unnoticed, unless it's in a permit's `courses`.
+- `Helpful` has only the courses that would each fill another place by themselves, so it can leave
+  out a required course.
+- The reasons keep their meanings. So a transfer whose requirements are all full is `not_needed`,
+  even where only a limit stops it from freeing another course.
