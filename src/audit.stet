@@ -6,7 +6,7 @@ import ./assignment { best_assignment }
 import ./catalog { Catalog, Problem }
 import ./placement { Placement, is_allowed }
 import ./transcript { Attempt, Grade, in_standard_order }
-import ./unused { Unused, unused_attempts }
+import ./unused { Unused, is_still_wanted, unused_attempts }
 
 pub data Report {
   degree: Text,
@@ -39,6 +39,8 @@ pub fn audit(catalog: Catalog, transcript: [Attempt]) -> Report {
     if is_allowed(catalog, transcript, rival) { rival.size <= result.filled }
   }
 
+  claim result.dismisses_no_wanted_course(catalog)
+
   attempts = in_standard_order(transcript)
   placements = best_assignment(catalog, attempts)
   report_on(catalog, attempts, placements)
@@ -60,8 +62,23 @@ pub spec fn Progress.shows(self, catalog: Catalog, placements: [Placement], inde
     and @missing == requirement.places - placements.count(each => each.requirement == index)
 }
 
+// A student is never told that a course isn't needed while a requirement that lists it is
+// unfinished.
+pub spec fn Report.dismisses_no_wanted_course(self, catalog: Catalog) -> Bool {
+  every each in @unused {
+    if each.reason == :not_needed and catalog.course_of(each.attempt.course) is some(course) {
+      every index, requirement in catalog.requirements {
+        if requirement.courses.has(course) {
+          @requirements.get(index) is some(shown) and shown.missing <= 0
+        }
+      }
+    }
+  }
+}
+
 fn report_on(catalog: Catalog, attempts: [Attempt], placements: [Placement]) -> Report {
   claim result.shows(catalog, placements)
+  claim result.dismisses_no_wanted_course(catalog)
 
   requirements =
     List.filled_by(catalog.requirements.size, index => progress(catalog, placements, index))

@@ -21,6 +21,10 @@ pub fn unused_attempts(
   attempts: [Attempt],
   placements: [Placement],
 ) -> List<Unused> {
+  claim every each in result {
+    if each.reason == :not_needed { not is_still_wanted(catalog, each.attempt, placements) }
+  }
+
   // Removing each one as it's met means that the second of two identical attempts is unused.
   var used = Set.of(placements.map(each => each.attempt)), unused = List<Unused>()
   for attempt in attempts {
@@ -49,4 +53,13 @@ fn reason_for(catalog: Catalog, attempt: Attempt, placements: [Placement]) -> Re
   })
 
   if has_empty_place { :transfer_limit } else { :not_needed }
+}
+
+// A requirement with a missing place lists the attempt's course.
+pub spec fn is_still_wanted(catalog: Catalog, attempt: Attempt, placements: [Placement]) -> Bool {
+  catalog.course_of(attempt.course) is some(course)
+    and any index, requirement in catalog.requirements {
+      requirement.courses.has(course)
+        and placements.count(each => each.requirement == index) < requirement.places
+    }
 }

@@ -61,6 +61,7 @@ test "an unused attempt has the first reason that's true of it" {
 // Each reason has its own test, so none is given just because the others don't apply.
 fn is_true(reason: Reason, written: Catalog, seats: [Seat], attempt: Attempt) -> Bool {
   options = model.options_for(written, [attempt])
+  wanted_by = unfinished_requirements_listing(written, seats, attempt.course)
   match reason {
     :not_passed => attempt.grade.mark is "F" | "NP" | "W" | "I" | "IP"
     :not_in_degree => not written.requirements.any(
@@ -68,15 +69,23 @@ fn is_true(reason: Reason, written: Catalog, seats: [Seat], attempt: Attempt) ->
     )
     :repeated => has_course(written, seats.map(seat => seat.attempt), attempt.course)
     :grade_too_low => options.is_empty()
+      or (not wanted_by.is_empty() and options.all(seat => not wanted_by.has(seat.requirement)))
     :transfer_limit => options.any(seat => {
       not model.can_add(written, seats, seat)
         and model.can_add(without_transfer_limits(written), seats, seat)
     })
-    :not_needed => options.all(seat => {
-      seats.count(each => each.requirement == seat.requirement)
-        == written.requirements[seat.requirement].places
-    })
+    :not_needed => wanted_by.is_empty()
   }
+}
+
+fn unfinished_requirements_listing(written: Catalog, seats: [Seat], code: Str) -> List<Int> {
+  var found = List<Int>()
+  for index, requirement in written.requirements {
+    if seats.count(each => each.requirement == index) == requirement.places { continue }
+    if model.is_listed(written, code, requirement.courses, requirement.groups) { found.push(index) }
+  }
+
+  found
 }
 
 fn without_transfer_limits(take written: Catalog) -> Catalog {
