@@ -24,6 +24,8 @@ None.
 - A course in progress doesn't count, and may be suggested as a retake.
 - Among assignments that fill as many places, the audit uses the fewest transfers, and then favors
   the requirements with the fewest courses to spare. Other ties are settled the same way every time.
+- An attempt is only `not_needed` if every requirement that lists its course is full. If those that
+  accept it are full, and one with a missing place wants a better grade, it's `grade_too_low`.
 - Suggestions are courses taken at the university, under the code that a requirement first lists.
 - Of a course's attempts at home, or of those transferred, a place shows the one with the best letter.
   A P comes after every letter there, even one that's lower than it's worth.
@@ -47,5 +49,5 @@ None.
   unnoticed, unless it's in a permit's `courses`.
 - `Helpful` has only the courses that would each fill another place by themselves, so it can leave
   out a required course.
-- The reasons keep their meanings. So a transfer whose requirements are all full is `not_needed`,
-  even where only a limit stops it from freeing another course.
+- A transfer whose requirements are all full is `not_needed`, even where only a limit stops it from
+  freeing another course.

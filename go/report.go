@@ -55,7 +55,7 @@ const (
 	NotPassed     Reason = "not_passed"
 	NotInDegree   Reason = "not_in_degree" // No requirement lists the course or an equivalent.
 	Repeated      Reason = "repeated"      // Another attempt at the same course counts instead.
-	GradeTooLow   Reason = "grade_too_low"
+	GradeTooLow   Reason = "grade_too_low" // For every requirement that lists it, or for an unfinished one.
 	TransferLimit Reason = "transfer_limit"
-	NotNeeded     Reason = "not_needed" // Every requirement that would accept it is full.
+	NotNeeded     Reason = "not_needed" // Every requirement that lists it is full.
 )

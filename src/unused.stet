@@ -37,6 +37,8 @@ pub fn unused_attempts(
 }
 
 fn reason_for(catalog: Catalog, attempt: Attempt, placements: [Placement]) -> Reason {
+  claim if result == :not_needed { not is_still_wanted(catalog, attempt, placements) }
+
   if not attempt.grade.is_passing() { return :not_passed }
 
   course = catalog.course_of(attempt.course) else return :not_in_degree
@@ -47,12 +49,21 @@ fn reason_for(catalog: Catalog, attempt: Attempt, placements: [Placement]) -> Re
   if options.is_empty() { return :grade_too_low }
 
   // Nothing but a transfer limit keeps an unused course out of an empty place that accepts it.
-  has_empty_place = options.any(option => {
-    filled = placements.count(each => each.requirement == option.requirement)
-    filled < catalog.requirements[option.requirement].places
-  })
+  if options.any(option => has_missing_place(catalog, placements, option.requirement)) {
+    return :transfer_limit
+  }
 
-  if has_empty_place { :transfer_limit } else { :not_needed }
+  for index, requirement in catalog.requirements {
+    if requirement.courses.has(course) and has_missing_place(catalog, placements, index) {
+      return :grade_too_low
+    }
+  }
+
+  :not_needed
+}
+
+fn has_missing_place(catalog: Catalog, placements: [Placement], index: Size) -> Bool {
+  placements.count(each => each.requirement == index) < catalog.requirements[index].places
 }
 
 // A requirement with a missing place lists the attempt's course.
