@@ -1,4 +1,4 @@
-import ./fixtures { catalog_of, transcript_of }
+import ./fixtures { catalog_of, transcript_of, word_for }
 
 fn small_degree() -> Catalog {
   catalog_of(`
@@ -33,4 +33,54 @@ test "a retaken course counts once, by its best attempt" {
 
 test "a course and its equivalent count once" {
   expect audit(small_degree(), transcript_of("CS1:A OLD1:A:transfer")).filled == 1
+}
+
+// Core needs a B in X, and the electives take any grade. A limit is a number or "null".
+fn required_course_degree(
+  degree_limit: Str = "null",
+  core_limit: Str = "null",
+  more: Str = "",
+) -> Catalog {
+  catalog_of("""
+    "max_transfer_places": {degree_limit},
+    "requirements": [
+      \{"name": "Electives", "places": 1, "courses": ["X", "Y"]},
+      \{"name": "Core", "places": 1, "courses": ["X"], "min_grade": "B",
+        "max_transfer_places": {core_limit}}
+      {more}
+    ]
+    """)
+}
+
+// Gives each requirement's attempts, and then each unused attempt with its reason.
+fn outline(catalog: Catalog, transcript: Str) -> Text {
+  report = audit(catalog, transcript_of(transcript))
+  places = report.requirements.map(each => "{each.name}({each.filled_by.map(word_for).join(" ")})")
+  (places + report.unused.map(each => "{each.reason}({word_for(each.attempt)})")).join(" ")
+}
+
+test "a lower grade at home doesn't take a transfer out of a required place" {
+  transcript = each("X:A:transfer X:C", "X:C X:A:transfer")
+  expect outline(required_course_degree(), transcript)
+    == "Electives() Core(X:A:transfer) repeated(X:C)"
+
+  report = audit(required_course_degree(), transcript_of(transcript))
+  expect (report.filled, report.requirements.map(each => each.missing)) == (1, [1, 0])
+}
+
+test "a course stays among the electives if no transfer may fill the required place" {
+  catalog = each(required_course_degree(degree_limit: "0"), required_course_degree(core_limit: "0"))
+  expect outline(catalog, "X:A:transfer X:C") == "Electives(X:C) Core() repeated(X:A:transfer)"
+}
+
+test "a required place only gets a transfer that the degree's limit has to spare" {
+  (degree_limit, expected) = each(
+    ("1", "Electives(X:C) Core() Art(Z:A:transfer) repeated(X:A:transfer)"),
+    ("2", "Electives() Core(X:A:transfer) Art(Z:A:transfer) repeated(X:C)"),
+  )
+  catalog = required_course_degree(
+    degree_limit,
+    more: `, {"name": "Art", "places": 1, "courses": ["Z", "W"]}`,
+  )
+  expect outline(catalog, "X:A:transfer X:C Z:A:transfer") == expected
 }

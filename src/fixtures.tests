@@ -19,4 +19,8 @@ pub fn attempt_of(word: Str) -> Attempt {
   Attempt { course: parts[0], grade, is_transfer: word.ends_with(":transfer") }
 }
 
+pub fn word_for(attempt: Attempt) -> Text {
+  "{attempt.course}:{attempt.grade}" + if attempt.is_transfer { ":transfer" } else { "" }
+}
+
 pub fn transcript_of(words: Str) -> List<Attempt> { words.words().map(attempt_of) }
