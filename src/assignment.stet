@@ -2,11 +2,11 @@
 
 import ./catalog { Catalog }
 import ./flow { Proposal, propose }
-import ./placement { Placement, candidates, fit_together, is_allowed }
+import ./placement { Placement, candidates, fit_together, is_allowed, is_settled }
 import ./transcript { Attempt }
 
 pub fn best_assignment(catalog: Catalog, attempts: [Attempt]) -> List<Placement> {
-  claim is_allowed(catalog, attempts, result)
+  claim is_allowed(catalog, attempts, result) and is_settled(catalog, attempts, result)
   claim every rival: List<Placement> {
     if is_allowed(catalog, attempts, rival) { rival.size <= result.size }
   }

@@ -4,7 +4,7 @@ import json { Json }
 import ./advice { Suggestion, helpful_courses }
 import ./assignment { best_assignment }
 import ./catalog { Catalog, Problem }
-import ./placement { Placement, is_allowed }
+import ./placement { Placement, is_allowed, is_settled }
 import ./transcript { Attempt, Grade, in_standard_order }
 import ./unused { Unused, is_still_wanted, unused_attempts }
 
@@ -32,7 +32,9 @@ pub Report is Json
 
 pub fn audit(catalog: Catalog, transcript: [Attempt]) -> Report {
   claim any placements: List<Placement> {
-    is_allowed(catalog, transcript, placements) and result.shows(catalog, placements)
+    is_allowed(catalog, transcript, placements)
+      and is_settled(catalog, transcript, placements)
+      and result.shows(catalog, placements)
   }
 
   claim every rival: List<Placement> {

@@ -69,3 +69,22 @@ pub spec fn is_allowed(catalog: Catalog, transcript: [Attempt], placements: [Pla
   (every each in placements { is_candidate(catalog, transcript, each) })
     and fit_together(catalog, placements)
 }
+
+// No course could leave its place, by itself, for one in a requirement with fewer courses to spare.
+pub spec fn is_settled(catalog: Catalog, transcript: [Attempt], placements: [Placement]) -> Bool {
+  every to: Placement {
+    if is_candidate(catalog, transcript, to) {
+      every at in 0..placements.size { not could_move(catalog, placements, at, to) }
+    }
+  }
+}
+
+// The course may use another of its attempts, or another of its tickets.
+pub spec fn could_move(catalog: Catalog, placements: [Placement], at: Int, to: Placement) -> Bool {
+  placements.get(at) is some(from)
+    and from.ticket.course == to.ticket.course
+    and catalog.requirements.get(from.requirement) is some(left)
+    and catalog.requirements.get(to.requirement) is some(entered)
+    and entered.courses.size - entered.places < left.courses.size - left.places
+    and fit_together(catalog, placements.with_item_at(at, to))
+}

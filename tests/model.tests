@@ -1,10 +1,20 @@
 // A slow audit that tries every assignment. It reads the catalog as it was written, and calls none
 // of the library's code.
 
+import /src/audit { Report }
 import /src/source { Catalog, Requirement }
 import /src/transcript { Attempt, Grade }
 
 pub data Seat { attempt: Attempt, requirement: Size }
+
+pub fn seats_in(report: Report) -> List<Seat> {
+  var seats = List<Seat>()
+  for requirement, progress in report.requirements {
+    for attempt in progress.filled_by { seats.push(Seat { attempt, requirement }) }
+  }
+
+  seats
+}
 
 const letters: List<Text> = ["D-", "D", "D+", "C-", "C", "C+", "B-", "B", "B+", "A-", "A", "A+"]
 
@@ -133,4 +143,23 @@ fn best_merit_from(catalog: Catalog, taken: [Seat], options: [Seat]) -> Merit {
   }
 
   best
+}
+
+// What the seats could become if one course left its place for one with fewer courses to spare.
+pub fn after_one_move(catalog: Catalog, options: [Seat], seats: [Seat]) -> List<List<Seat>> {
+  spare = catalog.requirements.map(each => to_spare(catalog, each))
+  var outcomes = List<List<Seat>>()
+  for index, seat in seats {
+    others = seats[..index] + seats[index + 1..]
+    codes = equivalents_of(catalog, seat.attempt.course)
+    for option in options {
+      if codes.has(option.attempt.course)
+          and spare[option.requirement] < spare[seat.requirement]
+          and can_add(catalog, others, option) {
+        outcomes.push(others + [option])
+      }
+    }
+  }
+
+  outcomes
 }

@@ -7,7 +7,7 @@ import /src/audit { Report, audit, check_attainable }
 import /src/source { Catalog }
 import /src/transcript { Attempt }
 import /src/unused { Reason }
-import ./model { Seat }
+import ./model { Seat, seats_in }
 import ./samples { Sample, sample }
 
 test "each requirement shows its minimum, and while it's unfinished, the courses left to choose" {
@@ -92,15 +92,6 @@ fn without_transfer_limits(take written: Catalog) -> Catalog {
   written.max_transfer_places = none
   for edit requirement in written.requirements { requirement.max_transfer_places = none }
   written
-}
-
-fn seats_in(report: Report) -> List<Seat> {
-  var seats = List<Seat>()
-  for requirement, progress in report.requirements {
-    for attempt in progress.filled_by { seats.push(Seat { attempt, requirement }) }
-  }
-
-  seats
 }
 
 fn has_course(written: Catalog, attempts: [Attempt], code: Str) -> Bool {

@@ -1,0 +1,62 @@
+// In these cases a student has often passed a course at home and transferred a better grade in it,
+// so that courses have to move, and compete for places and for the transfer limits.
+
+import random { Rng }
+import /src/audit { audit }
+import /src/catalog { compile }
+import /src/source { Name, Permit, Requirement }
+import /src/transcript { Attempt, Grade }
+import ./model { seats_in }
+import ./samples { Sample, codes }
+
+test "no course is left in a place that it could leave for one with fewer courses to spare" {
+  var rng = random.new(each(0..2000))
+  Sample { written, catalog, transcript } = retaken_sample(edit rng)
+  seats = seats_in(audit(catalog, transcript))
+  expect model.after_one_move(written, model.options_for(written, transcript), seats) == []
+}
+
+fn retaken_sample(edit rng: Rng) -> Sample {
+  written = source.Catalog {
+    degree: "BS",
+    year: 2026,
+    max_transfer_places: any_limit(edit rng, 5),
+    groups: Map.of_pairs([("permitted", codes.filter(_ => rng.below(3) == 0))]),
+    equivalents: codes.map(code => [code, "CC:{code}"]),
+    requirements: List.filled_by(3 + rng.below(5), index => any_requirement(edit rng, "R{index}")),
+    double_counting: [Permit { groups: ["permitted"], requirements: ["R0"] }],
+  }
+
+  var transcript = List<Attempt>()
+  for course in codes.filter(_ => rng.below(4) > 0) {
+    if rng.below(6) > 0 {
+      transcript.push(Attempt { course, grade: [Grade.b, :c][rng.below(2)] })
+    }
+
+    for _ in 0..1 + rng.below(2) {
+      grade = [Grade.a, :a, :b, :f][rng.below(4)]
+      transcript.push(Attempt { course: "CC:{course}", grade, is_transfer: true })
+    }
+  }
+
+  Sample { catalog: compile(written), written, transcript }
+}
+
+fn any_requirement(edit rng: Rng, name: Name) -> Requirement {
+  places = 1 + rng.below(2)
+  var courses = copy codes
+  rng.shuffle(edit courses)
+  courses.truncate(places + rng.below(5))
+
+  Requirement {
+    name,
+    places: u32(places),
+    courses,
+    min_grade: [Grade.a, :b, :c][rng.below(3)],
+    max_transfer_places: any_limit(edit rng, 2),
+  }
+}
+
+fn any_limit(edit rng: Rng, most: Size) -> u32? {
+  if rng.below(2) == 0 { u32(rng.below(most + 1)) } else { none }
+}
