@@ -12,6 +12,8 @@ None.
 5. Adding a passed course never reduces the number of places filled.
 6. The order of the transcript never changes the verdict.
 7. A course that's said to help does fill another place, and none that would is left out.
+8. No report leaves a course in a place that it could leave by itself, within the limits, for a
+   missing one with fewer courses to spare.
 
 ## Other rules
 - Course codes are compared exactly, so `cs101` isn't `CS101`. A code that no requirement lists is
@@ -24,6 +26,10 @@ None.
 - A course in progress doesn't count, and may be suggested as a retake.
 - Among assignments that fill as many places, the audit uses the fewest transfers, and then favors
   the requirements with the fewest courses to spare. Other ties are settled the same way every time.
+  A requirement's courses to spare are those it lists, less its places.
+- Then courses move, one at a time, until rule 8 holds. A move may use another attempt, and so
+  another transfer. The missing places are tried in rounds, from the fewest courses to spare, with
+  attempts at home before transfers, and then better grades first.
 - An attempt is only `not_needed` if every requirement that lists its course is full. If those that
   accept it are full, and one with a missing place wants a better grade, it's `grade_too_low`.
 - Suggestions are courses taken at the university, under the code that a requirement first lists.

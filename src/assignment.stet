@@ -1,7 +1,8 @@
-// Has the flow propose an assignment, and checks it before anything is reported.
+// Has the flow propose an assignment, checks it, and then moves courses toward required places.
 
 import ./catalog { Catalog }
 import ./flow { Proposal, propose }
+import ./moves { settle }
 import ./placement { Placement, candidates, fit_together, is_allowed, is_settled }
 import ./transcript { Attempt }
 
@@ -18,7 +19,9 @@ pub fn best_assignment(catalog: Catalog, attempts: [Attempt]) -> List<Placement>
     panic("the flow may have missed a larger assignment")
   }
 
-  chosen
+  var placements = chosen
+  settle(catalog, options, edit placements)
+  placements
 }
 
 fn keeps_limits(catalog: Catalog, placements: [Placement]) -> Bool {

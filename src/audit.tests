@@ -84,3 +84,35 @@ test "a required place only gets a transfer that the degree's limit has to spare
   )
   expect outline(catalog, "X:A:transfer X:C Z:A:transfer") == expected
 }
+
+test "the last transfer goes to the requirement with the fewest courses to spare" {
+  catalog = catalog_of(`
+    "max_transfer_places": 1,
+    "requirements": [
+      {"name": "Electives", "places": 2, "courses": ["W", "X", "Y", "Z"]},
+      {"name": "Upper", "places": 1, "courses": ["X", "V"], "min_grade": "B"},
+      {"name": "Core", "places": 1, "courses": ["Y"], "min_grade": "B"}
+    ]
+    `)
+  expect outline(catalog, "X:C X:A:transfer Y:C Y:B:transfer")
+    == "Electives(X:C) Upper() Core(Y:B:transfer) repeated(X:A:transfer) repeated(Y:C)"
+}
+
+test "a course that a limit held back moves once another has given up a transfer" {
+  catalog = catalog_of(`
+    "max_transfer_places": 3,
+    "requirements": [
+      {"name": "R0", "places": 1, "courses": ["W"], "min_grade": "A"},
+      {"name": "R1", "places": 1, "courses": ["W", "X"], "min_grade": "B"},
+      {"name": "R2", "places": 1, "courses": ["X", "Y", "S"]},
+      {"name": "R3", "places": 1, "courses": ["Y", "S", "T", "U"], "min_grade": "A"},
+      {"name": "Upper", "places": 1, "courses": ["Z", "S"], "min_grade": "A"},
+      {"name": "Electives", "places": 1, "courses": ["Z", "S", "T"]}
+    ]
+    `)
+
+  // W and X each move up by a transfer, which reaches the limit. Then Y moves up and frees one.
+  transcript = transcript_of("W:B X:C Y:C Z:C W:A:transfer X:A:transfer Y:A:transfer Z:A:transfer")
+  expect audit(catalog, transcript).requirements.map(each => each.filled_by)
+    == ["W:A:transfer", "X:A:transfer", "Y:C", "", "Z:A:transfer", ""].map(transcript_of)
+}

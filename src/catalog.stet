@@ -251,6 +251,9 @@ fn stricter(a: Letter, b: Letter) -> Letter {
   if a.rank >= b.rank { a } else { b }
 }
 
+// How many more courses it lists than it needs. With none to spare, every one is required.
+pub fn Requirement.courses_to_spare(self) -> Size { @courses.size - @places }
+
 pub fn Catalog.course_of(self, code: Str) -> Course? { @courses.get(code) }
 
 pub spec fn Catalog.is_good_enough(self, attempt: Attempt, requirement: Requirement) -> Bool {

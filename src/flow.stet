@@ -35,7 +35,7 @@ pub fn Network.new(catalog: Catalog) -> Network {
   for index, requirement in catalog.requirements {
     // This only breaks ties. It sends a course where there are the fewest alternatives, so that a
     // required course isn't reported missing while it sits among the electives.
-    cost = u32(requirement.courses.size - requirement.places)
+    cost = u32(requirement.courses_to_spare())
     highest_cost = max(highest_cost, cost)
 
     node = requirement_node(index)

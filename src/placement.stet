@@ -38,6 +38,10 @@ pub fn candidates(catalog: Catalog, attempts: [Attempt]) -> List<Placement> {
   found
 }
 
+pub fn has_missing_place(catalog: Catalog, placements: [Placement], index: Size) -> Bool {
+  placements.count(each => each.requirement == index) < catalog.requirements[index].places
+}
+
 // ---- What the catalog allows ----
 
 // This mustn't call `ticket_for` or `meets_minimum`, or a slip there would change the claims too.

@@ -50,10 +50,14 @@ pub data Attempt { course: Text, grade: Grade, is_transfer: Bool = false, term: 
 
 pub Attempt is Json
 
-// Sorts the best grades first, so that a course's best attempt leads, whichever code it has. The
-// key holds every field, so that nothing of the given order survives.
+// Sorts the best grades first, so that a course's best attempt leads, whichever code it has.
 pub fn in_standard_order(transcript: [Attempt]) -> List<Attempt> {
   claim is_permutation(result, transcript)
 
-  transcript.sorted_by(each => (Int(each.grade), each.course[..], each.is_transfer, each.term[..]))
+  transcript.sorted_by(each => each.standard_key())
+}
+
+// This holds every field, so that nothing of the given order survives a sort.
+pub fn Attempt.standard_key(self) -> (Int, Str, Bool, Str) {
+  (Int(@grade), @course[..], @is_transfer, @term[..])
 }

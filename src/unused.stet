@@ -1,7 +1,7 @@
 // Explains why an attempt fills no place.
 
 import ./catalog { Catalog }
-import ./placement { Placement, candidates }
+import ./placement { Placement, candidates, has_missing_place }
 import ./transcript { Attempt }
 
 // An attempt gets the first of these that applies.
@@ -60,10 +60,6 @@ fn reason_for(catalog: Catalog, attempt: Attempt, placements: [Placement]) -> Re
   }
 
   :not_needed
-}
-
-fn has_missing_place(catalog: Catalog, placements: [Placement], index: Size) -> Bool {
-  placements.count(each => each.requirement == index) < catalog.requirements[index].places
 }
 
 // A requirement with a missing place lists the attempt's course.

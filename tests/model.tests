@@ -163,3 +163,19 @@ pub fn after_one_move(catalog: Catalog, options: [Seat], seats: [Seat]) -> List<
 
   outcomes
 }
+
+// Every way that the seats could end up, if courses moved in any order until none could.
+pub fn after_all_moves(catalog: Catalog, transcript: [Attempt], seats: [Seat]) -> List<Set<Seat>> {
+  options = Set.of(options_for(catalog, transcript)).keys()
+  var pending: List<List<Seat>> = [copy seats]
+  var seen = Set<List<Seat>>()
+  var endings = List<Set<Seat>>()
+  while pending.pop() is some(current) {
+    if not seen.add(options.filter(each => current.has(each))) { continue }
+    outcomes = after_one_move(catalog, options, current)
+    if outcomes.is_empty() { endings.push(Set.of(current)) }
+    pending.extend(outcomes)
+  }
+
+  endings
+}

@@ -5,15 +5,38 @@ import random { Rng }
 import /src/audit { audit }
 import /src/catalog { compile }
 import /src/source { Name, Permit, Requirement }
-import /src/transcript { Attempt, Grade }
+import /src/transcript { Attempt, Grade, in_standard_order }
 import ./model { seats_in }
-import ./samples { Sample, codes }
+import ./samples { Sample, codes, proposed_seats }
 
 test "no course is left in a place that it could leave for one with fewer courses to spare" {
   var rng = random.new(each(0..2000))
   Sample { written, catalog, transcript } = retaken_sample(edit rng)
   seats = seats_in(audit(catalog, transcript))
   expect model.after_one_move(written, model.options_for(written, transcript), seats) == []
+}
+
+test "a report differs from the flow's assignment only by such moves" {
+  var rng = random.new(each(0..1000))
+  Sample { written, catalog, transcript } = retaken_sample(edit rng)
+  endings = model.after_all_moves(written, transcript, proposed_seats(catalog, transcript))
+  expect endings.has(Set.of(seats_in(audit(catalog, transcript))))
+}
+
+test "after any moves, a place has its best attempt, and a transfer only if none at home would do" {
+  var rng = random.new(each(0..1000))
+  Sample { written, catalog, transcript } = retaken_sample(edit rng)
+  report = audit(catalog, transcript)
+  expect report.requirements.all(each => each.filled_by == in_standard_order(each.filled_by))
+
+  options = model.options_for(written, transcript)
+  for seat in seats_in(report) {
+    equivalents = model.equivalents_of(written, seat.attempt.course)
+    rivals = options.filter(
+      each => each.requirement == seat.requirement and equivalents.has(each.attempt.course)
+    )
+    expect rivals.min_by(each => (each.attempt.is_transfer, -each.attempt.grade.rank)) == seat
+  }
 }
 
 fn retaken_sample(edit rng: Rng) -> Sample {

@@ -4,9 +4,9 @@ import random
 import /src/audit { audit }
 import /src/transcript { Attempt, Grade, in_standard_order }
 import ./model { Seat }
-import ./samples { Sample, any_attempt, codes, sample }
+import ./samples { Sample, any_attempt, codes, proposed_seats, sample }
 
-test "the audit's assignment is allowed, and no other fills more places or wins a tie" {
+test "the audit's assignment is allowed, and no other fills more places or wins the flow's tie" {
   var rng = random.new(each(0..3000))
   Sample { written, catalog, transcript } = sample(edit rng)
   report = audit(catalog, transcript)
@@ -21,7 +21,9 @@ test "the audit's assignment is allowed, and no other fills more places or wins 
   }
 
   best = model.best_merit(written, transcript)
-  expect model.merit_of(written, seats) == best
+  proposed = proposed_seats(catalog, transcript)
+  expect model.merit_of(written, proposed) == best
+  expect model.after_all_moves(written, transcript, proposed).has(Set.of(seats))
 
   most = best.filled
   places = written.requirements.sum(requirement => Int(requirement.places))

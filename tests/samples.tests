@@ -2,8 +2,11 @@
 
 import random { Rng }
 import /src/catalog { Catalog, Problem, compile }
+import /src/flow { propose }
+import /src/placement { candidates }
 import /src/source { Name, Permit, Requirement }
-import /src/transcript { Attempt, Grade, Letter }
+import /src/transcript { Attempt, Grade, Letter, in_standard_order }
+import ./model { Seat }
 
 pub const codes: List<Name> = ["S", "T", "U", "V", "W", "X", "Y", "Z"]
 
@@ -26,6 +29,12 @@ pub fn sample(edit rng: Rng) -> Sample {
   }
 
   panic("every catalog was refused")
+}
+
+// The flow's assignment, before any course has moved.
+pub fn proposed_seats(catalog: Catalog, transcript: [Attempt]) -> List<Seat> {
+  propose(catalog, candidates(catalog, in_standard_order(transcript))).chosen
+    .map(each => Seat { attempt: each.attempt, requirement: each.requirement })
 }
 
 fn passed_attempt(edit rng: Rng) -> Attempt {
