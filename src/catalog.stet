@@ -2,7 +2,7 @@
 
 part proofs/catalog
 
-import ./meaning { is_listed, is_named, is_same_course, permit_covers }
+import ./meaning { is_listed, is_named, is_same_course, is_unambiguous, permit_covers }
 import ./numbering { Course, is_numbering, keeps_numbers, number_course, number_equivalents }
 import ./source
 import ./transcript { Attempt, Letter }
@@ -36,6 +36,7 @@ pub type Problem =
   | unknown_requirement(Text)
   | too_few_courses(Text)
   | overlapping_permits(code: Text, requirement: Text)
+  | ambiguous_permit(requirements: List<Text>)
 
 pub Problem is Shown {
   fn text(self) -> Text {
@@ -46,12 +47,20 @@ pub Problem is Shown {
       :unknown_requirement(name) => "no requirement is named \"{name}\""
       :too_few_courses(name) => "there aren't enough courses for anyone to fill \"{name}\""
       :overlapping_permits(code, name) => "two permits let {code} double count for \"{name}\""
+      :ambiguous_permit(names) => {
+        quoted = names.map(name => "\"{name}\"").join(" and ")
+        "a permit names {quoted}, but would count a course in only one of them: name just one to "
+          + "count a course there and elsewhere too, or add \"only_one\": true"
+      }
     }
   }
 }
 
 pub fn compile(written: source.Catalog) -> Catalog {
   claim if succeeds { result.is_compiled_from(written) }
+  claim if succeeds {
+    every permit in written.double_counting { is_unambiguous(permit) }
+  }
 
   // Such a catalog would let everyone graduate.
   if written.requirements.is_empty() { fail Problem.no_requirements }
@@ -65,6 +74,8 @@ pub fn compile(written: source.Catalog) -> Catalog {
 
     apply_permit(edit requirements, index, written, names, courses)
   }
+
+  for permit in written.double_counting { check_only_one(permit) }
 
   Catalog {
     degree: written.degree,
@@ -226,6 +237,13 @@ fn Requirement.grant_permit(edit self, permit: Size, courses: [Course]) {
 
     listing.permit = permit
   }
+}
+
+fn check_only_one(permit: source.Permit) {
+  claim succeeds == is_unambiguous(permit)
+
+  names = Set.of(permit.requirements)
+  if names.size > 1 and not permit.only_one { fail Problem.ambiguous_permit(names.keys()) }
 }
 
 fn expand(

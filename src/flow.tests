@@ -61,7 +61,7 @@ test "a permit gives its own courses one more place, among its own requirements"
       {"name": "Writing", "places": 2, "courses": ["X", "Y", "Z"]},
       {"name": "Ethics", "places": 1, "courses": ["X", "Y", "W"]}
     ],
-    "double_counting": [{"courses": ["X"], "requirements": ["Writing", "Ethics"]}]
+    "double_counting": [{"courses": ["X"], "requirements": ["Writing", "Ethics"], "only_one": true}]
     `)
   expect chosen(catalog, "X:A X:B Y:A") == "X>Core X>Writing Y>Core"
 }

@@ -1,7 +1,7 @@
 // What a catalog means as it was written. Only claims use these definitions, and they call none of
 // the code that compiles or audits.
 
-import ./source { Catalog, Name }
+import ./source { Catalog, Name, Permit }
 import ./transcript { Attempt }
 
 // Two codes are one course if no way of numbering codes can tell them apart without splitting a
@@ -39,6 +39,12 @@ pub spec fn permit_covers(written: Catalog, index: Int, code: Str, requirement: 
   written.double_counting.get(index) is some(permit)
     and is_listed(written, code, permit.courses, permit.groups)
     and any name in permit.requirements { name == requirement }
+}
+
+// ---- What a catalog has to make plain ----
+
+pub spec fn is_unambiguous(permit: Permit) -> Bool {
+  permit.only_one or every name in permit.requirements { name == permit.requirements[0] }
 }
 
 // ---- What the catalog allows ----

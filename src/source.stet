@@ -33,6 +33,13 @@ pub data Requirement {
 
 // Lets each of these courses fill one place among these requirements, besides any that it fills
 // elsewhere.
-pub data Permit { courses: List<Name> = [], groups: List<Name> = [], requirements: List<Name> }
+pub data Permit {
+  courses: List<Name> = [],
+  groups: List<Name> = [],
+  requirements: List<Name>,
+  // Naming several requirements reads as "counts for each", so the registrar has to confirm that it
+  // doesn't.
+  only_one: Bool = false,
+}
 
 pub Catalog is Json

@@ -7,11 +7,15 @@ import /degree_audit { Degree }
 import /src/catalog { Problem }
 import /src/source { Catalog, Permit, Requirement }
 import ./model
-import ./samples { any_catalog, codes }
+import ./samples { Mend, any_catalog, codes }
 
 test "a catalog is refused if it has a mistake, and otherwise someone can complete it" {
-  var rng = random.new(each(0..2000))
+  var rng = random.new(each(0..3000))
   var written = any_catalog(edit rng)
+  for mend in Mend.all {
+    if rng.below(4) > 0 { mend.apply(edit written) }
+  }
+
   if rng.below(4) == 0 { add_mistake(edit written, edit rng) }
   messages = mistakes_in(written).map(mistake => "{mistake}")
 
@@ -27,7 +31,9 @@ test "a catalog is refused if it has a mistake, and otherwise someone can comple
 
 test "no text in a catalog may be blank, wherever it is" {
   var rng = random.new(each(0..200))
-  catalog_json = json.encode(any_catalog(edit rng))
+  var written = any_catalog(edit rng)
+  for mend in Mend.all { mend.apply(edit written) }
+  catalog_json = json.encode(written)
   _ = Degree.compile(catalog_json) catch _ { return }
 
   // None of these catalogs has a quote inside a text, so every other part is one.
@@ -58,7 +64,7 @@ fn add_mistake(edit written: Catalog, edit rng: Rng) {
 }
 
 fn mistakes_in(written: Catalog) -> List<Problem> {
-  var mistakes = naming_mistakes(written)
+  var mistakes = naming_mistakes(written) + permit_mistakes(written)
   if written.requirements.is_empty() { mistakes.push(:no_requirements) }
 
   short = shortfall(written, written.requirements)
@@ -94,6 +100,17 @@ fn naming_mistakes(written: Catalog) -> List<Problem> {
     + written.double_counting.flat_map(each => each.groups)
   for name in groups {
     if not written.groups.has(name) { mistakes.push(:unknown_group(name)) }
+  }
+
+  mistakes
+}
+
+fn permit_mistakes(written: Catalog) -> List<Problem> {
+  var mistakes = List<Problem>()
+  for permit in written.double_counting {
+    var names = List<Text>()
+    for name in permit.requirements { names.push_unique(name) }
+    if names.size >= 2 and not permit.only_one { mistakes.push(:ambiguous_permit(names)) }
   }
 
   mistakes

@@ -23,12 +23,28 @@ pub fn sample(edit rng: Rng) -> Sample {
   }
 
   for _ in 0..1000 {
-    written = if is_busy { busy_catalog(edit rng) } else { any_catalog(edit rng) }
+    var written = if is_busy { busy_catalog(edit rng) } else { any_catalog(edit rng) }
+    for mend in Mend.all { mend.apply(edit written) }
     catalog = compile(written) catch Problem(_) { continue }
     return Sample { written, catalog, transcript }
   }
 
   panic("every catalog was refused")
+}
+
+// Each rewrites a catalog that would be refused as misleading, and keeps what it allows.
+pub type Mend = | add_only_one
+
+pub fn Mend.apply(self, edit written: source.Catalog) {
+  match self {
+    :add_only_one => add_only_one(edit written)
+  }
+}
+
+fn add_only_one(edit written: source.Catalog) {
+  for edit permit in written.double_counting {
+    if permit.requirements.size > 1 { permit.only_one = true }
+  }
 }
 
 // The flow's assignment, before any course has moved.

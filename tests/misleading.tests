@@ -1,0 +1,54 @@
+// Catalogs that would give verdicts that the registrar didn't mean, and the ways to mend them.
+
+import json
+import /src/audit { audit }
+import /src/catalog { Catalog, Problem }
+import /src/fixtures { catalog_of, transcript_of }
+
+// The names of the requirements that an A in X fills.
+fn filled_by_x(catalog: Catalog) -> Text {
+  audit(catalog, transcript_of("X:A")).requirements
+    .filter(each => each.missing == 0)
+    .map(each => each.name)
+    .join(" ")
+}
+
+fn with_permit_for_x(members: Str) -> Catalog {
+  requirements = `
+    "requirements": [
+      {"name": "Core", "places": 1, "courses": ["X", "Y"]},
+      {"name": "Writing", "places": 1, "courses": ["X", "Z"]},
+      {"name": "Electives", "places": 1, "courses": ["X", "W"]}
+    ],
+    `
+  catalog_of(requirements + `"double_counting": [{"courses": ["X"], ` + members + `}]`)
+}
+
+const names_both = `"requirements": ["Core", "Writing"]`
+
+test "a permit that reads as counting for both is refused, with both ways out" {
+  expect with_permit_for_x(
+    names_both + each("", `, "only_one": false`)
+  ) fails Problem.ambiguous_permit(["Core", "Writing"])
+  expect Problem.ambiguous_permit(["Core", "Writing"]).text()
+    == `a permit names "Core" and "Writing", but would count a course in only one of them: `
+      + `name just one to count a course there and elsewhere too, or add "only_one": true`
+}
+
+test "with only_one, a course fills one of the permit's requirements, and one elsewhere" {
+  expect filled_by_x(with_permit_for_x(names_both + `, "only_one": true`)) is "Core Electives"
+    | "Writing Electives"
+}
+
+test "only_one is true or false" {
+  expect with_permit_for_x(
+    names_both + `, "only_one": ` + each("null", "1", `"true"`)
+  ) fails json.Error { .. }
+}
+
+test "a permit that names one requirement counts there and elsewhere, whatever only_one says" {
+  names = each(`"requirements": ["Writing"]`, `"requirements": ["Writing", "Writing"]`)
+  filled = filled_by_x(with_permit_for_x(names))
+  expect filled is "Core Writing" | "Writing Electives"
+  expect filled_by_x(with_permit_for_x(names + `, "only_one": ` + each("true", "false"))) == filled
+}
