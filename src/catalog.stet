@@ -2,7 +2,9 @@
 
 part proofs/catalog
 
-import ./meaning { is_listed, is_named, is_same_course, is_unambiguous, permit_covers }
+import ./meaning {
+  affects_each_course, is_listed, is_named, is_same_course, is_unambiguous, permit_covers,
+}
 import ./numbering { Course, is_numbering, keeps_numbers, number_course, number_equivalents }
 import ./source
 import ./transcript { Attempt, Letter }
@@ -37,6 +39,7 @@ pub type Problem =
   | too_few_courses(Text)
   | overlapping_permits(code: Text, requirement: Text)
   | ambiguous_permit(requirements: List<Text>)
+  | unlisted_permit_course(code: Text)
 
 pub Problem is Shown {
   fn text(self) -> Text {
@@ -52,6 +55,8 @@ pub Problem is Shown {
         "a permit names {quoted}, but would count a course in only one of them: name just one to "
           + "count a course there and elsewhere too, or add \"only_one\": true"
       }
+      :unlisted_permit_course(code) =>
+        "a permit is for \"{code}\", but no requirement that it names lists that course"
     }
   }
 }
@@ -59,7 +64,9 @@ pub Problem is Shown {
 pub fn compile(written: source.Catalog) -> Catalog {
   claim if succeeds { result.is_compiled_from(written) }
   claim if succeeds {
-    every permit in written.double_counting { is_unambiguous(permit) }
+    every permit in written.double_counting {
+      is_unambiguous(permit) and affects_each_course(written, permit)
+    }
   }
 
   // Such a catalog would let everyone graduate.
@@ -75,9 +82,7 @@ pub fn compile(written: source.Catalog) -> Catalog {
     apply_permit(edit requirements, index, written, names, courses)
   }
 
-  for permit in written.double_counting { check_only_one(permit) }
-
-  Catalog {
+  catalog = Catalog {
     degree: written.degree,
     year: written.year,
     min_transfer_grade: written.min_transfer_grade,
@@ -86,6 +91,13 @@ pub fn compile(written: source.Catalog) -> Catalog {
     requirements,
     courses,
   }
+
+  for permit in written.double_counting {
+    check_only_one(permit)
+    catalog.check_permit_courses(permit)
+  }
+
+  catalog
 }
 
 fn requirement_names(written: source.Catalog) -> Set<Text> {
@@ -244,6 +256,20 @@ fn check_only_one(permit: source.Permit) {
 
   names = Set.of(permit.requirements)
   if names.size > 1 and not permit.only_one { fail Problem.ambiguous_permit(names.keys()) }
+}
+
+// A permit's groups aren't checked, since a group may have been made for something else.
+fn Catalog.check_permit_courses(self, permit: source.Permit) {
+  claim every written: source.Catalog {
+    if @is_compiled_from(written) { succeeds == affects_each_course(written, permit) }
+  }
+
+  named = Set.of(permit.requirements)
+  for code in permit.courses {
+    is_affected = @course_of(code) is some(course)
+      and @requirements.any(each => each.courses.has(course) and named.has(each.name))
+    if not is_affected { fail Problem.unlisted_permit_course(code) }
+  }
 }
 
 fn expand(

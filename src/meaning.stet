@@ -47,6 +47,16 @@ pub spec fn is_unambiguous(permit: Permit) -> Bool {
   permit.only_one or every name in permit.requirements { name == permit.requirements[0] }
 }
 
+// Each code in the permit's `courses` is listed by a requirement that it names.
+pub spec fn affects_each_course(written: Catalog, permit: Permit) -> Bool {
+  every code in permit.courses {
+    any requirement in written.requirements {
+      permit.requirements.has(requirement.name)
+        and is_listed(written, code, requirement.courses, requirement.groups)
+    }
+  }
+}
+
 // ---- What the catalog allows ----
 
 // An attempt in one of the places of the requirement with that index.

@@ -52,3 +52,29 @@ test "a permit that names one requirement counts there and elsewhere, whatever o
   expect filled is "Core Writing" | "Writing Electives"
   expect filled_by_x(with_permit_for_x(names + `, "only_one": ` + each("true", "false"))) == filled
 }
+
+fn with_permit_for_writing(members: Str) -> Catalog {
+  start = `
+    "groups": {"intensive": ["X", "XX"]},
+    "equivalents": [["OLD", "X"]],
+    "requirements": [
+      {"name": "Core", "places": 1, "courses": ["X", "Y"]},
+      {"name": "Writing", "places": 1, "courses": ["X", "Z"]}
+    ],
+    `
+  catalog_of(start + `"double_counting": [{"requirements": ["Writing"], ` + members + `}]`)
+}
+
+test "a permit for a course that its requirements don't list is refused" {
+  expect with_permit_for_writing(`"courses": ["X", "XX"]`) fails Problem.unlisted_permit_course(
+    "XX"
+  )
+  expect with_permit_for_writing(`"courses": ["Y"]`) fails Problem.unlisted_permit_course("Y")
+  expect Problem.unlisted_permit_course("XX").text()
+    == `a permit is for "XX", but no requirement that it names lists that course`
+}
+
+test "a permit may give an equivalent code, or a group that holds other courses" {
+  catalog = with_permit_for_writing(each(`"courses": ["OLD"]`, `"groups": ["intensive"]`))
+  expect audit(catalog, transcript_of("X:A")).is_complete
+}

@@ -2,7 +2,7 @@
 // of the library's code.
 
 import /src/audit { Report }
-import /src/source { Catalog, Requirement }
+import /src/source { Catalog, Permit, Requirement }
 import /src/transcript { Attempt, Grade }
 
 pub data Seat { attempt: Attempt, requirement: Size }
@@ -62,6 +62,13 @@ pub fn permits_for(catalog: Catalog, code: Str, requirement: Str) -> List<Int> {
   }
 
   found
+}
+
+pub fn can_affect(catalog: Catalog, permit: Permit, code: Str) -> Bool {
+  catalog.requirements.any(
+    each => permit.requirements.has(each.name)
+      and is_listed(catalog, code, each.courses, each.groups)
+  )
 }
 
 fn permit_of(catalog: Catalog, seat: Seat) -> Int? {

@@ -111,6 +111,12 @@ fn permit_mistakes(written: Catalog) -> List<Problem> {
     var names = List<Text>()
     for name in permit.requirements { names.push_unique(name) }
     if names.size >= 2 and not permit.only_one { mistakes.push(:ambiguous_permit(names)) }
+
+    for code in permit.courses {
+      if not model.can_affect(written, permit, code) {
+        mistakes.push(:unlisted_permit_course(code))
+      }
+    }
   }
 
   mistakes

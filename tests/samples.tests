@@ -33,11 +33,12 @@ pub fn sample(edit rng: Rng) -> Sample {
 }
 
 // Each rewrites a catalog that would be refused as misleading, and keeps what it allows.
-pub type Mend = | add_only_one
+pub type Mend = add_only_one | drop_unlisted_courses
 
 pub fn Mend.apply(self, edit written: source.Catalog) {
   match self {
     :add_only_one => add_only_one(edit written)
+    :drop_unlisted_courses => drop_unlisted_courses(edit written)
   }
 }
 
@@ -45,6 +46,13 @@ fn add_only_one(edit written: source.Catalog) {
   for edit permit in written.double_counting {
     if permit.requirements.size > 1 { permit.only_one = true }
   }
+}
+
+fn drop_unlisted_courses(edit written: source.Catalog) {
+  written.double_counting = written.double_counting.map(permit => Permit {
+    ..permit,
+    courses: permit.courses.filter(code => model.can_affect(written, permit, code)),
+  })
 }
 
 // The flow's assignment, before any course has moved.
