@@ -3,8 +3,10 @@
 part proofs/catalog
 
 import ./meaning {
-  affects_each_course, is_listed, is_named, is_same_course, is_unambiguous, permit_covers,
+  affects_each_course, is_in_a_requirement, is_listed, is_named, is_same_course, is_unambiguous,
+  merges_only_on_purpose, permit_covers,
 }
+import ./merges { accidental_merge }
 import ./numbering { Course, is_numbering, keeps_numbers, number_course, number_equivalents }
 import ./source
 import ./transcript { Attempt, Letter }
@@ -40,6 +42,7 @@ pub type Problem =
   | overlapping_permits(code: Text, requirement: Text)
   | ambiguous_permit(requirements: List<Text>)
   | unlisted_permit_course(code: Text)
+  | merged_courses(codes: List<Text>)
 
 pub Problem is Shown {
   fn text(self) -> Text {
@@ -50,19 +53,23 @@ pub Problem is Shown {
       :unknown_requirement(name) => "no requirement is named \"{name}\""
       :too_few_courses(name) => "there aren't enough courses for anyone to fill \"{name}\""
       :overlapping_permits(code, name) => "two permits let {code} double count for \"{name}\""
-      :ambiguous_permit(names) => {
-        quoted = names.map(name => "\"{name}\"").join(" and ")
-        "a permit names {quoted}, but would count a course in only one of them: name just one to "
-          + "count a course there and elsewhere too, or add \"only_one\": true"
-      }
+      :ambiguous_permit(names) =>
+        "a permit names {quoted(names)}, but would count a course in only one of them: name just "
+          + "one to count a course there and elsewhere too, or add \"only_one\": true"
       :unlisted_permit_course(code) =>
         "a permit is for \"{code}\", but no requirement that it names lists that course"
+      :merged_courses(codes) =>
+        "requirements list {quoted(codes)}, and the equivalents make them one course, but no "
+          + "single list holds them all"
     }
   }
 }
 
+fn quoted(names: [Text]) -> Text { names.map(name => "\"{name}\"").join(" and ") }
+
 pub fn compile(written: source.Catalog) -> Catalog {
   claim if succeeds { result.is_compiled_from(written) }
+  claim if succeeds { merges_only_on_purpose(written) }
   claim if succeeds {
     every permit in written.double_counting {
       is_unambiguous(permit) and affects_each_course(written, permit)
@@ -74,6 +81,10 @@ pub fn compile(written: source.Catalog) -> Catalog {
 
   names = requirement_names(written)
   var courses = number_equivalents(written)
+  if accidental_merge(written, listed_codes(written), courses) is some(codes) {
+    fail Problem.merged_courses(codes)
+  }
+
   var requirements = compile_requirements(written, edit courses)
   for index in 0..written.double_counting.size {
     invariant are_as_written(requirements, written, courses)
@@ -109,6 +120,18 @@ fn requirement_names(written: source.Catalog) -> Set<Text> {
   }
 
   names
+}
+
+fn listed_codes(written: source.Catalog) -> List<source.Name> {
+  claim if succeeds {
+    every code: Text {
+      (any each in result { each == code }) == is_in_a_requirement(written, code)
+    }
+  }
+
+  var codes = List<source.Name>()
+  for each in written.requirements { codes.append(expand(each.courses, each.groups, written)) }
+  codes
 }
 
 fn compile_requirements(

@@ -57,6 +57,28 @@ pub spec fn affects_each_course(written: Catalog, permit: Permit) -> Bool {
   }
 }
 
+// For each course that has equivalents, one list holds every code that requirements list it under.
+pub spec fn merges_only_on_purpose(written: Catalog) -> Bool {
+  every codes in written.equivalents {
+    every course in codes {
+      any list in written.equivalents { holds_each_listed_code(written, list, course) }
+    }
+  }
+}
+
+pub spec fn holds_each_listed_code(written: Catalog, codes: [Name], course: Str) -> Bool {
+  every code: Text {
+    if is_in_a_requirement(written, code) and is_same_course(written, course, code) {
+      any each in codes { each == code }
+    }
+  }
+}
+
+// A requirement lists this very code, directly or through a group.
+pub spec fn is_in_a_requirement(written: Catalog, code: Str) -> Bool {
+  any each in written.requirements { is_named(written, code, each.courses, each.groups) }
+}
+
 // ---- What the catalog allows ----
 
 // An attempt in one of the places of the requirement with that index.

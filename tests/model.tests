@@ -2,7 +2,7 @@
 // of the library's code.
 
 import /src/audit { Report }
-import /src/source { Catalog, Permit, Requirement }
+import /src/source { Catalog, Name, Permit, Requirement }
 import /src/transcript { Attempt, Grade }
 
 pub data Seat { attempt: Attempt, requirement: Size }
@@ -42,6 +42,27 @@ pub fn is_listed(catalog: Catalog, code: Str, courses: [Text], groups: [Text]) -
         (name, members) => groups.has(name) and members.any(member => member == each)
       )
   })
+}
+
+// For each course that requirements list under several codes that no one list holds, those codes.
+pub fn accidental_merges(catalog: Catalog) -> List<List<Name>> {
+  var listed = List<Name>()
+  for requirement in catalog.requirements {
+    members = requirement.groups.flat_map(name => catalog.groups.get(name) else [])
+    for code in requirement.courses + members { listed.push_unique(code) }
+  }
+
+  var merges = List<List<Name>>()
+  for code in listed {
+    equivalents = equivalents_of(catalog, code)
+    merged = listed.filter(each => equivalents.has(each))
+    if merged.size >= 2
+        and not catalog.equivalents.any(codes => merged.all(each => codes.has(each))) {
+      merges.push_unique(merged)
+    }
+  }
+
+  merges
 }
 
 fn is_accepted(catalog: Catalog, seat: Seat) -> Bool {

@@ -66,6 +66,7 @@ fn add_mistake(edit written: Catalog, edit rng: Rng) {
 fn mistakes_in(written: Catalog) -> List<Problem> {
   var mistakes = naming_mistakes(written) + permit_mistakes(written)
   if written.requirements.is_empty() { mistakes.push(:no_requirements) }
+  for merged in model.accidental_merges(written) { mistakes.push(:merged_courses(merged)) }
 
   short = shortfall(written, written.requirements)
   for index, requirement in written.requirements {

@@ -33,12 +33,13 @@ pub fn sample(edit rng: Rng) -> Sample {
 }
 
 // Each rewrites a catalog that would be refused as misleading, and keeps what it allows.
-pub type Mend = add_only_one | drop_unlisted_courses
+pub type Mend = add_only_one | drop_unlisted_courses | join_listed_codes
 
 pub fn Mend.apply(self, edit written: source.Catalog) {
   match self {
     :add_only_one => add_only_one(edit written)
     :drop_unlisted_courses => drop_unlisted_courses(edit written)
+    :join_listed_codes => join_listed_codes(edit written)
   }
 }
 
@@ -53,6 +54,10 @@ fn drop_unlisted_courses(edit written: source.Catalog) {
     ..permit,
     courses: permit.courses.filter(code => model.can_affect(written, permit, code)),
   })
+}
+
+fn join_listed_codes(edit written: source.Catalog) {
+  for merged in model.accidental_merges(written) { written.equivalents.push(merged) }
 }
 
 // The flow's assignment, before any course has moved.
