@@ -70,11 +70,32 @@ missing. So also show each unfinished requirement's `Choices` and `MinGrade`.
 |-|-|
 | `requirements` | Each has a `name`, a number of `places`, and the `courses` and `groups` that can fill them. It may have its own `min_grade` and `max_transfer_places`. |
 | `groups` | Named lists of courses. |
-| `equivalents` | Lists of codes that stand for one course, such as an old number or another school's. |
+| `equivalents` | Lists of codes that stand for one course, such as an old number or another school's. Lists that share a code are joined, but if requirements list a course under several codes, one list must hold them all. |
 | `min_grade`, `min_transfer_grade` | The lowest grade that counts anywhere, and the lowest for a transfer. Both default to D-. An attempt has to meet every minimum that applies. |
 | `pass_counts_as` | The letter that a P is worth. It defaults to D-. |
 | `max_transfer_places` | How many of the degree's places transfers may fill. There's no limit by default. |
-| `double_counting` | Permits. Each lets its `courses` and `groups` fill one place each among its `requirements`, besides any that they fill elsewhere. To count a course in both Core and Writing, name only one of them. |
+| `double_counting` | Permits. Each lets its `courses` and `groups` fill one place each among its `requirements`, besides any that they fill elsewhere. Each code in its `courses` must be listed by one of those requirements. If it names several, it needs `"only_one": true`. |
+
+A permit has two forms. This one counts X in Writing, and in one other requirement too, such as Core:
+
+```json
+{"courses": ["X"], "requirements": ["Writing"]}
+```
+
+This one counts X in only one of Core and Writing, and in one requirement that it doesn't name:
+
+```json
+{"courses": ["X"], "requirements": ["Core", "Writing"], "only_one": true}
+```
+
+## Limits
+
+- Only `is_transfer` marks a transfer, and the records service answers for it. Another school's
+  course without it escapes the transfer limits and the transfer minimum.
+- Equivalents go both ways, so a transfer can't stand for either of two different courses. Listing
+  CC:1 with CS101, and again with CS102, is refused if requirements list both of those.
+- There's no list of valid codes. A misspelled code is refused in a permit's `courses`, and goes
+  unnoticed anywhere else. In `equivalents`, it can let a course count under both its numbers.
 
 ## How sure it is
 
@@ -89,6 +110,9 @@ the code that compiles or audits. [proved.stet](proved.stet) has the main claims
 - A requirement accepts an attempt exactly when it lists the course, and the grade meets its minimum,
   the degree's and, for a transfer, the transfer minimum. A failed, withdrawn or unfinished attempt
   is never accepted.
+- A permit that names different requirements has `only_one`, and each code in a permit's `courses` is
+  listed by a requirement that it names.
+- For each course that has equivalents, one list holds every code that requirements list it under.
 
 **Checked on every audit,** by checks that are proved to mean this of the written catalog:
 - Every filled place has an attempt on the transcript that the requirement accepts. No requirement
@@ -98,10 +122,14 @@ the code that compiles or audits. [proved.stet](proved.stet) has the main claims
 - No allowed assignment fills more places.
 
 The flow search isn't proved. If its answer failed a check, `Audit` would return an error and no
-report. That this never happens is only tested.
+report. That this never happens is only tested. Courses then move toward required places, and the
+moves are proved to keep all of the above.
 
 **Proved** of every report that's given:
-- It shows the assignment that was checked, and says "complete" exactly when no place is missing.
+- It shows that assignment, and says "complete" exactly when no place is missing.
+- No course is in a place that it could leave by itself, within the limits, for a missing one in a
+  requirement with fewer courses to spare.
+- No attempt is `not_needed` while a requirement with a missing place lists its course.
 - If the written catalog allows any way to fill every place, it says "complete".
 - Adding attempts never reduces the total of places filled. One requirement may lose a place to
   another.
@@ -114,8 +142,9 @@ the claims of Stet's own libraries. They don't say that a good catalog is accept
 
 | What | How |
 |-|-|
-| A catalog is refused exactly when NOTES.md says, for a mistake that it has | Against a separate model, on 2,000 generated catalogs. Blanks by blanking each text in turn. Unknown or repeated fields, and values out of range, by examples |
-| An audit gives a report, and settles ties by transfers and then by courses to spare | Against a model that tries every assignment, on 6,000 generated cases |
+| A catalog is refused exactly when NOTES.md says, for a mistake that it has | Against a separate model, on 3,000 generated catalogs. Blanks by blanking each text in turn. Unknown or repeated fields, and values out of range, by examples |
+| An audit gives a report, and the flow settles ties by transfers and then by courses to spare | Against a model that tries every assignment, on 6,000 generated cases |
+| Only single moves follow the flow, and each uses its best attempt, at home if one will do | Against a model that tries every order of moves, on 1,000 cases with many retakes. Which move wins, by an example |
 | The choices, a suggestion's code, `is_retake`, and the reasons for unused attempts | Against that model, on 2,000 cases |
 | The helpful courses are exactly those that would fill another place | By adding each course and auditing again, on 1,000 small cases and 100 crowded ones |
 | JSON, including the grades' marks and the defaults | By examples, and by passing generated cases through it |
