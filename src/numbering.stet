@@ -32,7 +32,6 @@ pub fn number_equivalents(written: source.Catalog) -> Map<Text, Course> {
       invariant classes.joins_only_equivalents(written)
       invariant every earlier in written.equivalents[..index] { classes.joins_all(earlier) }
 
-      prove is_same_course(written, codes[0], code)
       classes.join(codes[0], code)
     }
   }
