@@ -14,6 +14,11 @@ None.
 7. A course that's said to help does fill another place, and none that would is left out.
 8. No report leaves a course in a place that it could leave by itself, within the limits, for a
    missing one with fewer courses to spare.
+9. If I pass every step of a plan with at least its grade, I fill as many places as any choice of
+   offered and unfinished courses could. So if there's a way to graduate, I graduate.
+10. A plan never asks for more than I need: leaving out any one step, or getting less than its grade
+    while the others just meet theirs, fills fewer places.
+11. The order of the transcript, and of `offered`, changes nothing in a plan.
 
 ## Other rules
 - Course codes are compared exactly, so `cs101` isn't `CS101`. A code that no requirement lists is
@@ -45,6 +50,23 @@ None.
   The permit's `groups` may hold other courses, for which it does nothing.
 - Where requirements list one course under several codes, directly or through their groups, one list
   of equivalents must hold them all. Otherwise the catalog is refused, and those codes are named.
+
+### Plans
+- A step is one more attempt at a course that a requirement lists. It's a `finish` of an attempt
+  graded IP or I, offered or not, which keeps that attempt's code and whether it's a transfer. Or
+  it's an offered course at the university: a `retake` if it's on the transcript under any code and
+  with any grade, and otherwise a `take`.
+- A `retake` or a `take` has the course's first code in `offered`, by bytes. Without that list, it
+  has the code that a suggestion would.
+- In `offered` and `wishes`, a code stands for its equivalents, and is ignored if no requirement
+  lists its course. A wish doesn't make a course offered.
+- Steps rank in this order: `finish` steps, at home before transfers and then by code; wished courses,
+  by their first mention; courses never passed; and courses passed, at home or by transfer, even with
+  too low a grade. In each of the last two, courses with a permit come first, and then the code decides.
+- The goal is the places filled with an A+ in every possible step. From worst to best, each step is
+  dropped if the rest reach the goal. Then, from best to worst, each gets the lowest letter that does.
+- A plan's report is an ordinary audit. So it still shows an unfinished attempt as `not_passed`, and
+  its choices and helpful courses may not be offered.
 
 ### Settled by the owner
 - A transfer limit counts places, so a transferred course that fills two places uses two of it.
