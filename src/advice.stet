@@ -31,6 +31,11 @@ pub fn helpful_courses(catalog: Catalog, attempts: [Attempt], filled: Size) -> L
   suggestions.sorted_by(each => each.course[..])
 }
 
+// Every course that a requirement lists, with the code that a suggestion gives it.
+pub fn suggested_codes(catalog: Catalog) -> List<Text> {
+  offerings(catalog).map((_, offering) => offering.code)
+}
+
 fn offerings(catalog: Catalog) -> Map<Course, Offering> {
   var found = Map<Course, Offering>()
   for requirement in catalog.requirements {

@@ -3,6 +3,7 @@
 import json
 import ./catalog { Catalog }
 import ./source
+import ./steps { Options }
 import ./transcript { Attempt, Grade }
 
 // Compiles a catalog, given the members of its JSON object apart from the degree and the year.
@@ -12,11 +13,11 @@ pub fn catalog_of(members: Str) -> Catalog {
   )
 }
 
-// Reads "CS101:A", or "CS101:A:transfer".
+// Reads "CS101:A", or "CC:1:A:transfer".
 pub fn attempt_of(word: Str) -> Attempt {
-  parts = word.split(':').list()
-  grade = Grade.read(parts[1]) else panic("a test has a bad grade")
-  Attempt { course: parts[0], grade, is_transfer: word.ends_with(":transfer") }
+  (course, mark) = word.trim_suffix(":transfer").cut_last(':')
+  grade = Grade.read(mark else "") else panic("a test has a bad grade")
+  Attempt { course, grade, is_transfer: word.ends_with(":transfer") }
 }
 
 pub fn word_for(attempt: Attempt) -> Text {
@@ -24,3 +25,9 @@ pub fn word_for(attempt: Attempt) -> Text {
 }
 
 pub fn transcript_of(words: Str) -> List<Attempt> { words.words().map(attempt_of) }
+
+pub fn options_of(offered: Str? = none, wishes: Str = "") -> Options {
+  Options { offered: offered.map(codes_of), wishes: codes_of(wishes) }
+}
+
+fn codes_of(words: Str) -> List<Text> { words.words().map(word => "{word}") }
