@@ -96,6 +96,11 @@ fn Network.is_within_transfer_limit(self, flow: Flow) -> Bool {
   transfers <= limit
 }
 
+fn Network.can_fill(self, goal: Size) -> Bool {
+  flow = @cheapest_flow(goal)
+  flow.total == goal and @is_within_transfer_limit(flow)
+}
+
 // A larger flow never needs fewer transfers, so a binary search finds the largest that's allowed.
 fn Network.largest_allowed_flow(self, size_over_limit: Int) -> Flow {
   var best = @cheapest_flow(0), too_large = size_over_limit
@@ -181,13 +186,22 @@ pub fn propose(catalog: Catalog, candidates: [Placement]) -> Proposal {
   Proposal { chosen, prices: network.prices(flow, catalog.requirements.size, binding_limit) }
 }
 
+// Whether the catalog allows this many of the candidates together.
+pub fn can_fill(catalog: Catalog, candidates: [Placement], goal: Size) -> Bool {
+  network_of(catalog, candidates).can_fill(goal)
+}
+
+fn network_of(catalog: Catalog, candidates: [Placement]) -> Network {
+  var network = Network(catalog)
+  for candidate in candidates { _ = network.add(candidate) }
+  network
+}
+
 // Answers whether some further candidates would fill more places than are filled now.
 pub type Forecast { network: Network, filled: Size, answers: Map<List<(Int, Int)>, Bool> = Map() }
 
 pub fn Forecast.new(catalog: Catalog, candidates: [Placement], filled: Size) -> Forecast {
-  var network = Network(catalog)
-  for candidate in candidates { _ = network.add(candidate) }
-  Forecast { network, filled }
+  Forecast { network: network_of(catalog, candidates), filled }
 }
 
 pub fn Forecast.gains_from(edit self, candidates: [Placement]) -> Bool {
@@ -197,8 +211,5 @@ pub fn Forecast.gains_from(edit self, candidates: [Placement]) -> Bool {
   // Most of a group's courses would add the same edges, so one flow answers for them all.
   new_edges = network.edges.keys()[@network.edges.size..]
   goal = @filled + 1
-  @answers.get_or_insert_by(new_edges, () => {
-    flow = network.cheapest_flow(goal)
-    flow.total == goal and network.is_within_transfer_limit(flow)
-  })
+  @answers.get_or_insert_by(new_edges, () => network.can_fill(goal))
 }

@@ -20,6 +20,10 @@ pub type Kind = finish | retake | take
 // One more attempt to pass, as it would be added to the transcript.
 pub data Step { kind: Kind, attempt: Attempt }
 
+pub fn with_steps(attempts: [Attempt], steps: [Step]) -> List<Attempt> {
+  attempts + steps.map(step => step.attempt)
+}
+
 // Returns them best ranked first, each with an A+.
 pub fn possible_steps(catalog: Catalog, attempts: [Attempt], options: Options) -> List<Step> {
   finishing_steps(catalog, attempts) + offered_steps(catalog, attempts, options)
