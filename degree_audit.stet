@@ -1,10 +1,12 @@
-// Audits a student's transcript against a degree's requirements. These are the calls that the Go
-// package in go/ makes. Catalogs, transcripts and reports cross as JSON.
+// Audits a student's transcript against a degree's requirements, and plans how to finish. These are
+// the calls that the Go package in go/ makes. Their arguments and results cross as JSON.
 
 import json
 import ./src/audit { audit, check_attainable }
 import ./src/catalog { Catalog, compile }
+import ./src/plan { plan }
 import ./src/source
+import ./src/steps { Options }
 import ./src/transcript { Attempt }
 
 // Says what's wrong with a catalog or a transcript, and where.
@@ -24,9 +26,15 @@ export fn Degree.compile(catalog_json: [u8]) -> Degree fails Invalid {
 }
 
 export fn Degree.audit(self, transcript_json: [u8]) -> Text fails Invalid {
-  transcript = json.decode_strict<List<Attempt>>(transcript_json) catch e {
-    fail Invalid { message: "{e}" }
-  }
+  json.encode(audit(@catalog, read_transcript(transcript_json)))
+}
 
-  json.encode(audit(@catalog, transcript))
+export fn Degree.plan(self, transcript_json: [u8], options_json: [u8]) -> Text fails Invalid {
+  transcript = read_transcript(transcript_json)
+  options = json.decode_strict<Options>(options_json) catch e { fail Invalid { message: "{e}" } }
+  json.encode(plan(@catalog, transcript, options))
+}
+
+fn read_transcript(transcript_json: [u8]) -> List<Attempt> {
+  json.decode_strict<List<Attempt>>(transcript_json) catch e { fail Invalid { message: "{e}" } }
 }

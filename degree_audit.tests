@@ -78,3 +78,20 @@ test "a group whose name was left blank is refused" {
   start = `{"degree": "BS", "year": 2026, "requirements": [` + core + `], `
   expect Degree.compile(start + `"groups": {"": ["CS2"]}}`) fails Invalid { .. }
 }
+
+test "a plan refuses a transcript with the error that an audit gives" {
+  degree = degree_with(`
+    {"name": "Honors", "places": 1, "courses": ["X", "Y"], "min_grade": "B"},
+    {"name": "Electives", "places": 1, "courses": ["X", "Y"]}
+    `)
+  expect degree.plan(`[{"course": "Y", "grade": "E"}]`, `{}`) fails Invalid {
+    message: `"[0].grade": must be a letter from A+ to D-, or F, P, NP, W, I or IP`,
+  }
+}
+
+test "in JSON, no list offers everything, an empty one nothing, and a misspelled one is refused" {
+  degree = degree_with(core)
+  expect json.parse(degree.plan(`[]`, `{"wishes": ["CS1"]}`)).at("is_complete").bool()
+  expect not json.parse(degree.plan(`[]`, `{"offered": []}`)).at("is_complete").bool()
+  expect degree.plan(`[]`, `{"offers": []}`) fails Invalid { .. }
+}

@@ -1,5 +1,5 @@
-// Package degreeaudit checks a student's transcript against a degree's requirements.
-// It calls the Stet library, which has to be built into lib/ first (see README.md).
+// Package degreeaudit checks a student's transcript against a degree's requirements, and plans how
+// to finish. It calls the Stet library, which has to be built into lib/ first (see README.md).
 package degreeaudit
 
 // #cgo LDFLAGS: ${SRCDIR}/lib/libdegree_audit.a
@@ -32,7 +32,7 @@ var (
 
 // A Degree is one compiled catalog year of one degree. Many goroutines may use it at once.
 type Degree struct {
-	mutex  sync.RWMutex         // Keeps Close from freeing what an audit is reading.
+	mutex  sync.RWMutex         // Keeps Close from freeing what a call is reading.
 	heap   *C.degree_audit_Heap // Owns the handle's memory, and is nil once that's freed.
 	handle C.degree_audit_Degree
 }
@@ -56,10 +56,7 @@ func Compile(catalogJSON []byte) (*Degree, error) {
 
 // Audit fills as many of the degree's places as the transcript can. Its order doesn't matter.
 func (d *Degree) Audit(transcript []Attempt) (*Report, error) {
-	if transcript == nil {
-		transcript = []Attempt{} // A nil slice would be written as null.
-	}
-	transcriptJSON, err := json.Marshal(transcript)
+	transcriptJSON, err := json.Marshal(orEmpty(transcript))
 	if err != nil {
 		return nil, err
 	}
@@ -69,29 +66,58 @@ func (d *Degree) Audit(transcript []Attempt) (*Report, error) {
 // AuditJSON is Audit for a list of attempts that's written in JSON. It refuses a field that's
 // unknown, repeated or null, and a missing course or grade, where encoding/json would guess.
 func (d *Degree) AuditJSON(transcriptJSON []byte) (*Report, error) {
+	return ask[Report](d, func(heap *C.degree_audit_Heap, result *C.degree_audit_TextOrInvalid) C.degree_audit_TryStatus {
+		return C.degree_audit_try_Degree_audit(heap, &d.handle, borrow(transcriptJSON), result)
+	})
+}
+
+// Plan finds the steps that finish the degree, or that fill as many places as any could. It refuses
+// the transcripts that Audit does. A degree that can't be finished isn't an error.
+func (d *Degree) Plan(transcript []Attempt, options PlanOptions) (*Plan, error) {
+	transcriptJSON, err := json.Marshal(orEmpty(transcript))
+	if err != nil {
+		return nil, err
+	}
+	return d.PlanJSON(transcriptJSON, options)
+}
+
+// PlanJSON is Plan for a list of attempts that's written in JSON, which it reads as AuditJSON does.
+func (d *Degree) PlanJSON(transcriptJSON []byte, options PlanOptions) (*Plan, error) {
+	lists := map[string][]string{"wishes": orEmpty(options.Wishes)}
+	if options.Offered != nil {
+		lists["offered"] = orEmpty(*options.Offered)
+	}
+	optionsJSON, err := json.Marshal(lists)
+	if err != nil {
+		return nil, err
+	}
+	return ask[Plan](d, func(heap *C.degree_audit_Heap, result *C.degree_audit_TextOrInvalid) C.degree_audit_TryStatus {
+		return C.degree_audit_try_Degree_plan(heap, &d.handle, borrow(transcriptJSON), borrow(optionsJSON), result)
+	})
+}
+
+// ask runs an export that reads a transcript, and decodes its answer.
+func ask[T any](d *Degree, export func(*C.degree_audit_Heap, *C.degree_audit_TextOrInvalid) C.degree_audit_TryStatus) (*T, error) {
 	d.mutex.RLock()
 	defer d.mutex.RUnlock()
 	if d.heap == nil {
 		return nil, ErrClosed
 	}
 
-	// Each audit has its own heap, so that one which stops doesn't take the Degree with it.
+	// Each call has its own heap, so that one which stops doesn't take the Degree with it.
 	heap := newHeap()
 	defer freeHeap(heap)
 	var result C.degree_audit_TextOrInvalid
-	err := call(func() C.degree_audit_TryStatus {
-		return C.degree_audit_try_Degree_audit(heap, &d.handle, borrow(transcriptJSON), &result)
-	})
-	if err != nil {
+	if err := call(func() C.degree_audit_TryStatus { return export(heap, &result) }); err != nil {
 		return nil, err
 	}
 	if result.kind != C.degree_audit_TextOrInvalid_ok {
 		return nil, refusal(ErrInvalidTranscript, unsafe.Pointer(&result.anon0))
 	}
-	return decodeReport(goString(*(*C.degree_audit_Text)(unsafe.Pointer(&result.anon0))))
+	return decode[T](goString(*(*C.degree_audit_Text)(unsafe.Pointer(&result.anon0))))
 }
 
-// Close waits for running audits, and frees the Degree. Closing it again does nothing.
+// Close waits for running audits and plans, and frees the Degree. Closing it again does nothing.
 func (d *Degree) Close() {
 	d.mutex.Lock()
 	defer d.mutex.Unlock()
@@ -101,14 +127,22 @@ func (d *Degree) Close() {
 	}
 }
 
-func decodeReport(reportJSON string) (*Report, error) {
-	decoder := json.NewDecoder(strings.NewReader(reportJSON))
-	decoder.DisallowUnknownFields() // Report has to keep up with the library's.
-	var report Report
-	if err := decoder.Decode(&report); err != nil {
-		return nil, fmt.Errorf("reading the library's report: %w", err)
+func decode[T any](answerJSON string) (*T, error) {
+	decoder := json.NewDecoder(strings.NewReader(answerJSON))
+	decoder.DisallowUnknownFields() // Report and Plan have to keep up with the library's.
+	var answer T
+	if err := decoder.Decode(&answer); err != nil {
+		return nil, fmt.Errorf("reading the library's answer: %w", err)
 	}
-	return &report, nil
+	return &answer, nil
+}
+
+// orEmpty keeps a nil slice from being written as null.
+func orEmpty[T any](items []T) []T {
+	if items == nil {
+		return []T{}
+	}
+	return items
 }
 
 // call turns a panic in the library into an error.
