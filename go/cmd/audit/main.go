@@ -1,48 +1,89 @@
-// Audit prints how a transcript stands under each of some catalog years.
+// Audit prints how a transcript stands under each of some catalog years, or a plan to finish each.
 //
-//	audit TRANSCRIPT.json CATALOG.json...
+//	audit [-plan [-offered CODES] [-wishes CODES]] TRANSCRIPT.json CATALOG.json...
 package main
 
 import (
 	"bufio"
+	"errors"
+	"flag"
 	"fmt"
+	"io"
 	"os"
 	"strings"
 
 	"degreeaudit"
 )
 
+var errUsage = errors.New("usage: audit [-plan [-offered CODES] [-wishes CODES]] TRANSCRIPT.json CATALOG.json...")
+
 func main() {
-	if len(os.Args) < 3 {
-		fmt.Fprintln(os.Stderr, "usage: audit TRANSCRIPT.json CATALOG.json...")
+	err := run(os.Args[1:]...)
+	if err == errUsage {
+		fmt.Fprintln(os.Stderr, err)
 		os.Exit(2)
 	}
-	if err := run(os.Args[1], os.Args[2:]...); err != nil {
+	if err != nil {
 		fmt.Fprintln(os.Stderr, "audit:", err)
 		os.Exit(1)
 	}
 }
 
-func run(transcriptPath string, catalogPaths ...string) error {
+func run(args ...string) error {
+	paths, planOptions, err := parse(args)
+	if err != nil {
+		return err
+	}
+	transcriptPath, catalogPaths := paths[0], paths[1:]
 	transcript, err := os.ReadFile(transcriptPath)
 	if err != nil {
 		return err
 	}
+	out := bufio.NewWriter(os.Stdout) // It keeps the first error for Flush to return.
 	for _, path := range catalogPaths {
 		degree, err := compile(path)
 		if err != nil {
 			return err
 		}
-		report, err := degree.AuditJSON(transcript)
+		if planOptions != nil {
+			err = plan(out, degree, transcript, *planOptions)
+		} else {
+			err = audit(out, degree, transcript)
+		}
 		degree.Close()
 		if err != nil {
 			return fmt.Errorf("%s: %w", transcriptPath, err)
 		}
-		if err := printReport(report); err != nil {
+		if err := out.Flush(); err != nil {
 			return err
 		}
 	}
 	return nil
+}
+
+// parse returns at least two paths, and options only if a plan was asked for.
+func parse(args []string) ([]string, *degreeaudit.PlanOptions, error) {
+	var options degreeaudit.PlanOptions
+	var offered []string
+	flags := flag.NewFlagSet("audit", flag.ContinueOnError)
+	wantsPlan := flags.Bool("plan", false, "print the steps that finish each degree")
+	flags.Func("offered", "the `CODES` still taught, with commas between (default all)", func(list string) error {
+		options.Offered = &offered
+		return addCodes(&offered, list)
+	})
+	flags.Func("wishes", "the `CODES` to prefer, with commas between, favorite first", func(list string) error {
+		return addCodes(&options.Wishes, list)
+	})
+
+	switch {
+	case flags.Parse(args) != nil || flags.NArg() < 2:
+		return nil, nil, errUsage
+	case *wantsPlan:
+		return flags.Args(), &options, nil
+	case options.Offered != nil || options.Wishes != nil: // An audit would ignore them.
+		return nil, nil, errUsage
+	}
+	return flags.Args(), nil, nil
 }
 
 func compile(catalogPath string) (*degreeaudit.Degree, error) {
@@ -57,8 +98,16 @@ func compile(catalogPath string) (*degreeaudit.Degree, error) {
 	return degree, nil
 }
 
-func printReport(report *degreeaudit.Report) error {
-	out := bufio.NewWriter(os.Stdout) // It keeps the first error for Flush to return.
+func audit(out io.Writer, degree *degreeaudit.Degree, transcript []byte) error {
+	report, err := degree.AuditJSON(transcript)
+	if err != nil {
+		return err
+	}
+	printReport(out, report)
+	return nil
+}
+
+func printReport(out io.Writer, report *degreeaudit.Report) {
 	verdict := "not complete"
 	if report.IsComplete {
 		verdict = "complete"
@@ -88,7 +137,6 @@ func printReport(report *degreeaudit.Report) error {
 		}
 		fmt.Fprintf(out, "  + would help: %s %s, with %s or better\n", verb, suggestion.Course, suggestion.MinGrade)
 	}
-	return out.Flush()
 }
 
 func describe(attempt degreeaudit.Attempt) string {

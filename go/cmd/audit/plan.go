@@ -1,0 +1,51 @@
+package main
+
+import (
+	"encoding/csv"
+	"fmt"
+	"io"
+	"strings"
+
+	"degreeaudit"
+)
+
+func plan(out io.Writer, degree *degreeaudit.Degree, transcript []byte, options degreeaudit.PlanOptions) error {
+	made, err := degree.PlanJSON(transcript, options)
+	if err != nil {
+		return err
+	}
+
+	verdict := "can't complete the degree"
+	if made.IsComplete {
+		verdict = "completes the degree"
+	}
+	fmt.Fprintf(out, "Plan for %s %d: %s\n", made.Report.Degree, made.Report.Year, verdict)
+	if len(made.Steps) == 0 {
+		fmt.Fprintln(out, "  no steps")
+	}
+	for _, step := range made.Steps {
+		course := step.Course
+		if step.IsTransfer {
+			course += " (transfer)"
+		}
+		fmt.Fprintf(out, "  %s %s, with %s or better, for %s\n",
+			step.Kind, course, step.MinGrade, strings.Join(step.Requirements, " and "))
+	}
+
+	// This shares the verdict's line, so that nobody takes it for the student's standing today.
+	fmt.Fprint(out, "After that plan, ")
+	printReport(out, &made.Report)
+	return nil
+}
+
+// addCodes reads the list as CSV, so that a code with a comma in it can be quoted.
+func addCodes(codes *[]string, list string) error {
+	reader := csv.NewReader(strings.NewReader(list))
+	reader.FieldsPerRecord = -1
+	reader.TrimLeadingSpace = true
+	lines, err := reader.ReadAll()
+	for _, line := range lines {
+		*codes = append(*codes, line...)
+	}
+	return err
+}
