@@ -34,3 +34,20 @@ test "where only two courses together would help, the choices show the way" {
   expect audit(small_degree(), transcript_of("X:C")).requirements[0].choices == ["X"]
   expect advice_for("X:C X:B") == "Y:D- Z:D-"
 }
+
+test "a course helps if it takes both of its places to free enough transfers" {
+  catalog = catalog_of(`
+    "max_transfer_places": 2,
+    "requirements": [
+      {"name": "Arts", "places": 1, "courses": ["S", "U", "Z"]},
+      {"name": "Writing", "places": 1, "courses": ["T", "V", "Z"]},
+      {"name": "Core", "places": 1, "courses": ["X"], "min_grade": "B"},
+      {"name": "Elective", "places": 1, "courses": ["X", "Y"]}
+    ],
+    "double_counting": [{"courses": ["Z"], "requirements": ["Writing"]}]
+    `)
+
+  // Filling both Core and Elective takes two transfers, and U or V would only free one.
+  report = audit(catalog, transcript_of("S:A:transfer T:A:transfer X:C X:A:transfer Y:A:transfer"))
+  expect report.helpful.map(each => each.course) == ["Z"]
+}

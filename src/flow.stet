@@ -197,14 +197,31 @@ fn network_of(catalog: Catalog, candidates: [Placement]) -> Network {
   network
 }
 
-// Answers whether some further candidates would fill more places than are filled now.
-pub type Forecast { network: Network, filled: Size, answers: Map<List<(Int, Int)>, Bool> = Map() }
+// Answers whether one more attempt would fill more places than are filled now.
+pub type Forecast {
+  network: Network,
+  filled: Size,
+  answers: Map<List<(Int, Int)>, Bool> = Map(),
+  // By requirement. Cross-listed courses may each add different edges, but they share these.
+  outlooks: Map<Size, Outlook> = Map(),
+}
+
+// What a new course at home would do for a requirement. The dead ends would gain nothing even if
+// they each had one at once.
+type Outlook = gain | dead_end | unclear
 
 pub fn Forecast.new(catalog: Catalog, candidates: [Placement], filled: Size) -> Forecast {
   Forecast { network: network_of(catalog, candidates), filled }
 }
 
+// The candidates are those of one attempt at home.
 pub fn Forecast.gains_from(edit self, candidates: [Placement]) -> Bool {
+  if candidates.all(each => @outlook(each.requirement) == :dead_end) { return false }
+  for each in candidates {
+    is_new = not @network.ticket_nodes.has(each.ticket)
+    if is_new and @outlook(each.requirement) == :gain { return true }
+  }
+
   var network = copy @network
   for candidate in candidates { _ = network.add(candidate) }
 
@@ -212,4 +229,31 @@ pub fn Forecast.gains_from(edit self, candidates: [Placement]) -> Bool {
   new_edges = network.edges.keys()[@network.edges.size..]
   goal = @filled + 1
   @answers.get_or_insert_by(new_edges, () => network.can_fill(goal))
+}
+
+fn Forecast.outlook(edit self, requirement: Size) -> Outlook {
+  if @outlooks.get(requirement) is some(known) { return known }
+
+  dead_ends = @outlooks.keys().filter(each => @outlooks[each] == :dead_end)
+  found: Outlook = if not @gains_from_new_courses(dead_ends + [requirement]) {
+    :dead_end
+  } else if @gains_from_new_courses([requirement]) {
+    :gain
+  } else {
+    :unclear
+  }
+
+  @outlooks[requirement] = found
+  found
+}
+
+// Gives each of these requirements a new course that only it accepts. One attempt fills at most one
+// place in each, so it couldn't do more.
+fn Forecast.gains_from_new_courses(self, requirements: [Size]) -> Bool {
+  var network = copy @network
+  for index in requirements {
+    network.edges[(source, requirement_node(index))] = Edge { capacity: 1 }
+  }
+
+  network.can_fill(@filled + 1)
 }
