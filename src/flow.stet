@@ -79,11 +79,13 @@ fn Network.graph_of(self, edges: [(Int, Int)]) -> graph.Network {
 }
 
 // Returns the largest flow of at most this size, with as few transfers as that size allows.
-fn Network.cheapest_flow(self, max_size: Int) -> Flow {
+fn Network.cheapest_flow(self, max_size: Int) -> Flow { @flow_by_cost(max_size, edge => edge.cost) }
+
+fn Network.flow_by_cost(self, max_size: Int, cost_of: fn(Edge) -> u32) -> Flow {
   network =
     graph.Network.from_edges(@node_count, @edges.keys()) else panic("the network is too large")
   capacities = @edges.map((_, edge) => edge.capacity)
-  network.min_cost_flow(source, sink, capacities, @edges.map((_, edge) => edge.cost), max_size)
+  network.min_cost_flow(source, sink, capacities, @edges.map((_, edge) => cost_of(edge)), max_size)
 }
 
 fn Network.is_within_transfer_limit(self, flow: Flow) -> Bool {
@@ -96,8 +98,9 @@ fn Network.is_within_transfer_limit(self, flow: Flow) -> Bool {
   transfers <= limit
 }
 
+// Ties don't matter here, and the flow is much quicker without the costs that break them.
 fn Network.can_fill(self, goal: Size) -> Bool {
-  flow = @cheapest_flow(goal)
+  flow = @flow_by_cost(goal, edge => if edge.is_transfer { 1 } else { 0 })
   flow.total == goal and @is_within_transfer_limit(flow)
 }
 

@@ -5,8 +5,12 @@ import random { Rng }
 import /src/assignment { best_assignment }
 import /src/audit { audit }
 import /src/catalog { compile }
-import /src/source { Name, Requirement }
+import /src/plan { plan }
+import /src/source { Name, Permit, Requirement }
+import /src/steps { Options }
 import /src/transcript { Attempt, Grade, Letter }
+import ./plan_model { planned_steps }
+import ./samples { Sample }
 
 const course_count = 20
 
@@ -79,4 +83,37 @@ test "a crowded degree suggests exactly the courses that would fill another plac
       expect is_suggested == (best_assignment(catalog, transcript + [attempt]).size > report.filled)
     }
   }
+}
+
+// A requirement here often lists more courses than the plan's shortlist keeps for it.
+test "a plan among many choices has the model's steps" {
+  var rng = random.new(each(0..300))
+  requirements = List.filled_by(2 + rng.below(4), index => {
+    var requirement = any_requirement(edit rng, "R{index}")
+    for _ in 0..rng.below(30) { requirement.courses.push("C{rng.below(course_count)}") }
+    requirement
+  })
+
+  written = source.Catalog {
+    degree: "BS",
+    year: 2026,
+    max_transfer_places: u32(rng.below(4)),
+    requirements,
+    double_counting: requirements[..rng.below(3)].map(each => Permit {
+      courses: each.courses.first_items(4),
+      requirements: [each.name],
+    }),
+  }
+
+  var transcript = any_transcript(edit rng)
+  transcript.truncate(rng.below(20))
+  for edit attempt in transcript {
+    if rng.below(2) == 0 { attempt.grade = :in_progress }
+  }
+
+  drawn = Sample { written, catalog: compile(written), transcript }
+  options = Options { wishes: List.filled_by(rng.below(12), _ => "C{rng.below(course_count)}") }
+  expect plan(drawn.catalog, transcript, options).steps.map(step => {
+    Attempt { course: step.course, grade: step.min_grade, is_transfer: step.is_transfer }
+  }) == planned_steps(drawn, options).map(step => step.attempt)
 }
