@@ -4,6 +4,7 @@
 part src/proofs/written
 
 import ./src/audit { Report, audit }
+import ./src/bounds { covers, fills_at_most, is_as_good, weaker_fills_no_more }
 import ./src/catalog { Catalog, compile }
 import ./src/meaning {
   Seat, accepts, allows, fills_every_place, is_listed, is_same_course, may_both_count, seats_in,
@@ -11,7 +12,9 @@ import ./src/meaning {
 }
 import ./src/numbering { Course }
 import ./src/placement { Placement, Ticket, is_allowed, is_candidate }
+import ./src/plan { Plan, plan }
 import ./src/source
+import ./src/steps { Options, could_become }
 import ./src/transcript { Attempt, in_standard_order }
 
 // ---- From the catalog as it was written to the report ----
@@ -221,4 +224,73 @@ proof fn no_shortfall(a: [Placement], b: [Placement], count: Int) {
 proof fn split_off_last(placements: [Placement], count: Int) {
   claim placements.count(each => each.requirement < count)
     == placements.count(each => each.requirement < count - 1) + filled_in(placements, count - 1)
+}
+
+// ---- Of any plan ----
+
+// `other` is what the transcript would be after any other choice of courses, with any grades.
+pub proof fn no_choice_of_courses_beats_following_a_plan(
+  catalog: Catalog,
+  transcript: [Attempt],
+  options: Options,
+  followed: List<Attempt>,
+  other: List<Attempt>,
+) {
+  require could_become(catalog, transcript, options, other)
+
+  claim if plan(catalog, transcript, options) returns made
+      and follows(catalog, transcript, made, followed)
+      and audit(catalog, followed) returns mine
+      and audit(catalog, other) returns rival {
+    mine.filled >= rival.filled
+      and (mine.is_complete or not (rival.is_complete or made.is_complete))
+  }
+
+  if plan(catalog, transcript, options) returns made
+      and follows(catalog, transcript, made, followed)
+      and audit(catalog, followed) returns mine
+      and audit(catalog, other) returns rival {
+    weaker_fills_no_more(catalog, followed, made.added_to(transcript), mine.filled)
+    prove mine.filled >= made.report.filled
+    prove made.report.filled >= rival.filled
+    as_full_is_as_complete(catalog, followed, mine, made.added_to(transcript), made.report)
+    as_full_is_as_complete(catalog, followed, mine, other, rival)
+  }
+}
+
+// The later transcript has each step, with at least its grade, in any term and under any code.
+pub spec fn follows(catalog: Catalog, transcript: [Attempt], made: Plan, later: [Attempt]) -> Bool {
+  (every attempt in transcript { later.has(attempt) }) and every step in made.steps {
+    any attempt in later { is_as_good(catalog, attempt, step.attempt()) }
+  }
+}
+
+proof fn as_full_is_as_complete(
+  catalog: Catalog,
+  a: [Attempt],
+  first: Report,
+  b: [Attempt],
+  second: Report,
+) {
+  require any way: List<Placement> { is_allowed(catalog, a, way) and first.shows(catalog, way) }
+  require any way: List<Placement> { is_allowed(catalog, b, way) and second.shows(catalog, way) }
+
+  claim if first.filled >= second.filled and second.is_complete { first.is_complete }
+
+  prove every mine: List<Placement> {
+    every way: List<Placement> {
+      if is_allowed(catalog, a, mine)
+          and first.shows(catalog, mine)
+          and is_allowed(catalog, b, way)
+          and second.shows(catalog, way)
+          and first.filled >= second.filled
+          and second.is_complete {
+        first.is_complete
+      }
+    }
+  } by {
+    prove mine.count(each => each.requirement < catalog.requirements.size) == mine.size
+    prove way.count(each => each.requirement < catalog.requirements.size) == way.size
+    no_shortfall(mine, way, catalog.requirements.size)
+  }
 }

@@ -33,10 +33,21 @@ pub fn helpful_courses(catalog: Catalog, attempts: [Attempt], filled: Size) -> L
 
 // Every course that a requirement lists, with the code that a suggestion gives it.
 pub fn suggested_codes(catalog: Catalog) -> List<Text> {
+  claim every requirement in catalog.requirements {
+    every course, _ in requirement.courses {
+      any code in result { catalog.course_of(code) == course }
+    }
+  }
+
   offerings(catalog).map((_, offering) => offering.code)
 }
 
 fn offerings(catalog: Catalog) -> Map<Course, Offering> {
+  claim every course, offering in result { catalog.course_of(offering.code) == course }
+  claim every requirement in catalog.requirements {
+    every course, _ in requirement.courses { result.has(course) }
+  }
+
   var found = Map<Course, Offering>()
   for requirement in catalog.requirements {
     for course, listing in requirement.courses {

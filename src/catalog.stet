@@ -20,6 +20,9 @@ pub type Catalog {
   pub readonly requirements: List<Requirement>,
   courses: Map<Text, Course>,
 }
+  claim every requirement in @requirements {
+    every course, listing in requirement.courses { @courses.get(listing.code) == course }
+  }
 
 pub data Requirement {
   name: Text,

@@ -2,6 +2,7 @@
 
 import json { Json }
 import ./advice { suggested_codes }
+import ./bounds { is_as_good, is_in_degree }
 import ./catalog { Catalog }
 import ./numbering { Course }
 import ./transcript { Attempt }
@@ -18,7 +19,7 @@ pub Options is Json
 pub type Kind = finish | retake | take
 
 // One more attempt to pass, as it would be added to the transcript.
-pub data Step { kind: Kind, attempt: Attempt }
+pub data Step { kind: Kind, attempt: Attempt } where attempt.term == ""
 
 pub fn with_steps(attempts: [Attempt], steps: [Step]) -> List<Attempt> {
   attempts + steps.map(step => step.attempt)
@@ -26,10 +27,27 @@ pub fn with_steps(attempts: [Attempt], steps: [Step]) -> List<Attempt> {
 
 // Returns them best ranked first, each with an A+.
 pub fn possible_steps(catalog: Catalog, attempts: [Attempt], options: Options) -> List<Step> {
+  claim every step in result { is_open(catalog, attempts, options, step.attempt) }
+  claim every attempt: Attempt {
+    if is_open(catalog, attempts, options, attempt) {
+      any step in result { is_as_good(catalog, step.attempt, attempt) }
+    }
+  }
+
   finishing_steps(catalog, attempts) + offered_steps(catalog, attempts, options)
 }
 
 fn finishing_steps(catalog: Catalog, attempts: [Attempt]) -> List<Step> {
+  claim every step in result {
+    is_in_degree(catalog, step.attempt.course) and is_unfinished(catalog, attempts, step.attempt)
+  }
+
+  claim every attempt: Attempt {
+    if is_in_degree(catalog, attempt.course) and is_unfinished(catalog, attempts, attempt) {
+      any step in result { is_as_good(catalog, step.attempt, attempt) }
+    }
+  }
+
   var steps = List<Step>()
   for each in attempts {
     if each.grade is :in_progress | :incomplete
@@ -43,6 +61,15 @@ fn finishing_steps(catalog: Catalog, attempts: [Attempt]) -> List<Step> {
 }
 
 fn offered_steps(catalog: Catalog, attempts: [Attempt], options: Options) -> List<Step> {
+  claim every step in result { is_open(catalog, attempts, options, step.attempt) }
+  claim every attempt: Attempt {
+    if is_in_degree(catalog, attempt.course)
+        and is_offered(catalog, options, attempt.course)
+        and not attempt.is_transfer {
+      any step in result { is_as_good(catalog, step.attempt, attempt) }
+    }
+  }
+
   attempted = courses_in(catalog, attempts)
   passed = courses_in(catalog, attempts.filter(each => each.grade.is_passing()))
   wished = Set.of(options.wishes.filter_map(code => catalog.course_of(code)))
@@ -66,8 +93,29 @@ type Offer { course: Course, code: Text }
 
 // Returns each offered course that a requirement lists, once, under the first of its codes.
 fn offered_courses(catalog: Catalog, options: Options) -> List<Offer> {
+  claim every each in result {
+    is_in_degree(catalog, each.code) and is_offered(catalog, options, each.code)
+  }
+
+  claim every code: Text {
+    if is_in_degree(catalog, code) and is_offered(catalog, options, code) {
+      any each in result { catalog.course_of(each.code) == catalog.course_of(code) }
+    }
+  }
+
+  codes = (options.offered else suggested_codes(catalog)).sorted()
   var offers = List<Offer>(), seen = Set<Course>()
-  for code in (options.offered else suggested_codes(catalog)).sorted() {
+  for at, code in codes {
+    invariant every course in seen {
+      any each in offers { catalog.course_of(each.code) == course }
+    }
+
+    invariant every done in codes[..at] {
+      if is_in_degree(catalog, done) {
+        catalog.course_of(done) is some(course) and seen.has(course)
+      }
+    }
+
     course = listed_course(catalog, code) else continue
     if seen.add(course) { offers.push(Offer { course, code }) }
   }
@@ -76,6 +124,8 @@ fn offered_courses(catalog: Catalog, options: Options) -> List<Offer> {
 }
 
 fn listed_course(catalog: Catalog, code: Str) -> Course? {
+  claim result == if is_in_degree(catalog, code) { catalog.course_of(code) } else { none }
+
   course = try catalog.course_of(code)
   if catalog.requirements.any(each => each.courses.has(course)) { course } else { none }
 }
@@ -88,4 +138,44 @@ fn has_permit(catalog: Catalog, course: Course) -> Bool {
 
 fn courses_in(catalog: Catalog, attempts: [Attempt]) -> Set<Course> {
   Set.of(attempts.filter_map(each => catalog.course_of(each.course)))
+}
+
+// ---- What a student could still do toward the degree ----
+
+// The later transcript may also have any courses that are outside the degree.
+pub spec fn could_become(
+  catalog: Catalog,
+  transcript: [Attempt],
+  options: Options,
+  later: [Attempt],
+) -> Bool {
+  every attempt in later {
+    transcript.has(attempt)
+      or is_open(catalog, transcript, options, attempt)
+      or not is_in_degree(catalog, attempt.course)
+  }
+}
+
+pub spec fn is_open(
+  catalog: Catalog,
+  transcript: [Attempt],
+  options: Options,
+  attempt: Attempt,
+) -> Bool {
+  is_in_degree(catalog, attempt.course)
+    and (is_unfinished(catalog, transcript, attempt)
+      or (is_offered(catalog, options, attempt.course) and not attempt.is_transfer))
+}
+
+pub spec fn is_unfinished(catalog: Catalog, transcript: [Attempt], attempt: Attempt) -> Bool {
+  any begun in transcript {
+    begun.grade is :in_progress | :incomplete
+      and catalog.course_of(begun.course) == catalog.course_of(attempt.course)
+      and begun.is_transfer == attempt.is_transfer
+  }
+}
+
+pub spec fn is_offered(catalog: Catalog, options: Options, code: Str) -> Bool {
+  offered = options.offered else return true
+  any each in offered { catalog.course_of(each) == catalog.course_of(code) }
 }

@@ -16,6 +16,8 @@ pub fn needed_steps(
   ranked: [Step],
   goal: Size,
 ) -> List<Step> {
+  claim every step in result { ranked.has(step) }
+
   var undecided = shortlist(catalog, ranked, goal), kept = List<Step>()
   loop {
     certain = candidates(catalog, with_steps(attempts, kept))
@@ -54,16 +56,18 @@ const rising_letters: List<Grade> = Grade.all.filter(grade => grade.rank > 0).re
 // Gives each step, from the best ranked to the worst, the lowest letter that still reaches the
 // goal.
 pub fn lower_grades(catalog: Catalog, attempts: [Attempt], edit steps: List<Step>, goal: Size) {
+  claim steps.size == old steps.size
+  claim every at, step in steps {
+    step.attempt == Attempt { ..(old steps)[at].attempt, grade: step.attempt.grade }
+  }
+
   for at in 0..steps.size {
+    var trial = with_steps(attempts, steps)
     lowest = rising_letters.partition_point(letter => {
-      steps[at].attempt.grade = letter
-      not reaches(catalog, with_steps(attempts, steps), goal)
+      trial[attempts.size + at].grade = letter
+      not can_fill(catalog, candidates(catalog, trial), goal)
     })
 
     steps[at].attempt.grade = rising_letters[lowest]
   }
-}
-
-fn reaches(catalog: Catalog, attempts: [Attempt], goal: Size) -> Bool {
-  can_fill(catalog, candidates(catalog, attempts), goal)
 }
