@@ -12,7 +12,7 @@ import ./src/meaning {
 }
 import ./src/numbering { Course }
 import ./src/placement { Placement, Ticket, is_allowed, is_candidate }
-import ./src/plan { Plan, plan }
+import ./src/plan { Plan, falls_short, plan }
 import ./src/source
 import ./src/steps { Options, could_become }
 import ./src/transcript { Attempt, in_standard_order }
@@ -262,6 +262,21 @@ pub proof fn no_choice_of_courses_beats_following_a_plan(
 pub spec fn follows(catalog: Catalog, transcript: [Attempt], made: Plan, later: [Attempt]) -> Bool {
   (every attempt in transcript { later.has(attempt) }) and every step in made.steps {
     any attempt in later { is_as_good(catalog, attempt, step.attempt()) }
+  }
+}
+
+pub proof fn a_plan_asks_for_no_more_than_is_needed(
+  catalog: Catalog,
+  transcript: [Attempt],
+  options: Options,
+  at: Size,
+  later: List<Attempt>,
+) {
+  claim if plan(catalog, transcript, options) returns made
+      and at < made.steps.size
+      and falls_short(catalog, transcript, made.steps, at, later)
+      and audit(catalog, later) returns report {
+    report.filled < made.report.filled
   }
 }
 

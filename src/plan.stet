@@ -3,11 +3,11 @@
 import json { Json }
 import ./assignment { best_assignment }
 import ./audit { Report, audit }
-import ./bounds { covers, fills_at_most, weaker_fills_no_more }
+import ./bounds { covers, fills_at_most, is_as_good, weaker_fills_no_more }
 import ./catalog { Catalog }
 import ./placement { Placement, is_allowed }
 import ./steps { Kind, Options, Step, is_open, could_become, possible_steps, with_steps }
-import ./transcript { Attempt, Grade, in_standard_order }
+import ./transcript { Attempt, Letter, in_standard_order, just_below }
 import ./trimming { lower_grades, needed_steps }
 
 pub data Plan {
@@ -20,7 +20,7 @@ pub data Plan {
 pub data PlannedStep {
   kind: Kind,
   course: Text,
-  min_grade: Grade,
+  min_grade: Letter,
   is_transfer: Bool,
   // The names of those that it fills in the plan's report.
   requirements: List<Text>,
@@ -38,6 +38,14 @@ pub fn plan(catalog: Catalog, transcript: [Attempt], options: Options) -> Plan {
   claim every later: List<Attempt> {
     if could_become(catalog, transcript, options, later) {
       fills_at_most(catalog, later, result.report.filled)
+    }
+  }
+
+  claim every at in 0..result.steps.size {
+    every later: List<Attempt> {
+      if falls_short(catalog, transcript, result.steps, at, later) {
+        fills_at_most(catalog, later, result.report.filled - 1)
+      }
     }
   }
 
@@ -64,6 +72,20 @@ pub fn plan(catalog: Catalog, transcript: [Attempt], options: Options) -> Plan {
     report,
   }
 
+  for at in 0..made.steps.size {
+    invariant every done in 0..at {
+      every later: List<Attempt> {
+        if falls_short(catalog, attempts, made.steps, done, later) {
+          fills_at_most(catalog, later, goal - 1)
+        }
+      }
+    }
+
+    if filled_if_short(catalog, attempts, made.steps, at) >= goal {
+      panic("the plan asked for more than is needed")
+    }
+  }
+
   prove every at, step in steps { made.steps[at].attempt() == step.attempt }
   prove every each in planned { made.added_to(transcript).has(each) }
   prove every way: List<Placement> {
@@ -71,6 +93,30 @@ pub fn plan(catalog: Catalog, transcript: [Attempt], options: Options) -> Plan {
   }
 
   made
+}
+
+// The most places that are filled if the step at this index is missed, and the others are just met.
+fn filled_if_short(catalog: Catalog, attempts: [Attempt], steps: [PlannedStep], at: Size) -> Size {
+  claim every later: List<Attempt> {
+    if falls_short(catalog, attempts, steps, at, later) { fills_at_most(catalog, later, result) }
+  }
+
+  var added = steps.map(step => step.attempt())
+  added[at].grade = just_below(steps[at].min_grade)
+  nearest = attempts + added
+
+  prove every later: List<Attempt> {
+    if falls_short(catalog, attempts, steps, at, later) { covers(catalog, nearest, later) }
+  }
+
+  filled = best_assignment(catalog, nearest).size
+  prove every later: List<Attempt> {
+    if covers(catalog, nearest, later) { fills_at_most(catalog, later, filled) }
+  } by {
+    weaker_fills_no_more(catalog, nearest, later, filled)
+  }
+
+  filled
 }
 
 // No other attempt is the same as the step's, or the step wouldn't have been needed.
@@ -88,10 +134,27 @@ fn describe(step: Step, report: Report) -> PlannedStep {
   }
 }
 
-pub spec fn PlannedStep.attempt(self) -> Attempt {
+pub fn PlannedStep.attempt(self) -> Attempt {
   Attempt { course: @course, grade: @min_grade, is_transfer: @is_transfer }
 }
 
 pub spec fn Plan.added_to(self, transcript: [Attempt]) -> [Attempt] {
   transcript + @steps.map(step => step.attempt())
+}
+
+// In the later transcript, the step at this index is left out or has less than its grade, and no
+// other step has more than its own.
+pub spec fn falls_short(
+  catalog: Catalog,
+  transcript: [Attempt],
+  steps: [PlannedStep],
+  at: Int,
+  later: [Attempt],
+) -> Bool {
+  every attempt in later {
+    transcript.has(attempt) or any index, step in steps {
+      is_as_good(catalog, step.attempt(), attempt)
+        and (index != at or not attempt.grade.is_at_least(step.min_grade, catalog.pass_counts_as))
+    }
+  }
 }

@@ -45,6 +45,11 @@ pub spec fn Grade.is_at_least(self, minimum: Grade, pass_counts_as: Grade) -> Bo
 // A grade that a catalog can ask for.
 pub type Letter = Grade where it.rank > 0, "must be a letter from A+ to D-"
 
+// The best grade that misses this minimum.
+pub fn just_below(minimum: Letter) -> Grade {
+  if minimum == :d_minus { :f } else { Grade.all[Int(minimum) + 1] }
+}
+
 // One time that the student took a course. The term is only a label, which the report repeats.
 pub data Attempt { course: Text, grade: Grade, is_transfer: Bool = false, term: Text = "" }
 
