@@ -1,5 +1,6 @@
 // The rules in SPEC.md. They follow from the claim on `compile`, that it keeps a catalog's meaning,
-// and those on `audit`, that its report shows an allowed assignment and that none is larger.
+// and those on `audit`, that its report shows an allowed assignment and that none is larger. The
+// rules for plans in NOTES.md come last.
 
 part src/proofs/written
 
@@ -243,7 +244,8 @@ pub proof fn no_choice_of_courses_beats_following_a_plan(
       and audit(catalog, followed) returns mine
       and audit(catalog, other) returns rival {
     mine.filled >= rival.filled
-      and (mine.is_complete or not (rival.is_complete or made.is_complete))
+      and (made.is_complete or not rival.is_complete)
+      and (mine.is_complete or not made.is_complete)
   }
 
   if plan(catalog, transcript, options) returns made
@@ -254,7 +256,7 @@ pub proof fn no_choice_of_courses_beats_following_a_plan(
     prove mine.filled >= made.report.filled
     prove made.report.filled >= rival.filled
     as_full_is_as_complete(catalog, followed, mine, made.added_to(transcript), made.report)
-    as_full_is_as_complete(catalog, followed, mine, other, rival)
+    as_full_is_as_complete(catalog, made.added_to(transcript), made.report, other, rival)
   }
 }
 
@@ -278,6 +280,26 @@ pub proof fn a_plan_asks_for_no_more_than_is_needed(
       and audit(catalog, later) returns report {
     report.filled < made.report.filled
   }
+}
+
+pub proof fn order_never_changes_a_plan(
+  catalog: Catalog,
+  a: [Attempt],
+  b: [Attempt],
+  options: Options,
+  reordered: Options,
+) {
+  require is_permutation(a, b), options.wishes == reordered.wishes
+  require (options.offered is none) == (reordered.offered is none)
+  require is_permutation(options.offered else [], reordered.offered else [])
+
+  claim if plan(catalog, a, options) returns first and plan(catalog, b, reordered) returns second {
+    first == second
+  }
+
+  prove in_standard_order(a) == in_standard_order(b)
+
+  prove options.in_standard_order() == reordered.in_standard_order()
 }
 
 proof fn as_full_is_as_complete(

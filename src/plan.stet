@@ -28,71 +28,100 @@ pub data PlannedStep {
 
 pub Plan is Json
 
+pub fn PlannedStep.attempt(self) -> Attempt {
+  Attempt { course: @course, grade: @min_grade, is_transfer: @is_transfer }
+}
+
 pub fn plan(catalog: Catalog, transcript: [Attempt], options: Options) -> Plan {
   claim every step in result.steps { is_open(catalog, transcript, options, step.attempt()) }
-  claim result.is_complete == result.report.is_complete
-  claim any way: List<Placement> {
-    is_allowed(catalog, result.added_to(transcript), way) and result.report.shows(catalog, way)
-  }
-
+  claim result.is_borne_out(catalog, transcript)
+  claim has_nothing_to_spare(catalog, transcript, result.steps, result.report.filled)
   claim every later: List<Attempt> {
     if could_become(catalog, transcript, options, later) {
       fills_at_most(catalog, later, result.report.filled)
     }
   }
 
-  claim every at in 0..result.steps.size {
-    every later: List<Attempt> {
-      if falls_short(catalog, transcript, result.steps, at, later) {
-        fills_at_most(catalog, later, result.report.filled - 1)
-      }
+  attempts = in_standard_order(transcript)
+  possible = possible_steps(catalog, attempts, options.in_standard_order())
+  made = plan_from(catalog, attempts, possible)
+
+  prove every later: List<Attempt> {
+    if could_become(catalog, transcript, options, later) {
+      fills_at_most(catalog, later, made.report.filled)
+    }
+  } by {
+    weaker_fills_no_more(
+      catalog,
+      attempts + possible.map(step => step.attempt),
+      later,
+      made.report.filled,
+    )
+  }
+
+  prove every way: List<Placement> {
+    if is_allowed(catalog, made.added_to(attempts), way) {
+      is_allowed(catalog, made.added_to(transcript), way)
     }
   }
 
-  attempts = in_standard_order(transcript)
-  possible = possible_steps(catalog, attempts, options)
-  everything = with_steps(attempts, possible)
-  goal = best_assignment(catalog, everything).size
+  made
+}
 
-  var steps = needed_steps(catalog, attempts, possible, goal)
-  lower_grades(catalog, attempts, edit steps, goal)
-  planned = with_steps(attempts, steps)
+// The trimming isn't proved, so its answer is checked.
+fn plan_from(catalog: Catalog, attempts: [Attempt], possible: [Step]) -> Plan {
+  claim every step in result.steps {
+    any each in possible {
+      step.course == each.attempt.course and step.is_transfer == each.attempt.is_transfer
+    }
+  }
+
+  claim result.is_borne_out(catalog, attempts)
+  claim has_nothing_to_spare(catalog, attempts, result.steps, result.report.filled)
+  claim fills_at_most(catalog, attempts + possible.map(step => step.attempt), result.report.filled)
+
+  goal = best_assignment(catalog, with_steps(attempts, possible)).size
+  var needed = needed_steps(catalog, attempts, possible, goal)
+  lower_grades(catalog, attempts, edit needed, goal)
+
+  planned = with_steps(attempts, needed)
   report = audit(catalog, planned)
   if report.filled < goal { panic("the plan fell short of its goal") }
 
-  prove every later: List<Attempt> {
-    if could_become(catalog, transcript, options, later) { fills_at_most(catalog, later, goal) }
-  } by {
-    weaker_fills_no_more(catalog, everything, later, goal)
+  steps = needed.map(step => describe(step, report))
+  check_nothing_to_spare(catalog, attempts, steps, report.filled)
+  made = Plan { is_complete: report.is_complete, steps, report }
+
+  prove every at, step in needed { made.steps[at].attempt() == step.attempt }
+  prove every each in planned { made.added_to(attempts).has(each) }
+  prove every way: List<Placement> {
+    if is_allowed(catalog, planned, way) { is_allowed(catalog, made.added_to(attempts), way) }
   }
 
-  made = Plan {
-    is_complete: report.is_complete,
-    steps: steps.map(step => describe(step, report)),
-    report,
-  }
+  made
+}
 
-  for at in 0..made.steps.size {
+fn check_nothing_to_spare(
+  catalog: Catalog,
+  attempts: [Attempt],
+  steps: [PlannedStep],
+  filled: Int,
+) {
+  claim has_nothing_to_spare(catalog, attempts, steps, filled)
+
+  for at in 0..steps.size {
     invariant every done in 0..at {
       every later: List<Attempt> {
-        if falls_short(catalog, attempts, made.steps, done, later) {
-          fills_at_most(catalog, later, goal - 1)
+        if falls_short(catalog, attempts, steps, done, later) {
+          fills_at_most(catalog, later, filled - 1)
         }
       }
     }
 
-    if filled_if_short(catalog, attempts, made.steps, at) >= goal {
+    if filled_if_short(catalog, attempts, steps, at) >= filled {
       panic("the plan asked for more than is needed")
     }
   }
-
-  prove every at, step in steps { made.steps[at].attempt() == step.attempt }
-  prove every each in planned { made.added_to(transcript).has(each) }
-  prove every way: List<Placement> {
-    if is_allowed(catalog, planned, way) { is_allowed(catalog, made.added_to(transcript), way) }
-  }
-
-  made
 }
 
 // The most places that are filled if the step at this index is missed, and the others are just met.
@@ -134,12 +163,32 @@ fn describe(step: Step, report: Report) -> PlannedStep {
   }
 }
 
-pub fn PlannedStep.attempt(self) -> Attempt {
-  Attempt { course: @course, grade: @min_grade, is_transfer: @is_transfer }
+// ---- What a plan promises ----
+
+// Its report shows an allowed assignment of the transcript and the steps, and gives its verdict.
+pub spec fn Plan.is_borne_out(self, catalog: Catalog, transcript: [Attempt]) -> Bool {
+  @is_complete == @report.is_complete and any way: List<Placement> {
+    is_allowed(catalog, @added_to(transcript), way) and @report.shows(catalog, way)
+  }
 }
 
 pub spec fn Plan.added_to(self, transcript: [Attempt]) -> [Attempt] {
   transcript + @steps.map(step => step.attempt())
+}
+
+pub spec fn has_nothing_to_spare(
+  catalog: Catalog,
+  transcript: [Attempt],
+  steps: [PlannedStep],
+  filled: Int,
+) -> Bool {
+  every at in 0..steps.size {
+    every later: List<Attempt> {
+      if falls_short(catalog, transcript, steps, at, later) {
+        fills_at_most(catalog, later, filled - 1)
+      }
+    }
+  }
 }
 
 // In the later transcript, the step at this index is left out or has less than its grade, and no

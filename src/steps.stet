@@ -16,6 +16,10 @@ pub data Options {
 
 pub Options is Json
 
+pub fn Options.in_standard_order(self) -> Options {
+  Options { ..self, offered: @offered.map(codes => codes.sorted()) }
+}
+
 pub type Kind = finish | retake | take
 
 // One more attempt to pass, as it would be added to the transcript.
@@ -25,7 +29,8 @@ pub fn with_steps(attempts: [Attempt], steps: [Step]) -> List<Attempt> {
   attempts + steps.map(step => step.attempt)
 }
 
-// Returns them best ranked first, each with an A+.
+// Returns them best ranked first, each with an A+. An offered course has its first code in the
+// list.
 pub fn possible_steps(catalog: Catalog, attempts: [Attempt], options: Options) -> List<Step> {
   claim every step in result { is_open(catalog, attempts, options, step.attempt) }
   claim every attempt: Attempt {
@@ -34,7 +39,14 @@ pub fn possible_steps(catalog: Catalog, attempts: [Attempt], options: Options) -
     }
   }
 
-  finishing_steps(catalog, attempts) + offered_steps(catalog, attempts, options)
+  offers = distinct_courses(catalog, options.offered else suggested_codes(catalog))
+  prove every code: Text {
+    if is_in_degree(catalog, code) and is_offered(catalog, options, code) {
+      any each in offers { catalog.course_of(each.code) == catalog.course_of(code) }
+    }
+  }
+
+  finishing_steps(catalog, attempts) + offered_steps(catalog, attempts, offers, options.wishes)
 }
 
 fn finishing_steps(catalog: Catalog, attempts: [Attempt]) -> List<Step> {
@@ -60,21 +72,29 @@ fn finishing_steps(catalog: Catalog, attempts: [Attempt]) -> List<Step> {
   steps.sorted_by(step => (step.attempt.is_transfer, step.attempt.course[..]))
 }
 
-fn offered_steps(catalog: Catalog, attempts: [Attempt], options: Options) -> List<Step> {
-  claim every step in result { is_open(catalog, attempts, options, step.attempt) }
-  claim every attempt: Attempt {
-    if is_in_degree(catalog, attempt.course)
-        and is_offered(catalog, options, attempt.course)
-        and not attempt.is_transfer {
-      any step in result { is_as_good(catalog, step.attempt, attempt) }
+fn offered_steps(
+  catalog: Catalog,
+  attempts: [Attempt],
+  offers: [Offer],
+  wishes: [Text],
+) -> List<Step> {
+  claim every step in result {
+    any each in offers {
+      step.attempt == Attempt { course: each.code, grade: :a_plus }
+    }
+  }
+
+  claim every each in offers {
+    any step in result {
+      step.attempt == Attempt { course: each.code, grade: :a_plus }
     }
   }
 
   attempted = courses_in(catalog, attempts)
   passed = courses_in(catalog, attempts.filter(each => each.grade.is_passing()))
-  wished = Set.of(options.wishes.filter_map(code => catalog.course_of(code)))
+  wished = Set.of(wishes.filter_map(code => catalog.course_of(code)))
 
-  ranked = offered_courses(catalog, options).sorted_by(
+  ranked = offers.sorted_by(
     each => (
       wished.position(each.course) else wished.size,
       passed.has(each.course),
@@ -91,19 +111,15 @@ fn offered_steps(catalog: Catalog, attempts: [Attempt], options: Options) -> Lis
 
 type Offer { course: Course, code: Text }
 
-// Returns each offered course that a requirement lists, once, under the first of its codes.
-fn offered_courses(catalog: Catalog, options: Options) -> List<Offer> {
-  claim every each in result {
-    is_in_degree(catalog, each.code) and is_offered(catalog, options, each.code)
-  }
-
-  claim every code: Text {
-    if is_in_degree(catalog, code) and is_offered(catalog, options, code) {
+// Returns each of these courses that a requirement lists, once, under the first of its codes.
+fn distinct_courses(catalog: Catalog, codes: [Text]) -> List<Offer> {
+  claim every each in result { is_in_degree(catalog, each.code) and codes.has(each.code) }
+  claim every code in codes {
+    if is_in_degree(catalog, code) {
       any each in result { catalog.course_of(each.code) == catalog.course_of(code) }
     }
   }
 
-  codes = (options.offered else suggested_codes(catalog)).sorted()
   var offers = List<Offer>(), seen = Set<Course>()
   for at, code in codes {
     invariant every course in seen {

@@ -14,7 +14,7 @@ fn small_degree() -> Catalog {
 }
 
 fn ranking(transcript: Str, options: Options = Options {}) -> Text {
-  possible_steps(small_degree(), transcript_of(transcript), options)
+  possible_steps(small_degree(), transcript_of(transcript), options.in_standard_order())
     .map(step => {
       "{step.kind} {step.attempt.course}" + if step.attempt.is_transfer { ":transfer" } else { "" }
     })
