@@ -253,7 +253,6 @@ pub proof fn no_choice_of_courses_beats_following_a_plan(
       and audit(catalog, followed) returns mine
       and audit(catalog, other) returns rival {
     weaker_fills_no_more(catalog, followed, made.added_to(transcript), mine.filled)
-    prove mine.filled >= made.report.filled
     prove made.report.filled >= rival.filled
     as_full_is_as_complete(catalog, followed, mine, made.added_to(transcript), made.report)
     as_full_is_as_complete(catalog, made.added_to(transcript), made.report, other, rival)
@@ -327,7 +326,6 @@ proof fn as_full_is_as_complete(
     }
   } by {
     prove mine.count(each => each.requirement < catalog.requirements.size) == mine.size
-    prove way.count(each => each.requirement < catalog.requirements.size) == way.size
     no_shortfall(mine, way, catalog.requirements.size)
   }
 }

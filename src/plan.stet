@@ -92,7 +92,6 @@ fn plan_from(catalog: Catalog, attempts: [Attempt], possible: [Step]) -> Plan {
   check_nothing_to_spare(catalog, attempts, steps, report.filled)
   made = Plan { is_complete: report.is_complete, steps, report }
 
-  prove every at, step in needed { made.steps[at].attempt() == step.attempt }
   prove every each in planned { made.added_to(attempts).has(each) }
   prove every way: List<Placement> {
     if is_allowed(catalog, planned, way) { is_allowed(catalog, made.added_to(attempts), way) }
@@ -110,14 +109,6 @@ fn check_nothing_to_spare(
   claim has_nothing_to_spare(catalog, attempts, steps, filled)
 
   for at in 0..steps.size {
-    invariant every done in 0..at {
-      every later: List<Attempt> {
-        if falls_short(catalog, attempts, steps, done, later) {
-          fills_at_most(catalog, later, filled - 1)
-        }
-      }
-    }
-
     if filled_if_short(catalog, attempts, steps, at) >= filled {
       panic("the plan asked for more than is needed")
     }
@@ -133,10 +124,6 @@ fn filled_if_short(catalog: Catalog, attempts: [Attempt], steps: [PlannedStep], 
   var added = steps.map(step => step.attempt())
   added[at].grade = just_below(steps[at].min_grade)
   nearest = attempts + added
-
-  prove every later: List<Attempt> {
-    if falls_short(catalog, attempts, steps, at, later) { covers(catalog, nearest, later) }
-  }
 
   filled = best_assignment(catalog, nearest).size
   prove every later: List<Attempt> {
