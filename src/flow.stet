@@ -219,10 +219,11 @@ pub fn Forecast.new(catalog: Catalog, candidates: [Placement], filled: Size) -> 
 
 // The candidates are those of one attempt at home.
 pub fn Forecast.gains_from(edit self, candidates: [Placement]) -> Bool {
-  if candidates.all(each => @outlook(each.requirement) == :dead_end) { return false }
-  for each in candidates {
-    is_new = not @network.ticket_nodes.has(each.ticket)
-    if is_new and @outlook(each.requirement) == :gain { return true }
+  // Outlooks take flows too, so they only pay for a course that's new and cross-listed.
+  unseen = candidates.filter(each => not @network.ticket_nodes.has(each.ticket))
+  if unseen.size > 1 {
+    if unseen.any(each => @outlook(each.requirement) == :gain) { return true }
+    if candidates.all(each => @outlook(each.requirement) == :dead_end) { return false }
   }
 
   var network = copy @network
@@ -237,13 +238,11 @@ pub fn Forecast.gains_from(edit self, candidates: [Placement]) -> Bool {
 fn Forecast.outlook(edit self, requirement: Size) -> Outlook {
   if @outlooks.get(requirement) is some(known) { return known }
 
-  dead_ends = @outlooks.keys().filter(each => @outlooks[each] == :dead_end)
-  found: Outlook = if not @gains_from_new_courses(dead_ends + [requirement]) {
-    :dead_end
-  } else if @gains_from_new_courses([requirement]) {
+  found: Outlook = if @gains_from_new_courses([requirement]) {
     :gain
   } else {
-    :unclear
+    dead_ends = @outlooks.keys().filter(each => @outlooks[each] == :dead_end)
+    if @gains_from_new_courses(dead_ends + [requirement]) { :unclear } else { :dead_end }
   }
 
   @outlooks[requirement] = found
