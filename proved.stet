@@ -5,7 +5,7 @@
 part src/proofs/written
 
 import ./src/audit { Report, audit }
-import ./src/bounds { covers, fills_at_most, is_as_good, weaker_fills_no_more }
+import ./src/bounds { is_as_good, weaker_fills_no_more }
 import ./src/catalog { Catalog, compile }
 import ./src/meaning {
   Seat, accepts, allows, fills_every_place, is_listed, is_same_course, may_both_count, seats_in,
@@ -259,11 +259,15 @@ pub proof fn no_choice_of_courses_beats_following_a_plan(
   }
 }
 
-// The later transcript has each step, with at least its grade, in any term and under any code.
+// The later transcript has each step, with at least its grade, in any term and under any code. An
+// unfinished attempt may be gone, as when its final grade has replaced it.
 pub spec fn follows(catalog: Catalog, transcript: [Attempt], made: Plan, later: [Attempt]) -> Bool {
-  (every attempt in transcript { later.has(attempt) }) and every step in made.steps {
-    any attempt in later { is_as_good(catalog, attempt, step.attempt()) }
-  }
+  (every attempt in transcript {
+    later.has(attempt) or attempt.grade is :in_progress | :incomplete
+  })
+    and every step in made.steps {
+      any attempt in later { is_as_good(catalog, attempt, step.attempt()) }
+    }
 }
 
 pub proof fn a_plan_asks_for_no_more_than_is_needed(
@@ -297,7 +301,6 @@ pub proof fn order_never_changes_a_plan(
   }
 
   prove in_standard_order(a) == in_standard_order(b)
-
   prove options.in_standard_order() == reordered.in_standard_order()
 }
 
