@@ -67,6 +67,8 @@ None.
   dropped if the rest reach the goal. Then, from best to worst, each gets the lowest letter that does.
 - A plan's report is an ordinary audit. So it still shows an unfinished attempt as `not_passed`, and
   its choices and helpful courses may not be offered.
+- The command reads `-offered` and `-wishes` as CSV, so a code with a comma goes in quotes. A flag
+  that's repeated adds to its list. Both come before the files, and are refused without `-plan`.
 
 ### Settled by the owner
 - A transfer limit counts places, so a transferred course that fills two places uses two of it.

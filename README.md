@@ -2,7 +2,8 @@
 
 A Stet library, called from Go, that compiles one catalog year of a degree and assigns a student's
 courses to its places by flow matching. It fills as many places as the rules allow, and reports
-what's missing, which courses would help, and why any attempt went unused.
+what's missing, which courses would help, and why any attempt went unused. It also plans the courses
+that finish the degree.
 
 ## Try it
 
@@ -22,6 +23,20 @@ BS Computer Science 2026: not complete, 8 of 10 places filled
   Core: CC:COMP1 (A, transfer), CS201 (B), needs 1 more of CS250
   Mathematics: MATH140 (C+)
   Electives: STAT200 (A-), CS310 (B-)
+```
+
+To print a plan, add `-plan`. Both lists are optional, and `-offered ''` offers nothing.
+
+```sh
+go run ./cmd/audit -plan -offered CS250,HIST150,MUS120 -wishes ART110,MUS120 \
+  examples/transcript.json examples/cs-2026.json
+```
+
+```text
+Plan for BS Computer Science 2026: completes the degree
+  take MUS120, with D- or better, for Humanities
+  retake CS250, with C or better, for Core
+After that plan, BS Computer Science 2026: complete, 10 of 10 places filled
 ```
 
 ## Call it from Go
@@ -59,7 +74,35 @@ it lists a few hundred courses, and about 75 ms if it lists 10,000.
 
 `Helpful` lists the courses that would each fill another place by themselves. It leaves out one
 that only helps together with another, even if it's required, and can be empty while places are
-missing. So also show each unfinished requirement's `Choices` and `MinGrade`.
+missing. So also show each unfinished requirement's `Choices` and `MinGrade`, or make a plan.
+
+## Make a plan
+
+```go
+plan, err := degree.Plan(
+	[]degreeaudit.Attempt{{Course: "STAT200", Grade: "IP"}},
+	degreeaudit.PlanOptions{Offered: &[]string{"MATH140"}, Wishes: []string{"MATH140"}},
+)
+if err != nil {
+	log.Fatal(err)
+}
+for _, step := range plan.Steps {
+	// finish STAT200 C [Core], and then take MATH140 D- [Math]
+	fmt.Println(step.Kind, step.Course, step.MinGrade, step.Requirements)
+}
+```
+
+`Offered` is what the university still teaches. Leave it nil to offer every course, or give an empty
+list to ask whether this term will be enough. `Wishes` is what the student would like, favorite
+first. `PlanJSON` takes the transcript in JSON, and [go/plan.go](go/plan.go) describes the plan.
+
+A plan fills as many places as any offered and unfinished courses could, with no step or grade to
+spare. It prefers unfinished attempts, then wishes, then courses never passed, and then those already
+passed. [NOTES.md](NOTES.md) has the exact rules. If the degree can't be finished, `IsComplete` is
+false, and `Report` shows what would still be missing.
+
+With 40 places and 2,000 listed courses, a plan takes 10 to 110 ms, or up to 0.4 s if each of 40
+requirements lists half or more of them. A degree of 420 places takes several seconds.
 
 ## Write a catalog
 
@@ -95,7 +138,13 @@ This one counts X in only one of Core and Writing, and in one requirement that i
 - Equivalents go both ways, so a transfer can't stand for either of two different courses. Listing
   CC:1 with CS101, and again with CS102, is refused if requirements list both of those.
 - There's no list of valid codes. A misspelled code is refused in a permit's `courses`, and goes
-  unnoticed anywhere else. In `equivalents`, it can let a course count under both its numbers.
+  unnoticed anywhere else. In `equivalents`, it can let a course count under both its numbers. In
+  `Offered`, it keeps the course out of a plan.
+- A plan leaves out a wish that isn't needed.
+- A plan isn't always the shortest possible. It may take two wished courses where one with a permit
+  would fill both places.
+- A plan knows nothing of prerequisites or timetables. Its steps are in order of preference, which
+  isn't an order to take them in.
 
 ## How sure it is
 
@@ -135,7 +184,22 @@ moves are proved to keep all of the above.
   another.
 - The order of the transcript changes nothing in it.
 
-The proofs begin after the JSON is read, and end before the report is written as JSON. They rely on
+**Checked on every plan,** by checks that are proved to mean this:
+- A student who passes every step with at least its grade fills as many places as any choice of
+  offered and unfinished courses could. If any such choice would graduate, the plan says that it
+  completes the degree, and if it says so, that student graduates.
+- Leaving out any one step, or getting less than its grade while the others just meet theirs, fills
+  fewer places.
+
+The search for steps and grades isn't proved. If its answer failed a check, `Plan` would return an
+error and no plan. That this never happens is only tested.
+
+**Proved** of every plan that's given:
+- Each step is at a course that a requirement lists. It's either offered and at the university, or
+  the student has an unfinished attempt at it, and it's a transfer just if that attempt is.
+- The order of the transcript, and of `Offered`, changes nothing in it.
+
+The proofs begin after the JSON is read, and end before the answer is written as JSON. They rely on
 the claims of Stet's own libraries. They don't say that a good catalog is accepted.
 
 **Only tested:**
@@ -147,7 +211,10 @@ the claims of Stet's own libraries. They don't say that a good catalog is accept
 | Only single moves follow the flow, and each uses its best attempt, at home if one will do | Against a model that tries every order of moves, on 1,000 cases with many retakes. Which move wins, by an example |
 | The choices, a suggestion's code, `is_retake`, and the reasons for unused attempts | Against that model, on 2,000 cases |
 | The helpful courses are exactly those that would fill another place | By adding each course and auditing again, on 1,000 small cases and 100 crowded ones |
+| A plan is given, and its steps, their order, kinds, codes, grades and requirements, and its report are as NOTES.md says | Against a model that drops one step and tries one letter at a time, on 2,000 small cases. The steps and grades also on 300 with many choices |
+| A plan for 40 places and 2,000 courses takes under a second | By timing five shapes of catalog for three students, with plans that finish and that fall short |
 | JSON, including the grades' marks and the defaults | By examples, and by passing generated cases through it |
-| The Go package, audits that run at once, and a degree of 420 places | By examples |
+| The Go package, audits and plans that run at once, and a degree of 420 places | By examples |
 | The command refuses a damaged transcript, and fails if it can't write its report | By damaging each field in turn, and by an example |
+| The command's flags, and how it prints a plan | By examples |
 | Time grows in step with the number of courses that a catalog lists | By timing 400 and 25,600 |
