@@ -1,7 +1,13 @@
 # Notes
 
 ## Open questions
-None.
+- "Each approved attempt fills one missing place" clashes with rules 1 and 2 where a course has two
+  approved attempts, or already fills a place. Those rules win, so the course still counts once. Should
+  a seminar that's repeated under one code count twice? Today each offering needs its own code.
+- "Permits go by the catalog's own lists", but an `only_one` permit may name a requirement that doesn't
+  list one of its courses. An approval for that requirement comes under the permit, or the course would
+  count in two that it names, against rule 1. If two such permits name it, only the first applies.
+  Should that catalog be refused instead?
 
 ## Rules that must always hold
 1. No course fills two places unless the catalog explicitly permits it.
@@ -19,6 +25,10 @@ None.
 10. A plan never asks for more than I need: leaving out any one step, or getting less than its grade
     while the others just meet theirs, fills fewer places.
 11. The order of the transcript, and of `offered`, changes nothing in a plan.
+12. Getting an attempt approved never reduces the number of places that I fill.
+13. An approval never gets an attempt past a minimum grade or a transfer limit, and opens no
+    requirement but the one that it names.
+14. A transcript with no approvals gets the report and plan that it would if there were no such thing.
 
 ## Other rules
 - Course codes are compared exactly, so `cs101` isn't `CS101`. A code that no requirement lists is
@@ -38,8 +48,8 @@ None.
 - An attempt is only `not_needed` if every requirement that lists its course is full. If those that
   accept it are full, and one with a missing place wants a better grade, it's `grade_too_low`.
 - Suggestions are courses taken at the university, under the code that a requirement first lists.
-- Of a course's attempts at home, or of those transferred, a place shows the one with the best letter.
-  A P comes after every letter there, even one that's lower than it's worth.
+- Of a course's attempts at home, or of those transferred, a place shows the one with the best letter
+  that its requirement accepts. A P comes after every letter there, even one that's lower than it's worth.
 - A catalog is refused if it has no requirements, two of one name, an unknown field, group or
   requirement, a repeated field or group, a blank name or code, a value that's out of range, or two
   permits for the same course in a requirement that lists it, or if nobody could complete it.
@@ -51,18 +61,31 @@ None.
 - Where requirements list one course under several codes, directly or through their groups, one list
   of equivalents must hold them all. Otherwise the catalog is refused, and those codes are named.
 
+### Approvals
+- A requirement accepts an attempt whose `approved_for` is its exact name, as if it listed the course
+  for that attempt alone. That also decides the reason if the attempt is unused. So another attempt at
+  an unlisted course is `not_in_degree`, even while the approved one counts.
+- An approval doesn't pin an attempt, which may count where its course is listed instead.
+- A code that the catalog never mentions is a course of its own, with no equivalents.
+- An approval adds nothing to choices, courses to spare or suggestions. It gives no permit to a course
+  that none of the permit's requirements lists, even if the course is in one of the permit's groups.
+- Of attempts that differ only in their approval, and that would do the same job, a place shows the one
+  without an approval, and then the first by the name's bytes.
+- A name that the catalog lacks opens nothing. It's still repeated, and still ranks a `finish` step.
+
 ### Plans
-- A step is one more attempt at a course that a requirement lists. It's a `finish` of an attempt
-  graded IP or I, offered or not, which keeps that attempt's code and whether it's a transfer. Or
-  it's an offered course at the university: a `retake` if it's on the transcript under any code and
-  with any grade, and otherwise a `take`.
+- A step is one more attempt. It's a `finish` of an attempt graded IP or I, offered or not, whose
+  course a requirement lists or that's approved for one. That keeps the attempt's code, its approval
+  and whether it's a transfer. Or it's a listed and offered course at the university, with no approval:
+  a `retake` if it's on the transcript under any code and with any grade, and otherwise a `take`.
 - A `retake` or a `take` has the course's first code in `offered`, by bytes. Without that list, it
   has the code that a suggestion would.
 - In `offered` and `wishes`, a code stands for its equivalents, and is ignored if no requirement
   lists its course. A wish doesn't make a course offered.
-- Steps rank in this order: `finish` steps, at home before transfers and then by code; wished courses,
-  by their first mention; courses never passed; and courses passed, at home or by transfer, even with
-  too low a grade. In each of the last two, courses with a permit come first, and then the code decides.
+- Steps rank in this order: `finish` steps, at home before transfers, then by code, and then by the
+  approval's bytes, with none first; wished courses, by their first mention; courses never passed; and
+  courses passed, at home or by transfer, even with too low a grade. In each of the last two, courses
+  with a permit come first, and then the code decides.
 - The goal is the places filled with an A+ in every possible step. From worst to best, each step is
   dropped if the rest reach the goal. Then, from best to worst, each gets the lowest letter that does.
 - A plan's report is an ordinary audit. So it still shows an unfinished attempt as `not_passed`, and
