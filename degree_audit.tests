@@ -95,3 +95,15 @@ test "in JSON, no list offers everything, an empty one nothing, and a misspelled
   expect not json.parse(degree.plan(`[]`, `{"offered": []}`)).at("is_complete").bool()
   expect degree.plan(`[]`, `{"offers": []}`) fails Invalid { .. }
 }
+
+test "an approval that's null, a number, a list or repeated is refused" {
+  degree = degree_with(core)
+  start = `[{"course": "Q", "grade": "B", "approved_for": `
+  good = start + each(`"Core"`, `"Lacking"`, `""`) + `}]`
+  expect degree.audit(good) succeeds
+  expect degree.plan(good, `{}`) succeeds
+
+  bad = start + each(`null`, `1`, `[]`, `["Core"]`, `"Core", "approved_for": "Core"`) + `}]`
+  expect degree.audit(bad) fails Invalid { .. }
+  expect degree.plan(bad, `{}`) fails Invalid { .. }
+}

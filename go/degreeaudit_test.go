@@ -54,6 +54,15 @@ func TestEveryFieldCrosses(t *testing.T) {
 	}
 }
 
+func TestAReportRepeatsEachApproval(t *testing.T) {
+	used := Attempt{Course: "STAT1", Grade: "B", ApprovedFor: `Été "25"`}
+	dropped := Attempt{Course: "Q", Grade: "W", ApprovedFor: "Math"}
+	report := mustAudit(t, mustCompile(t, []byte(smallCatalog)), []Attempt{used, dropped})
+	if report.Requirements[1].FilledBy[0] != used || report.Unused[0].Attempt != dropped {
+		t.Errorf("got %+v", report)
+	}
+}
+
 func TestEveryReasonCrosses(t *testing.T) {
 	degree := mustCompile(t, []byte(`{
 		"degree": "BS", "year": 2026, "max_transfer_places": 0,

@@ -10,6 +10,9 @@ type Attempt struct {
 	Grade      Grade  `json:"grade"`
 	IsTransfer bool   `json:"is_transfer"`
 	Term       string `json:"term"` // Only a label, which the report repeats.
+	// The exact name of a requirement that an advisor has let this attempt fill, or empty for none.
+	// A name that the catalog lacks counts for nothing.
+	ApprovedFor string `json:"approved_for,omitempty"`
 }
 
 // A Report says how far a transcript goes toward a degree.

@@ -13,15 +13,22 @@ pub fn catalog_of(members: Str) -> Catalog {
   )
 }
 
-// Reads "CS101:A", or "CC:1:A:transfer".
+// Reads "CS101:A", or "CC:1:A:transfer". An approval comes last, as in "Q:B>Arts".
 pub fn attempt_of(word: Str) -> Attempt {
-  (course, mark) = word.trim_suffix(":transfer").cut_last(':')
+  (taken, approval) = word.cut('>')
+  (course, mark) = taken.trim_suffix(":transfer").cut_last(':')
   grade = Grade.read(mark else "") else panic("a test has a bad grade")
-  Attempt { course, grade, is_transfer: word.ends_with(":transfer") }
+  Attempt {
+    course,
+    grade,
+    is_transfer: taken.ends_with(":transfer"),
+    approved_for: approval else "",
+  }
 }
 
 pub fn word_for(attempt: Attempt) -> Text {
-  "{attempt.course}:{attempt.grade}" + if attempt.is_transfer { ":transfer" } else { "" }
+  taken = "{attempt.course}:{attempt.grade}" + if attempt.is_transfer { ":transfer" } else { "" }
+  if attempt.approved_for.is_empty() { taken } else { "{taken}>{attempt.approved_for}" }
 }
 
 pub fn transcript_of(words: Str) -> List<Attempt> { words.words().map(attempt_of) }

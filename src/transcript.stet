@@ -51,7 +51,14 @@ pub fn just_below(minimum: Letter) -> Grade {
 }
 
 // One time that the student took a course. The term is only a label, which the report repeats.
-pub data Attempt { course: Text, grade: Grade, is_transfer: Bool = false, term: Text = "" }
+pub data Attempt {
+  course: Text,
+  grade: Grade,
+  is_transfer: Bool = false,
+  term: Text = "",
+  // The name of a requirement that an advisor has let this attempt fill, or empty if there's none.
+  approved_for: Text = "",
+}
 
 pub Attempt is Json
 
@@ -63,6 +70,6 @@ pub fn in_standard_order(transcript: [Attempt]) -> List<Attempt> {
 }
 
 // This holds every field, so that nothing of the given order survives a sort.
-pub fn Attempt.standard_key(self) -> (Int, Str, Bool, Str) {
-  (Int(@grade), @course[..], @is_transfer, @term[..])
+pub fn Attempt.standard_key(self) -> (Int, Str, Bool, Str, Str) {
+  (Int(@grade), @course[..], @is_transfer, @term[..], @approved_for[..])
 }

@@ -25,3 +25,10 @@ test "a course's best attempt sorts first" {
   retake = Attempt { course: "CS101", grade: :a }
   expect in_standard_order([first, retake]) == [retake, first]
 }
+
+test "attempts that differ only in their approvals have one order" {
+  plain = Attempt { course: "Q", grade: :b }
+  arts = Attempt { ..plain, approved_for: "Arts" }
+  core = Attempt { ..plain, approved_for: "Core" }
+  expect in_standard_order([core, arts, plain]) == [plain, arts, core]
+}

@@ -140,8 +140,17 @@ func printReport(out io.Writer, report *degreeaudit.Report) {
 }
 
 func describe(attempt degreeaudit.Attempt) string {
-	if attempt.IsTransfer {
-		return fmt.Sprintf("%s (%s, transfer)", attempt.Course, attempt.Grade)
+	details := append([]string{string(attempt.Grade)}, labels(attempt.IsTransfer, attempt.ApprovedFor)...)
+	return fmt.Sprintf("%s (%s)", attempt.Course, strings.Join(details, ", "))
+}
+
+func labels(isTransfer bool, approvedFor string) []string {
+	var found []string
+	if isTransfer {
+		found = append(found, "transfer")
 	}
-	return fmt.Sprintf("%s (%s)", attempt.Course, attempt.Grade)
+	if approvedFor != "" {
+		found = append(found, "approved for "+approvedFor)
+	}
+	return found
 }

@@ -7,6 +7,8 @@ import (
 	"slices"
 	"strings"
 	"testing"
+
+	"degreeaudit"
 )
 
 const examples = "../../examples/"
@@ -40,6 +42,14 @@ func Example() {
 	//   - unused: CS201 (F), not passed
 }
 
+func Example_describe() {
+	fmt.Println(describe(degreeaudit.Attempt{Course: "Q", Grade: "B", ApprovedFor: "Arts"}))
+	fmt.Println(describe(degreeaudit.Attempt{Course: "CC:9", Grade: "A", IsTransfer: true, ApprovedFor: "Arts"}))
+	// Output:
+	// Q (B, approved for Arts)
+	// CC:9 (A, transfer, approved for Arts)
+}
+
 // runOn audits a transcript file that has this text.
 func runOn(t *testing.T, transcriptJSON string) error {
 	t.Helper()
@@ -58,7 +68,7 @@ func TestTwoAttemptsRunTogetherAreRefused(t *testing.T) {
 
 // Each field of an attempt is damaged in each way that would leave a reader to guess.
 func TestNothingInATranscriptIsGuessed(t *testing.T) {
-	fields := []string{`"course": "CS101"`, `"grade": "A"`, `"is_transfer": true`, `"term": "Fall"`}
+	fields := []string{`"course": "CS101"`, `"grade": "A"`, `"is_transfer": true`, `"term": "Fall"`, `"approved_for": "Core"`}
 	const requiredCount = 2
 	transcriptOf := func(fields []string) string { return "[{" + strings.Join(fields, ", ") + "}]" }
 
