@@ -34,7 +34,7 @@ type Progress struct {
 	MinGrade Grade     `json:"min_grade"`
 	FilledBy []Attempt `json:"filled_by"`
 	Missing  int       `json:"missing"`
-	// While places are missing, the courses that it accepts and that aren't filling it.
+	// While places are missing, the courses that it lists and that aren't filling it.
 	Choices []string `json:"choices"`
 }
 
@@ -51,7 +51,8 @@ type Unused struct {
 	Reason  Reason  `json:"reason"`
 }
 
-// A Reason says why an attempt is unused. It's the first of these that applies.
+// A Reason says why an attempt is unused. It's the first of these that applies. Here a requirement
+// that the attempt is approved for counts as listing its course.
 type Reason string
 
 const (

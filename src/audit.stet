@@ -24,7 +24,7 @@ pub data Progress {
   min_grade: Grade,
   filled_by: List<Attempt>,
   missing: Int,
-  // While places are missing, the courses that it accepts and that aren't filling it.
+  // While places are missing, the courses that it lists and that aren't filling it.
   choices: List<Text>,
 }
 
@@ -64,13 +64,13 @@ pub spec fn Progress.shows(self, catalog: Catalog, placements: [Placement], inde
     and @missing == requirement.places - placements.count(each => each.requirement == index)
 }
 
-// A student is never told that a course isn't needed while a requirement that lists it is
-// unfinished.
+// A student is never told that an attempt isn't needed while a requirement that lists its course,
+// or that it's approved for, is unfinished.
 pub spec fn Report.dismisses_no_wanted_course(self, catalog: Catalog) -> Bool {
   every each in @unused {
-    if each.reason == :not_needed and catalog.course_of(each.attempt.course) is some(course) {
+    if each.reason == :not_needed {
       every index, requirement in catalog.requirements {
-        if requirement.courses.has(course) {
+        if catalog.is_listed_or_approved(each.attempt, requirement) {
           @requirements.get(index) is some(shown) and shown.missing <= 0
         }
       }
@@ -109,7 +109,7 @@ fn progress(catalog: Catalog, placements: [Placement], index: Size) -> Progress 
   if missing > 0 {
     counted = Set.of(placed.map(each => each.ticket.course))
     for course, listing in requirement.courses {
-      if not counted.has(course) { choices.push(listing.code) }
+      if not counted.has(:numbered(course)) { choices.push(listing.code) }
     }
   }
 

@@ -7,7 +7,9 @@ import ./meaning {
   merges_only_on_purpose, permit_covers,
 }
 import ./merges { accidental_merge }
-import ./numbering { Course, is_numbering, keeps_numbers, number_course, number_equivalents }
+import ./numbering {
+  Course, CourseKey, is_numbering, keeps_numbers, number_course, number_equivalents,
+}
 import ./source
 import ./transcript { Attempt, Letter }
 
@@ -325,6 +327,33 @@ fn stricter(a: Letter, b: Letter) -> Letter {
 pub fn Requirement.courses_to_spare(self) -> Size { @courses.size - @places }
 
 pub fn Catalog.course_of(self, code: Str) -> Course? { @courses.get(code) }
+
+pub fn Catalog.key_of(self, code: Str) -> CourseKey {
+  if @course_of(code) is some(course) { :numbered(course) } else { :unmentioned(code) }
+}
+
+// The permit, if any, under which the course would fill a place of this requirement.
+pub fn Catalog.permit_for(self, key: CourseKey, requirement: Requirement) -> Size? {
+  :numbered(course) = key else return none
+  (try requirement.courses.get(course)).permit
+}
+
+pub spec fn Catalog.is_listed_or_approved(
+  self,
+  attempt: Attempt,
+  requirement: Requirement,
+) -> Bool {
+  (@course_of(attempt.course) is some(course) and requirement.courses.has(course))
+    or (attempt.approved_for != "" and attempt.approved_for == requirement.name)
+}
+
+// Whether this attempt could count in that requirement, if its grade were good enough.
+pub fn Catalog.is_eligible(self, attempt: Attempt, requirement: Requirement) -> Bool {
+  claim result == @is_listed_or_approved(attempt, requirement)
+
+  attempt.is_approved_for(requirement.name)
+    or (@course_of(attempt.course) is some(course) and requirement.courses.has(course))
+}
 
 pub spec fn Catalog.is_good_enough(self, attempt: Attempt, requirement: Requirement) -> Bool {
   attempt.grade.is_at_least(requirement.min_grade, @pass_counts_as)

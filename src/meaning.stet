@@ -102,7 +102,8 @@ pub spec fn allows(written: Catalog, transcript: [Attempt], seats: [Seat]) -> Bo
 pub spec fn accepts(written: Catalog, seat: Seat) -> Bool {
   requirement = written.requirements.get(seat.requirement) else return false
   grade = seat.attempt.grade
-  is_listed(written, seat.attempt.course, requirement.courses, requirement.groups)
+  (is_listed(written, seat.attempt.course, requirement.courses, requirement.groups)
+      or seat.attempt.approved_for == requirement.name)
     and grade.is_at_least(written.min_grade, written.pass_counts_as)
     and grade.is_at_least(requirement.min_grade, written.pass_counts_as)
     and (not seat.attempt.is_transfer

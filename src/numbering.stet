@@ -7,6 +7,9 @@ import ./source
 // Stands for a course, and for all the codes that are equivalent to it.
 pub type Course = Size
 
+// Tells apart all the courses that a transcript may have, including those that have no number.
+pub type CourseKey = numbered(Course) | unmentioned(code: Text)
+
 // Codes share a number exactly when the catalog makes them one course. Every number is less than
 // the size of the map, so that size is free for the next course.
 pub spec fn is_numbering(written: source.Catalog, courses: Map<Text, Course>) -> Bool {

@@ -1,12 +1,12 @@
 // The ways in which an attempt can fill a place.
 
 import ./catalog { Catalog }
-import ./numbering { Course }
+import ./numbering { CourseKey }
 import ./transcript { Attempt }
 
 // A course's right to fill one place. All its attempts and equivalents have the same ticket, and
 // each permit that covers it gives it one more.
-pub data Ticket { course: Course, permit: Size? }
+pub data Ticket { course: CourseKey, permit: Size? }
 
 // An attempt in one of the places of the requirement with that index.
 pub data Placement { attempt: Attempt, requirement: Size, ticket: Ticket }
@@ -14,10 +14,11 @@ pub data Placement { attempt: Attempt, requirement: Size, ticket: Ticket }
 // Returns the ticket that the attempt would spend on this requirement, if it's accepted there.
 pub fn ticket_for(catalog: Catalog, attempt: Attempt, requirement_index: Size) -> Ticket? {
   requirement = try catalog.requirements.get(requirement_index)
-  course = try catalog.course_of(attempt.course)
-  listing = try requirement.courses.get(course)
+  if not catalog.is_eligible(attempt, requirement) { return none }
   if not catalog.meets_minimum(attempt, requirement) { return none }
-  Ticket { course, permit: listing.permit }
+
+  course = catalog.key_of(attempt.course)
+  Ticket { permit: catalog.permit_for(course, requirement), course }
 }
 
 // Returns every placement that would be allowed if it were the only one, in the attempts' order.
@@ -47,10 +48,10 @@ pub fn has_missing_place(catalog: Catalog, placements: [Placement], index: Size)
 // This mustn't call `ticket_for` or `meets_minimum`, or a slip there would change the claims too.
 pub spec fn is_candidate(catalog: Catalog, transcript: [Attempt], placement: Placement) -> Bool {
   transcript.has(placement.attempt)
-    and catalog.course_of(placement.attempt.course) == placement.ticket.course
+    and catalog.key_of(placement.attempt.course) == placement.ticket.course
     and catalog.requirements.get(placement.requirement) is some(requirement)
-    and requirement.courses.get(placement.ticket.course) is some(listing)
-    and listing.permit == placement.ticket.permit
+    and catalog.is_listed_or_approved(placement.attempt, requirement)
+    and catalog.permit_for(placement.ticket.course, requirement) == placement.ticket.permit
     and catalog.is_good_enough(placement.attempt, requirement)
 }
 

@@ -62,6 +62,10 @@ pub data Attempt {
 
 pub Attempt is Json
 
+pub fn Attempt.is_approved_for(self, requirement: Str) -> Bool {
+  not @approved_for.is_empty() and @approved_for == requirement
+}
+
 // Sorts the best grades first, so that a course's best attempt leads, whichever code it has.
 pub fn in_standard_order(transcript: [Attempt]) -> List<Attempt> {
   claim is_permutation(result, transcript)

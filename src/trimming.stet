@@ -2,7 +2,7 @@
 
 import ./catalog { Catalog }
 import ./flow { can_fill }
-import ./numbering { Course }
+import ./numbering { CourseKey }
 import ./placement { Placement, candidates }
 import ./steps { Step, with_steps }
 import ./transcript { Attempt, Grade }
@@ -38,7 +38,7 @@ type Opening { rank: Size, placement: Placement }
 // One of those is free whatever fills the goal's other places, so no worse step is ever needed
 // there.
 fn shortlist(catalog: Catalog, ranked: [Step], goal: Size) -> List<Opening> {
-  var openings = List<Opening>(), at_home = List.filled(catalog.requirements.size, Set<Course>())
+  var openings = List<Opening>(), at_home = List.filled(catalog.requirements.size, Set<CourseKey>())
   for rank, step in ranked {
     for placement in candidates(catalog, [step.attempt]) {
       edit courses = at_home[placement.requirement]

@@ -41,8 +41,11 @@ fn reason_for(catalog: Catalog, attempt: Attempt, placements: [Placement]) -> Re
 
   if not attempt.grade.is_passing() { return :not_passed }
 
-  course = catalog.course_of(attempt.course) else return :not_in_degree
-  if not catalog.requirements.any(each => each.courses.has(course)) { return :not_in_degree }
+  if not catalog.requirements.any(each => catalog.is_eligible(attempt, each)) {
+    return :not_in_degree
+  }
+
+  course = catalog.key_of(attempt.course)
   if placements.any(each => each.ticket.course == course) { return :repeated }
 
   options = candidates(catalog, [attempt])
@@ -54,7 +57,7 @@ fn reason_for(catalog: Catalog, attempt: Attempt, placements: [Placement]) -> Re
   }
 
   for index, requirement in catalog.requirements {
-    if requirement.courses.has(course) and has_missing_place(catalog, placements, index) {
+    if catalog.is_eligible(attempt, requirement) and has_missing_place(catalog, placements, index) {
       return :grade_too_low
     }
   }
@@ -62,11 +65,11 @@ fn reason_for(catalog: Catalog, attempt: Attempt, placements: [Placement]) -> Re
   :not_needed
 }
 
-// A requirement with a missing place lists the attempt's course.
+// A requirement with a missing place lists the attempt's course, or is the one that it's approved
+// for.
 pub spec fn is_still_wanted(catalog: Catalog, attempt: Attempt, placements: [Placement]) -> Bool {
-  catalog.course_of(attempt.course) is some(course)
-    and any index, requirement in catalog.requirements {
-      requirement.courses.has(course)
-        and placements.count(each => each.requirement == index) < requirement.places
-    }
+  any index, requirement in catalog.requirements {
+    catalog.is_listed_or_approved(attempt, requirement)
+      and placements.count(each => each.requirement == index) < requirement.places
+  }
 }

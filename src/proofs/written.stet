@@ -6,12 +6,11 @@ spec fn seat_of(placement: Placement) -> Seat {
   Seat { attempt: placement.attempt, requirement: placement.requirement }
 }
 
-// The ticket means nothing unless the requirement lists the course.
+// The ticket means nothing unless the requirement accepts the attempt.
 spec fn placement_of(catalog: Catalog, seat: Seat) -> Placement {
-  course = catalog.course_of(seat.attempt.course) else 0
-  permit: Size? = if catalog.requirements.get(seat.requirement) is some(requirement)
-      and requirement.courses.get(course) is some(listing) {
-    listing.permit
+  course = catalog.key_of(seat.attempt.course)
+  permit: Size? = if catalog.requirements.get(seat.requirement) is some(requirement) {
+    catalog.permit_for(course, requirement)
   } else {
     none
   }
@@ -44,7 +43,7 @@ proof fn ticket_is_as_written(written: source.Catalog, catalog: Catalog, seat: S
   require catalog.is_compiled_from(written), accepts(written, seat)
 
   spec ticket = placement_of(catalog, seat).ticket
-  claim catalog.course_of(seat.attempt.course) == ticket.course
+  claim catalog.key_of(seat.attempt.course) == ticket.course
   claim every index: Size {
     (ticket.permit == index) == uses_permit(written, seat, index)
   }
