@@ -21,6 +21,8 @@ pub type Catalog {
   pub readonly max_transfer_places: u32?,
   pub readonly requirements: List<Requirement>,
   courses: Map<Text, Course>,
+  // For each permit, the requirements that it names.
+  permit_scopes: List<List<source.Name>>,
 }
   claim every requirement in @requirements {
     every course, listing in requirement.courses { @courses.get(listing.code) == course }
@@ -106,6 +108,7 @@ pub fn compile(written: source.Catalog) -> Catalog {
     max_transfer_places: written.max_transfer_places,
     requirements,
     courses,
+    permit_scopes: written.double_counting.map(permit => permit.requirements),
   }
 
   for permit in written.double_counting {
@@ -332,10 +335,45 @@ pub fn Catalog.key_of(self, code: Str) -> CourseKey {
   if @course_of(code) is some(course) { :numbered(course) } else { :unmentioned(code) }
 }
 
+pub spec fn Catalog.is_permit_for(
+  self,
+  permit: Size?,
+  code: Str,
+  requirement: Requirement,
+) -> Bool {
+  course = @course_of(code) else return permit is none
+  if requirement.courses.get(course) is some(listing) { return permit == listing.permit }
+  (if permit is some(index) { @permit_reaches(index, course, requirement) } else { true })
+    and every earlier in 0..(permit else @permit_scopes.size) {
+      not @permit_reaches(earlier, course, requirement)
+    }
+}
+
+spec fn Catalog.permit_reaches(self, index: Int, course: Course, requirement: Requirement) -> Bool {
+  @permit_scopes.get(index) is some(names)
+    and (any name in names { name == requirement.name })
+    and any each in @requirements {
+      each.courses.get(course) is some(listing) and listing.permit is some(own) and own == index
+    }
+}
+
 // The permit, if any, under which the course would fill a place of this requirement.
-pub fn Catalog.permit_for(self, key: CourseKey, requirement: Requirement) -> Size? {
-  :numbered(course) = key else return none
-  (try requirement.courses.get(course)).permit
+pub fn Catalog.permit_for(self, code: Str, requirement: Requirement) -> Size? {
+  claim @is_permit_for(result, code, requirement)
+
+  course = try @course_of(code)
+  if requirement.courses.get(course) is some(listing) { return listing.permit }
+
+  // Only an approval puts the course here. If one of its permits names this requirement too, that
+  // still applies, or the course could count in two of them despite `only_one`.
+  for index, names in @permit_scopes {
+    if names.any(name => name == requirement.name)
+        and @requirements.any(each => each.courses.get(course)?.permit == index) {
+      return index
+    }
+  }
+
+  none
 }
 
 pub spec fn Catalog.is_listed_or_approved(

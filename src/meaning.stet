@@ -49,11 +49,13 @@ pub spec fn is_unambiguous(permit: Permit) -> Bool {
 
 // Each code in the permit's `courses` is listed by a requirement that it names.
 pub spec fn affects_each_course(written: Catalog, permit: Permit) -> Bool {
-  every code in permit.courses {
-    any requirement in written.requirements {
-      permit.requirements.has(requirement.name)
-        and is_listed(written, code, requirement.courses, requirement.groups)
-    }
+  every code in permit.courses { affects(written, permit, code) }
+}
+
+pub spec fn affects(written: Catalog, permit: Permit, code: Str) -> Bool {
+  any requirement in written.requirements {
+    permit.requirements.has(requirement.name)
+      and is_listed(written, code, requirement.courses, requirement.groups)
   }
 }
 
@@ -117,9 +119,17 @@ pub spec fn may_both_count(written: Catalog, a: Seat, b: Seat) -> Bool {
   }
 }
 
+// Only a seat that needs its approval can be within reach of two permits.
 pub spec fn uses_permit(written: Catalog, seat: Seat, index: Int) -> Bool {
+  permit_reaches(written, seat, index)
+    and every earlier in 0..index { not permit_reaches(written, seat, earlier) }
+}
+
+// An approval gives no permit to a course that none of the permit's requirements lists.
+pub spec fn permit_reaches(written: Catalog, seat: Seat, index: Int) -> Bool {
   written.requirements.get(seat.requirement) is some(requirement)
     and permit_covers(written, index, seat.attempt.course, requirement.name)
+    and affects(written, written.double_counting[index], seat.attempt.course)
 }
 
 pub spec fn fills_every_place(written: Catalog, seats: [Seat]) -> Bool {

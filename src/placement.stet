@@ -16,9 +16,10 @@ pub fn ticket_for(catalog: Catalog, attempt: Attempt, requirement_index: Size) -
   requirement = try catalog.requirements.get(requirement_index)
   if not catalog.is_eligible(attempt, requirement) { return none }
   if not catalog.meets_minimum(attempt, requirement) { return none }
-
-  course = catalog.key_of(attempt.course)
-  Ticket { permit: catalog.permit_for(course, requirement), course }
+  Ticket {
+    course: catalog.key_of(attempt.course),
+    permit: catalog.permit_for(attempt.course, requirement),
+  }
 }
 
 // Returns every placement that would be allowed if it were the only one, in the attempts' order.
@@ -45,13 +46,13 @@ pub fn has_missing_place(catalog: Catalog, placements: [Placement], index: Size)
 
 // ---- What the catalog allows ----
 
-// This mustn't call `ticket_for` or `meets_minimum`, or a slip there would change the claims too.
+// This mustn't call `ticket_for` or its tests, or a slip there would change the claims too.
 pub spec fn is_candidate(catalog: Catalog, transcript: [Attempt], placement: Placement) -> Bool {
   transcript.has(placement.attempt)
     and catalog.key_of(placement.attempt.course) == placement.ticket.course
     and catalog.requirements.get(placement.requirement) is some(requirement)
     and catalog.is_listed_or_approved(placement.attempt, requirement)
-    and catalog.permit_for(placement.ticket.course, requirement) == placement.ticket.permit
+    and catalog.is_permit_for(placement.ticket.permit, placement.attempt.course, requirement)
     and catalog.is_good_enough(placement.attempt, requirement)
 }
 

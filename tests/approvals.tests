@@ -101,3 +101,38 @@ test "a course moves to a required place by its approved transfer" {
   expect outline(catalog_of(core_and_electives), "Q:C>Electives Q:A:transfer>Core")
     == "Core(Q:A:transfer>Core) Electives(_) repeated(Q:C>Electives)"
 }
+
+fn with_permits(permits: Str) -> Catalog {
+  catalog_of("""
+    "groups": \{"essays": ["W", "Y"]},
+    "requirements": [
+      \{"name": "Writing", "places": 1, "courses": ["W"]},
+      \{"name": "Core", "places": 1, "courses": ["X", "V"]},
+      \{"name": "Arts", "places": 1, "courses": ["X", "Y", "Z"]}
+    ],
+    "double_counting": [{permits}]
+    """)
+}
+
+const essays = `{"groups": ["essays"], "requirements": ["Writing"]}`
+
+test "a course keeps its permit, and fills its other place by an approval" {
+  expect outline(with_permits(essays), "W:A>Arts") == "Writing(W:A>Arts) Core(_) Arts(W:A>Arts)"
+}
+
+test "an approval gives no permit to a course that only the permit's group holds" {
+  expect outline(with_permits(essays), "Y:A>Writing") == "Writing(Y:A>Writing) Core(_) Arts(_)"
+}
+
+const core_or_writing = `{"courses": ["X"], "requirements": ["Core", "Writing"], "only_one": true}`
+const arts_or_writing = `{"courses": ["X"], "requirements": ["Arts", "Writing"], "only_one": true}`
+
+test "an approved course counts in only one of the requirements that its permit names" {
+  expect outline(with_permits(core_or_writing), "X:A>Writing")
+    == "Writing(X:A>Writing) Core(_) Arts(X:A>Writing)"
+}
+
+test "an approval that two permits reach comes under the first" {
+  expect outline(with_permits("{arts_or_writing}, {core_or_writing}"), "X:A>Writing")
+    == "Writing(X:A>Writing) Core(X:A>Writing) Arts(_)"
+}

@@ -10,7 +10,7 @@ spec fn seat_of(placement: Placement) -> Seat {
 spec fn placement_of(catalog: Catalog, seat: Seat) -> Placement {
   course = catalog.key_of(seat.attempt.course)
   permit: Size? = if catalog.requirements.get(seat.requirement) is some(requirement) {
-    catalog.permit_for(course, requirement)
+    catalog.permit_for(seat.attempt.course, requirement)
   } else {
     none
   }
