@@ -23,6 +23,8 @@ type Step struct {
 	Course     string   `json:"course"`
 	MinGrade   Grade    `json:"min_grade"`
 	IsTransfer bool     `json:"is_transfer"`
+	// The approval of the attempt that a Finish step finishes. Other steps have none.
+	ApprovedFor string `json:"approved_for,omitempty"`
 	// The names of those that it fills in the plan's report, in the catalog's order.
 	Requirements []string `json:"requirements"`
 }

@@ -1,4 +1,5 @@
-// Better grades in the same courses never fill fewer places. Only claims use this.
+// Better grades or more approvals in the same courses never fill fewer places. Only claims use
+// this.
 
 import ./catalog { Catalog }
 import ./placement { Placement, is_allowed, is_candidate }
@@ -11,8 +12,9 @@ pub spec fn fills_at_most(catalog: Catalog, attempts: [Attempt], count: Int) -> 
 }
 
 pub spec fn is_as_good(catalog: Catalog, better: Attempt, attempt: Attempt) -> Bool {
-  catalog.course_of(better.course) == catalog.course_of(attempt.course)
+  catalog.key_of(better.course) == catalog.key_of(attempt.course)
     and better.is_transfer == attempt.is_transfer
+    and (attempt.approved_for == "" or better.approved_for == attempt.approved_for)
     and better.grade.is_at_least(
       if attempt.grade == :pass { catalog.pass_counts_as } else { attempt.grade },
       catalog.pass_counts_as,
@@ -24,10 +26,14 @@ pub spec fn is_in_degree(catalog: Catalog, code: Str) -> Bool {
     and any requirement in catalog.requirements { requirement.courses.has(course) }
 }
 
+pub spec fn could_count(catalog: Catalog, attempt: Attempt) -> Bool {
+  any requirement in catalog.requirements { catalog.is_listed_or_approved(attempt, requirement) }
+}
+
 // Whatever could count in `weaker` has an attempt in `stronger` that's as good.
 pub spec fn covers(catalog: Catalog, stronger: [Attempt], weaker: [Attempt]) -> Bool {
   every attempt in weaker {
-    if attempt.grade.is_passing() and is_in_degree(catalog, attempt.course) {
+    if attempt.grade.is_passing() and could_count(catalog, attempt) {
       any better in stronger { is_as_good(catalog, better, attempt) }
     }
   }

@@ -393,6 +393,14 @@ pub fn Catalog.is_eligible(self, attempt: Attempt, requirement: Requirement) -> 
     or (@course_of(attempt.course) is some(course) and requirement.courses.has(course))
 }
 
+pub fn Catalog.is_eligible_anywhere(self, attempt: Attempt) -> Bool {
+  claim result == any each in @requirements { @is_listed_or_approved(attempt, each) }
+
+  (@course_of(attempt.course) is some(course)
+      and @requirements.any(each => each.courses.has(course)))
+    or @requirements.any(each => attempt.is_approved_for(each.name))
+}
+
 pub spec fn Catalog.is_good_enough(self, attempt: Attempt, requirement: Requirement) -> Bool {
   attempt.grade.is_at_least(requirement.min_grade, @pass_counts_as)
     and (not attempt.is_transfer or attempt.grade.is_at_least(@min_transfer_grade, @pass_counts_as))

@@ -22,6 +22,8 @@ pub data PlannedStep {
   course: Text,
   min_grade: Letter,
   is_transfer: Bool,
+  // Only a `finish` step can have an approval.
+  approved_for: Text,
   // The names of those that it fills in the plan's report.
   requirements: List<Text>,
 }
@@ -29,7 +31,12 @@ pub data PlannedStep {
 pub Plan is Json
 
 pub fn PlannedStep.attempt(self) -> Attempt {
-  Attempt { course: @course, grade: @min_grade, is_transfer: @is_transfer }
+  Attempt {
+    course: @course,
+    grade: @min_grade,
+    is_transfer: @is_transfer,
+    approved_for: @approved_for,
+  }
 }
 
 pub fn plan(catalog: Catalog, transcript: [Attempt], options: Options) -> Plan {
@@ -72,7 +79,9 @@ pub fn plan(catalog: Catalog, transcript: [Attempt], options: Options) -> Plan {
 fn plan_from(catalog: Catalog, attempts: [Attempt], possible: [Step]) -> Plan {
   claim every step in result.steps {
     any each in possible {
-      step.course == each.attempt.course and step.is_transfer == each.attempt.is_transfer
+      step.course == each.attempt.course
+        and step.is_transfer == each.attempt.is_transfer
+        and step.approved_for == each.attempt.approved_for
     }
   }
 
@@ -146,6 +155,7 @@ fn describe(step: Step, report: Report) -> PlannedStep {
     course: step.attempt.course,
     min_grade: step.attempt.grade,
     is_transfer: step.attempt.is_transfer,
+    approved_for: step.attempt.approved_for,
     requirements: filled.map(each => each.name),
   }
 }

@@ -11,7 +11,8 @@ fn outline(catalog: Catalog, transcript: Str, offered: Str? = none, wishes: Str 
 }
 
 fn words_for(step: PlannedStep) -> Text {
-  terms = "{step.min_grade}" + if step.is_transfer { ", a transfer" } else { "" }
+  var terms = "{step.min_grade}" + if step.is_transfer { ", a transfer" } else { "" }
+  if not step.approved_for.is_empty() { terms += ", approved for {step.approved_for}" }
   "{step.kind} {step.course} ({terms}) for {step.requirements.join(" and ")}"
 }
 
@@ -111,4 +112,32 @@ test "the better ranked step gets the lower grade" {
     `)
   expect outline(catalog, "") == "take X (D-) for Electives, take Y (B) for Honors"
   expect outline(catalog, "Y:IP") == "finish Y (D-) for Electives, take X (B) for Honors"
+}
+
+fn core_and_arts() -> Catalog {
+  catalog_of(`
+    "requirements": [
+      {"name": "Core", "places": 1, "courses": ["X"], "min_grade": "B"},
+      {"name": "Arts", "places": 1, "courses": ["Y", "Z"]}
+    ]
+    `)
+}
+
+test "an approved attempt is finished with its approval, but never retaken with it" {
+  expect outline(core_and_arts(), each("Q:IP>Core", "Q:I>Core"))
+    == "finish Q (B, approved for Core) for Core, take Y (D-) for Arts"
+  expect outline(core_and_arts(), "Q:A>Core") == "take Y (D-) for Arts"
+  expect outline(core_and_arts(), "Q:F>Core") == "take X (B) for Core, take Y (D-) for Arts"
+  expect outline(core_and_arts(), "Q:F>Core Y:F>Core", offered: "Q Y", wishes: "Q")
+    == "retake Y (D-) for Arts, Core misses 1"
+}
+
+test "a step keeps an approval that it doesn't use" {
+  expect outline(core_and_arts(), "X:IP>Arts Z:IP>Lacking")
+    == "finish X (B, approved for Arts) for Core, finish Z (D-, approved for Lacking) for Arts"
+}
+
+test "a course that's unfinished twice is finished once, whatever its approvals" {
+  expect outline(core_and_arts(), each("Q:IP>Core Q:IP>Arts", "Q:I>Core Q:IP>Arts"))
+    == "finish Q (D-, approved for Arts) for Arts, take X (B) for Core"
 }

@@ -2,7 +2,7 @@
 
 import json { Json }
 import ./advice { suggested_codes }
-import ./bounds { is_as_good, is_in_degree }
+import ./bounds { could_count, is_as_good, is_in_degree }
 import ./catalog { Catalog }
 import ./numbering { Course }
 import ./transcript { Attempt }
@@ -51,25 +51,25 @@ pub fn possible_steps(catalog: Catalog, attempts: [Attempt], options: Options) -
 
 fn finishing_steps(catalog: Catalog, attempts: [Attempt]) -> List<Step> {
   claim every step in result {
-    is_in_degree(catalog, step.attempt.course) and is_unfinished(catalog, attempts, step.attempt)
+    could_count(catalog, step.attempt) and is_unfinished(catalog, attempts, step.attempt)
   }
 
   claim every attempt: Attempt {
-    if is_in_degree(catalog, attempt.course) and is_unfinished(catalog, attempts, attempt) {
+    if could_count(catalog, attempt) and is_unfinished(catalog, attempts, attempt) {
       any step in result { is_as_good(catalog, step.attempt, attempt) }
     }
   }
 
   var steps = List<Step>()
   for each in attempts {
-    if each.grade is :in_progress | :incomplete
-        and listed_course(catalog, each.course) is not none {
-      attempt = Attempt { course: each.course, grade: :a_plus, is_transfer: each.is_transfer }
-      steps.push(Step { kind: :finish, attempt })
+    if each.grade is :in_progress | :incomplete and catalog.is_eligible_anywhere(each) {
+      steps.push(Step { kind: :finish, attempt: Attempt { ..each, grade: :a_plus, term: "" } })
     }
   }
 
-  steps.sorted_by(step => (step.attempt.is_transfer, step.attempt.course[..]))
+  steps.sorted_by(
+    step => (step.attempt.is_transfer, step.attempt.course[..], step.attempt.approved_for[..])
+  )
 }
 
 fn offered_steps(
@@ -158,7 +158,7 @@ fn courses_in(catalog: Catalog, attempts: [Attempt]) -> Set<Course> {
 
 // ---- What a student could still do toward the degree ----
 
-// The later transcript may also have any courses that are outside the degree.
+// The later transcript may also have any attempts that are outside the degree.
 pub spec fn could_become(
   catalog: Catalog,
   transcript: [Attempt],
@@ -168,7 +168,7 @@ pub spec fn could_become(
   every attempt in later {
     transcript.has(attempt)
       or is_open(catalog, transcript, options, attempt)
-      or not is_in_degree(catalog, attempt.course)
+      or not could_count(catalog, attempt)
   }
 }
 
@@ -178,16 +178,19 @@ pub spec fn is_open(
   options: Options,
   attempt: Attempt,
 ) -> Bool {
-  is_in_degree(catalog, attempt.course)
+  could_count(catalog, attempt)
     and (is_unfinished(catalog, transcript, attempt)
-      or (is_offered(catalog, options, attempt.course) and not attempt.is_transfer))
+      or (is_offered(catalog, options, attempt.course)
+        and not attempt.is_transfer
+        and attempt.approved_for == ""))
 }
 
 pub spec fn is_unfinished(catalog: Catalog, transcript: [Attempt], attempt: Attempt) -> Bool {
   any begun in transcript {
     begun.grade is :in_progress | :incomplete
-      and catalog.course_of(begun.course) == catalog.course_of(attempt.course)
+      and catalog.key_of(begun.course) == catalog.key_of(attempt.course)
       and begun.is_transfer == attempt.is_transfer
+      and begun.approved_for == attempt.approved_for
   }
 }
 

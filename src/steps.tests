@@ -1,4 +1,4 @@
-import ./fixtures { catalog_of, options_of, transcript_of }
+import ./fixtures { catalog_of, options_of, transcript_of, word_for }
 
 // The permit's group has Y too, but Writing doesn't list it. No requirement lists Q.
 fn small_degree() -> Catalog {
@@ -15,9 +15,7 @@ fn small_degree() -> Catalog {
 
 fn ranking(transcript: Str, options: Options = Options {}) -> Text {
   possible_steps(small_degree(), transcript_of(transcript), options.in_standard_order())
-    .map(step => {
-      "{step.kind} {step.attempt.course}" + if step.attempt.is_transfer { ":transfer" } else { "" }
-    })
+    .map(step => "{step.kind} {word_for(step.attempt).replace(":A+", "")}")
     .join(", ")
 }
 
@@ -45,4 +43,12 @@ test "an offered course has its first code in byte order" {
 
 test "an empty list offers nothing, even if it's wished for" {
   expect ranking("", options_of("", wishes: "X")) == ""
+}
+
+test "unfinished attempts that tie go by their approvals' bytes, with none first" {
+  expect ranking(
+    "W:I>arts W:I>Writing W:IP>Arts W:IP W:I:transfer Q:IP>Writing Q:IP>arts",
+    options_of(""),
+  )
+    == "finish Q>Writing, finish W, finish W>Arts, finish W>Writing, finish W>arts, finish W:transfer"
 }

@@ -40,10 +40,7 @@ fn reason_for(catalog: Catalog, attempt: Attempt, placements: [Placement]) -> Re
   claim if result == :not_needed { not is_still_wanted(catalog, attempt, placements) }
 
   if not attempt.grade.is_passing() { return :not_passed }
-
-  if not catalog.requirements.any(each => catalog.is_eligible(attempt, each)) {
-    return :not_in_degree
-  }
+  if not catalog.is_eligible_anywhere(attempt) { return :not_in_degree }
 
   course = catalog.key_of(attempt.course)
   if placements.any(each => each.ticket.course == course) { return :repeated }

@@ -25,8 +25,8 @@ func plan(out io.Writer, degree *degreeaudit.Degree, transcript []byte, options 
 	}
 	for _, step := range made.Steps {
 		course := step.Course
-		if step.IsTransfer {
-			course += " (transfer)"
+		if details := labels(step.IsTransfer, step.ApprovedFor); len(details) > 0 {
+			course += " (" + strings.Join(details, ", ") + ")"
 		}
 		fmt.Fprintf(out, "  %s %s, with %s or better, for %s\n",
 			step.Kind, course, step.MinGrade, strings.Join(step.Requirements, " and "))

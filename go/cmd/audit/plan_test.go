@@ -40,6 +40,7 @@ func TestAPlanThatFallsShortSaysSo(t *testing.T) {
 	for transcript, steps := range map[string]string{
 		`[]`: "no steps",
 		`[{"course": "HIST150", "grade": "IP", "is_transfer": true}]`: "finish HIST150 (transfer), with C or better, for Humanities and Writing",
+		`[{"course": "Q", "grade": "IP", "approved_for": "Core"}]`:    "finish Q (approved for Core), with C or better, for Core",
 	} {
 		var out strings.Builder
 		err := plan(&out, degree, []byte(transcript), degreeaudit.PlanOptions{Offered: &[]string{}})
