@@ -10,7 +10,7 @@ import /src/source { Name, Permit, Requirement }
 import /src/steps { Options }
 import /src/transcript { Attempt, Grade, Letter }
 import ./plan_model { planned_steps }
-import ./samples { Sample }
+import ./samples { Sample, vary_approvals }
 
 const course_count = 20
 
@@ -64,14 +64,15 @@ test "one more transfer place never loses a place, and gains at most one" {
 // The forecast reuses one course's answer for others, and here it has many to confuse.
 test "a crowded degree suggests exactly the courses that would fill another place" {
   var rng = random.new(each(0..100))
-  catalog = compile(source.Catalog {
+  written = source.Catalog {
     degree: "BS",
     year: 2026,
     max_transfer_places: u32(rng.below(8)),
     requirements: List.filled_by(10, index => any_requirement(edit rng, "R{index}")),
-  })
+  }
 
-  transcript = any_transcript(edit rng)
+  drawn = Sample { written, catalog: compile(written), transcript: any_transcript(edit rng) }
+  Sample { catalog, transcript, .. } = vary_approvals(edit rng, drawn)
   report = audit(catalog, transcript)
 
   for number in 0..course_count {
@@ -111,9 +112,14 @@ test "a plan among many choices has the model's steps" {
     if rng.below(2) == 0 { attempt.grade = :in_progress }
   }
 
-  drawn = Sample { written, catalog: compile(written), transcript }
   options = Options { wishes: List.filled_by(rng.below(12), _ => "C{rng.below(course_count)}") }
-  expect plan(drawn.catalog, transcript, options).steps.map(step => {
-    Attempt { course: step.course, grade: step.min_grade, is_transfer: step.is_transfer }
+  drawn = vary_approvals(edit rng, Sample { written, catalog: compile(written), transcript })
+  expect plan(drawn.catalog, drawn.transcript, options).steps.map(step => {
+    Attempt {
+      course: step.course,
+      grade: step.min_grade,
+      is_transfer: step.is_transfer,
+      approved_for: step.approved_for,
+    }
   }) == planned_steps(drawn, options).map(step => step.attempt)
 }

@@ -65,10 +65,15 @@ pub fn accidental_merges(catalog: Catalog) -> List<List<Name>> {
   merges
 }
 
+pub fn is_eligible(catalog: Catalog, attempt: Attempt, requirement: Requirement) -> Bool {
+  attempt.approved_for == requirement.name
+    or is_listed(catalog, attempt.course, requirement.courses, requirement.groups)
+}
+
 fn is_accepted(catalog: Catalog, seat: Seat) -> Bool {
   requirement = catalog.requirements[seat.requirement]
   grade = seat.attempt.grade
-  is_listed(catalog, seat.attempt.course, requirement.courses, requirement.groups)
+  is_eligible(catalog, seat.attempt, requirement)
     and is_at_least(catalog, grade, catalog.min_grade)
     and is_at_least(catalog, grade, requirement.min_grade)
     and (not seat.attempt.is_transfer or is_at_least(catalog, grade, catalog.min_transfer_grade))
@@ -93,7 +98,8 @@ pub fn can_affect(catalog: Catalog, permit: Permit, code: Str) -> Bool {
 }
 
 fn permit_of(catalog: Catalog, seat: Seat) -> Int? {
-  permits_for(catalog, seat.attempt.course, catalog.requirements[seat.requirement].name).first()
+  permits_for(catalog, seat.attempt.course, catalog.requirements[seat.requirement].name)
+    .first_where(index => can_affect(catalog, catalog.double_counting[index], seat.attempt.course))
 }
 
 pub fn can_add(catalog: Catalog, seats: [Seat], seat: Seat) -> Bool {

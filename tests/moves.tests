@@ -7,7 +7,7 @@ import /src/catalog { compile }
 import /src/source { Name, Permit, Requirement }
 import /src/transcript { Attempt, Grade, in_standard_order }
 import ./model { seats_in }
-import ./samples { Sample, codes, proposed_seats }
+import ./samples { Sample, codes, proposed_seats, vary_approvals }
 
 test "no course is left in a place that it could leave for one with fewer courses to spare" {
   var rng = random.new(each(0..2000))
@@ -35,7 +35,9 @@ test "after any moves, a place has its best attempt, and a transfer only if none
     rivals = options.filter(
       each => each.requirement == seat.requirement and equivalents.has(each.attempt.course)
     )
-    expect rivals.min_by(each => (each.attempt.is_transfer, -each.attempt.grade.rank)) == seat
+    expect rivals.min_by(
+      each => (each.attempt.is_transfer, -each.attempt.grade.rank, each.attempt.approved_for[..])
+    ) == seat
   }
 }
 
@@ -62,7 +64,7 @@ fn retaken_sample(edit rng: Rng) -> Sample {
     }
   }
 
-  Sample { catalog: compile(written), written, transcript }
+  vary_approvals(edit rng, Sample { catalog: compile(written), written, transcript })
 }
 
 fn any_requirement(edit rng: Rng, name: Name) -> Requirement {

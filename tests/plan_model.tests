@@ -5,7 +5,7 @@ import /src/assignment { best_assignment }
 import /src/source { Catalog }
 import /src/steps { Options, Step }
 import /src/transcript { Attempt, Grade }
-import ./model { courses_of, equivalents_of, is_listed, permits_for }
+import ./model { courses_of, equivalents_of, is_eligible, is_listed, permits_for }
 import ./samples { Sample }
 
 pub fn places_filled(sample: Sample, added: [Attempt]) -> Int {
@@ -34,10 +34,10 @@ pub fn planned_steps(sample: Sample, options: Options) -> List<Step> {
 fn ranked_steps(catalog: Catalog, transcript: [Attempt], options: Options) -> List<Step> {
   var steps = List<Step>()
   for is_transfer in [false, true] {
-    for each in transcript.sorted_by(attempt => attempt.course[..]) {
+    for each in transcript.sorted_by(attempt => (attempt.course[..], attempt.approved_for[..])) {
       if each.is_transfer == is_transfer
           and each.grade.mark is "IP" | "I"
-          and is_in_degree(catalog, each.course) {
+          and is_in_degree(catalog, each) {
         steps.push(Step { kind: :finish, attempt: Attempt { ..each, grade: :a_plus, term: "" } })
       }
     }
@@ -85,8 +85,8 @@ fn attempts_at(catalog: Catalog, transcript: [Attempt], code: Str) -> List<Attem
   transcript.filter(each => equivalents.has(each.course))
 }
 
-fn is_in_degree(catalog: Catalog, code: Str) -> Bool {
-  catalog.requirements.any(each => is_listed(catalog, code, each.courses, each.groups))
+fn is_in_degree(catalog: Catalog, attempt: Attempt) -> Bool {
+  catalog.requirements.any(each => is_eligible(catalog, attempt, each))
 }
 
 fn has_permit(catalog: Catalog, code: Str) -> Bool {

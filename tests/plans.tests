@@ -6,12 +6,12 @@ import /src/plan { PlannedStep, plan }
 import /src/steps { Options, Step }
 import /src/transcript { Attempt, Grade }
 import ./plan_model { places_filled, planned_steps }
-import ./samples { Sample, any_attempt, codes, sample }
+import ./samples { Sample, any_attempt, codes, unapproved_sample, vary_approvals }
 import ./model
 
 // By chance alone, few attempts would be unfinished.
 fn student(edit rng: Rng) -> Sample {
-  var drawn = sample(edit rng)
+  var drawn = unapproved_sample(edit rng)
   drawn.transcript.truncate(rng.below(11))
   for _ in 0..rng.below(4) {
     attempt = any_attempt(edit rng)
@@ -21,7 +21,7 @@ fn student(edit rng: Rng) -> Sample {
     })
   }
 
-  drawn
+  vary_approvals(edit rng, drawn)
 }
 
 fn any_options(edit rng: Rng) -> Options {
@@ -36,7 +36,12 @@ fn any_codes(edit rng: Rng, most: Size) -> List<Text> {
 }
 
 fn attempt_for(step: PlannedStep) -> Attempt {
-  Attempt { course: step.course, grade: step.min_grade, is_transfer: step.is_transfer }
+  Attempt {
+    course: step.course,
+    grade: step.min_grade,
+    is_transfer: step.is_transfer,
+    approved_for: step.approved_for,
+  }
 }
 
 test "a plan has the model's steps, and the audit that they lead to" {

@@ -61,12 +61,11 @@ test "an unused attempt has the first reason that's true of it" {
 // Each reason has its own test, so none is given just because the others don't apply.
 fn is_true(reason: Reason, written: Catalog, seats: [Seat], attempt: Attempt) -> Bool {
   options = model.options_for(written, [attempt])
-  wanted_by = unfinished_requirements_listing(written, seats, attempt.course)
+  wanted_by = unfinished_requirements_for(written, seats, attempt)
   match reason {
     :not_passed => attempt.grade.mark is "F" | "NP" | "W" | "I" | "IP"
-    :not_in_degree => not written.requirements.any(
-      each => model.is_listed(written, attempt.course, each.courses, each.groups)
-    )
+    :not_in_degree =>
+      not written.requirements.any(each => model.is_eligible(written, attempt, each))
     :repeated => has_course(written, seats.map(seat => seat.attempt), attempt.course)
     :grade_too_low => options.is_empty()
       or (not wanted_by.is_empty() and options.all(seat => not wanted_by.has(seat.requirement)))
@@ -78,11 +77,11 @@ fn is_true(reason: Reason, written: Catalog, seats: [Seat], attempt: Attempt) ->
   }
 }
 
-fn unfinished_requirements_listing(written: Catalog, seats: [Seat], code: Str) -> List<Int> {
+fn unfinished_requirements_for(written: Catalog, seats: [Seat], attempt: Attempt) -> List<Int> {
   var found = List<Int>()
   for index, requirement in written.requirements {
     if seats.count(each => each.requirement == index) == requirement.places { continue }
-    if model.is_listed(written, code, requirement.courses, requirement.groups) { found.push(index) }
+    if model.is_eligible(written, attempt, requirement) { found.push(index) }
   }
 
   found

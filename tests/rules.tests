@@ -34,9 +34,11 @@ test "the audit's assignment is allowed, and no other fills more places or wins 
 test "a place shows its course's best attempt, of those at home or of those transferred" {
   var rng = random.new(each(0..500))
   Sample { written, catalog, transcript } = sample(edit rng)
-  for shown in audit(catalog, transcript).requirements.flat_map(each => each.filled_by) {
+  for seat in model.seats_in(audit(catalog, transcript)) {
+    shown = seat.attempt
     equivalents = model.equivalents_of(written, shown.course)
     for other in transcript {
+      if not model.is_eligible(written, other, written.requirements[seat.requirement]) { continue }
       if equivalents.has(other.course) and other.is_transfer == shown.is_transfer {
         // A P has no rank to compare.
         expect shown.grade == :pass or shown.grade.rank >= other.grade.rank
@@ -50,6 +52,18 @@ test "one more attempt never loses a place" {
   Sample { catalog, transcript, .. } = sample(edit rng)
   longer = transcript + [any_attempt(edit rng)]
   expect audit(catalog, longer).filled >= audit(catalog, transcript).filled
+}
+
+test "getting an attempt approved never loses a place" {
+  var rng = random.new(each(0..100))
+  Sample { written, catalog, transcript } = sample(edit rng)
+  before = audit(catalog, transcript).filled
+  for at, attempt in transcript {
+    if attempt.approved_for != "" { continue }
+    var approved = copy transcript
+    approved[at].approved_for = "R{rng.below(written.requirements.size)}"
+    expect audit(catalog, approved).filled >= before
+  }
 }
 
 test "taking every course again fills nothing more" {

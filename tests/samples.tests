@@ -12,9 +12,30 @@ pub const codes: List<Name> = ["S", "T", "U", "V", "W", "X", "Y", "Z"]
 
 pub data Sample { written: source.Catalog, catalog: Catalog, transcript: List<Attempt> }
 
+// Each test that calls this runs twice: on the sample as it is, and with about half of its
+// attempts approved. Some of those name no requirement, and some attempts move to unmentioned
+// codes.
+pub fn vary_approvals(edit rng: Rng, take drawn: Sample) -> Sample {
+  if each(true, false) { return drawn }
+
+  for edit attempt in drawn.transcript {
+    if rng.below(4) == 0 { attempt.course = "Q{rng.below(2)}" }
+    if rng.below(2) == 0 {
+      attempt.approved_for = "R{rng.below(drawn.written.requirements.size + 1)}"
+    }
+  }
+
+  drawn
+}
+
+pub fn sample(edit rng: Rng) -> Sample {
+  drawn = unapproved_sample(edit rng)
+  vary_approvals(edit rng, drawn)
+}
+
 // Each test that calls this runs on both kinds of sample. Catalogs that `compile` refuses are left
 // to refusals.tests.
-pub fn sample(edit rng: Rng) -> Sample {
+pub fn unapproved_sample(edit rng: Rng) -> Sample {
   is_busy = each(false, true)
   transcript = if is_busy {
     List.filled_by(4 + rng.below(4), _ => passed_attempt(edit rng))
