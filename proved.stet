@@ -8,10 +8,10 @@ import ./src/audit { Report, audit }
 import ./src/bounds { is_as_good, weaker_fills_no_more }
 import ./src/catalog { Catalog, compile }
 import ./src/meaning {
-  Seat, accepts, allows, fills_every_place, is_listed, is_same_course, may_both_count, seats_in,
-  uses_permit,
+  Seat, accepts, allows, fills_every_place, is_listed, is_same_course, may_both_count,
+  permit_covers, permit_reaches, seats_in, uses_permit,
 }
-import ./src/numbering { Course }
+import ./src/numbering { CourseKey }
 import ./src/placement { Placement, Ticket, is_allowed, is_candidate }
 import ./src/plan { Plan, falls_short, plan }
 import ./src/source
@@ -94,6 +94,45 @@ pub proof fn a_course_never_outruns_its_permits(
   if compile(written) returns catalog { within_permits(written, catalog, transcript, seats, code) }
 }
 
+// The harm that an approval must never do, whatever `allows` says.
+pub proof fn an_approval_waives_nothing_else(written: source.Catalog, transcript: [Attempt]) {
+  claim if compile(written) returns catalog and audit(catalog, transcript) returns report {
+    every index, requirement in written.requirements {
+      report.requirements.get(index) is some(progress)
+        and (if requirement.max_transfer_places is some(limit) {
+          progress.filled_by.count(attempt => attempt.is_transfer) <= limit
+        } else {
+          true
+        })
+        and every attempt in progress.filled_by {
+          attempt.grade.is_at_least(written.min_grade, written.pass_counts_as)
+            and attempt.grade.is_at_least(requirement.min_grade, written.pass_counts_as)
+            and (not attempt.is_transfer
+              or attempt.grade.is_at_least(written.min_transfer_grade, written.pass_counts_as))
+            and (attempt.approved_for == requirement.name
+              or is_listed(written, attempt.course, requirement.courses, requirement.groups))
+            and transcript.has(attempt)
+        }
+    }
+  }
+
+  a_report_keeps_the_written_rules(written, transcript)
+}
+
+// So the finer points of `uses_permit` only matter to a seat that needs its approval.
+pub proof fn a_listed_course_uses_the_permit_that_covers_it(
+  written: source.Catalog,
+  seat: Seat,
+  index: Size,
+) {
+  claim if compile(written) returns _
+      and written.requirements.get(seat.requirement) is some(requirement)
+      and is_listed(written, seat.attempt.course, requirement.courses, requirement.groups) {
+    uses_permit(written, seat, index)
+      == permit_covers(written, index, seat.attempt.course, requirement.name)
+  }
+}
+
 // ---- Of any compiled catalog ----
 
 // This covers retakes and equivalents too, since it doesn't matter which attempts the two are.
@@ -105,18 +144,17 @@ pub proof fn a_course_fills_two_places_only_by_a_permit(
   second: Size,
 ) {
   require is_allowed(catalog, transcript, placements), first < second < placements.size
-  require catalog.course_of(placements[first].attempt.course)
-    == catalog.course_of(placements[second].attempt.course)
+  require catalog.key_of(placements[first].attempt.course)
+    == catalog.key_of(placements[second].attempt.course)
 
   claim placements[first].requirement != placements[second].requirement
   claim has_permit(catalog, placements[first]) or has_permit(catalog, placements[second])
 }
 
 pub spec fn has_permit(catalog: Catalog, placement: Placement) -> Bool {
-  catalog.course_of(placement.attempt.course) is some(course)
+  placement.ticket.permit is not none
     and catalog.requirements.get(placement.requirement) is some(requirement)
-    and requirement.courses.get(course) is some(listing)
-    and listing.permit is not none
+    and catalog.is_permit_for(placement.ticket.permit, placement.attempt.course, requirement)
 }
 
 // A course fills at most one place without a permit, and at most one under each permit.
@@ -124,20 +162,21 @@ pub proof fn each_permit_gives_one_more_place(
   catalog: Catalog,
   transcript: [Attempt],
   placements: [Placement],
-  course: Course,
+  key: CourseKey,
   permits: [Int],
 ) {
   require is_allowed(catalog, transcript, placements)
   require every requirement in catalog.requirements {
-    if requirement.courses.get(course) is some(listing) and listing.permit is some(permit) {
+    if key is :numbered(course)
+        and requirement.courses.get(course) is some(listing)
+        and listing.permit is some(permit) {
       permits.has(permit)
     }
   }
 
-  claim placements.count(each => catalog.course_of(each.attempt.course) == course)
-    <= 1 + permits.size
+  claim placements.count(each => catalog.key_of(each.attempt.course) == key) <= 1 + permits.size
 
-  spec own = placements.filter(each => catalog.course_of(each.attempt.course) == course)
+  spec own = placements.filter(each => catalog.key_of(each.attempt.course) == key)
   pigeonhole(own, each => permit_number(each), [-1] + permits)
 }
 
@@ -165,6 +204,27 @@ pub proof fn more_courses_never_fill_fewer_places(
 
   claim if audit(catalog, shorter) returns before and audit(catalog, longer) returns after {
     after.filled >= before.filled
+  }
+}
+
+// `approved` has every attempt that `transcript` has, and any of them may have gained an approval.
+pub proof fn an_approval_never_fills_fewer_places(
+  catalog: Catalog,
+  transcript: [Attempt],
+  approved: [Attempt],
+) {
+  require every attempt in transcript {
+    any each in approved {
+      each == attempt or Attempt { ..each, approved_for: "" } == attempt
+    }
+  }
+
+  claim if audit(catalog, transcript) returns before and audit(catalog, approved) returns after {
+    after.filled >= before.filled
+  }
+
+  if audit(catalog, approved) returns after {
+    weaker_fills_no_more(catalog, approved, transcript, after.filled)
   }
 }
 

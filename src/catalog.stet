@@ -349,7 +349,12 @@ pub spec fn Catalog.is_permit_for(
     }
 }
 
-spec fn Catalog.permit_reaches(self, index: Int, course: Course, requirement: Requirement) -> Bool {
+pub spec fn Catalog.permit_reaches(
+  self,
+  index: Int,
+  course: Course,
+  requirement: Requirement,
+) -> Bool {
   @permit_scopes.get(index) is some(names)
     and (any name in names { name == requirement.name })
     and any each in @requirements {
@@ -359,7 +364,9 @@ spec fn Catalog.permit_reaches(self, index: Int, course: Course, requirement: Re
 
 // The permit, if any, under which the course would fill a place of this requirement.
 pub fn Catalog.permit_for(self, code: Str, requirement: Requirement) -> Size? {
-  claim @is_permit_for(result, code, requirement)
+  claim every permit: Size? {
+    @is_permit_for(permit, code, requirement) == (permit == result)
+  }
 
   course = try @course_of(code)
   if requirement.courses.get(course) is some(listing) { return listing.permit }
@@ -434,12 +441,9 @@ pub spec fn Catalog.is_compiled_from(self, written: source.Catalog) -> Bool {
         and @lists_same_courses(requirement, written.requirements[index], written)
         and requirement.has_permits_before(written.double_counting.size, written)
     })
+    and @permit_scopes == written.double_counting.map(permit => permit.requirements)
     and every a: Text {
-      every b: Text {
-        if @course_of(a) is some(course) {
-          (@course_of(b) == course) == is_same_course(written, a, b)
-        }
-      }
+      every b: Text { (@key_of(a) == @key_of(b)) == is_same_course(written, a, b) }
     }
 }
 

@@ -7,8 +7,8 @@ import ./transcript { Attempt }
 // Two codes are one course if no way of numbering codes can tell them apart without splitting a
 // list of equivalents. So equivalence goes both ways, and carries through a shared code.
 pub spec fn is_same_course(written: Catalog, a: Str, b: Str) -> Bool {
-  every numbers: Map<Text, Size> {
-    if splits_no_list(written, numbers) { numbers.get(a) == numbers.get(b) }
+  a == b or every numbers: Map<Text, Size> {
+    if splits_no_list(written, numbers) { numbers.has(a) and numbers.get(a) == numbers.get(b) }
   }
 }
 

@@ -13,6 +13,11 @@ pub data Placement { attempt: Attempt, requirement: Size, ticket: Ticket }
 
 // Returns the ticket that the attempt would spend on this requirement, if it's accepted there.
 pub fn ticket_for(catalog: Catalog, attempt: Attempt, requirement_index: Size) -> Ticket? {
+  claim every ticket: Ticket {
+    (result == ticket)
+      == is_accepted(catalog, Placement { attempt, requirement: requirement_index, ticket })
+  }
+
   requirement = try catalog.requirements.get(requirement_index)
   if not catalog.is_eligible(attempt, requirement) { return none }
   if not catalog.meets_minimum(attempt, requirement) { return none }
@@ -30,8 +35,20 @@ pub fn candidates(catalog: Catalog, attempts: [Attempt]) -> List<Placement> {
   }
 
   var found = List<Placement>()
-  for attempt in attempts {
+  for at, attempt in attempts {
+    invariant every each: Placement {
+      if is_candidate(catalog, attempts[..at], each) { found.has(each) }
+    }
+
     for requirement in 0..catalog.requirements.size {
+      invariant every each: Placement {
+        if is_accepted(catalog, each)
+            and each.attempt == attempt
+            and each.requirement < requirement {
+          found.has(each)
+        }
+      }
+
       ticket = ticket_for(catalog, attempt, requirement) else continue
       found.push(Placement { attempt, requirement, ticket })
     }
@@ -46,10 +63,13 @@ pub fn has_missing_place(catalog: Catalog, placements: [Placement], index: Size)
 
 // ---- What the catalog allows ----
 
-// This mustn't call `ticket_for` or its tests, or a slip there would change the claims too.
 pub spec fn is_candidate(catalog: Catalog, transcript: [Attempt], placement: Placement) -> Bool {
-  transcript.has(placement.attempt)
-    and catalog.key_of(placement.attempt.course) == placement.ticket.course
+  transcript.has(placement.attempt) and is_accepted(catalog, placement)
+}
+
+// This mustn't call `ticket_for` or its tests, or a slip there would change the claims too.
+pub spec fn is_accepted(catalog: Catalog, placement: Placement) -> Bool {
+  catalog.key_of(placement.attempt.course) == placement.ticket.course
     and catalog.requirements.get(placement.requirement) is some(requirement)
     and catalog.is_listed_or_approved(placement.attempt, requirement)
     and catalog.is_permit_for(placement.ticket.permit, placement.attempt.course, requirement)

@@ -47,6 +47,37 @@ proof fn ticket_is_as_written(written: source.Catalog, catalog: Catalog, seat: S
   claim every index: Size {
     (ticket.permit == index) == uses_permit(written, seat, index)
   }
+
+  prove every index: Size {
+    permit_reaches(written, seat, index) == is_reached(catalog, seat, index)
+  } by {
+    reached_alike(written, catalog, seat, index)
+  }
+}
+
+spec fn is_reached(catalog: Catalog, seat: Seat, index: Int) -> Bool {
+  catalog.course_of(seat.attempt.course) is some(course)
+    and catalog.requirements.get(seat.requirement) is some(requirement)
+    and if requirement.courses.get(course) is some(listing) {
+      listing.permit is some(own) and own == index
+    } else {
+      catalog.permit_reaches(index, course, requirement)
+    }
+}
+
+proof fn reached_alike(written: source.Catalog, catalog: Catalog, seat: Seat, index: Size) {
+  require catalog.is_compiled_from(written)
+
+  claim permit_reaches(written, seat, index) == is_reached(catalog, seat, index)
+
+  spec code = seat.attempt.course
+  if catalog.course_of(code) is some(course) {
+    prove every each in catalog.requirements {
+      if each.courses.get(course) is some(listing) {
+        (listing.permit == index) == permit_covers(written, index, code, each.name)
+      }
+    }
+  }
 }
 
 proof fn clash_alike(written: source.Catalog, catalog: Catalog, a: Seat, b: Seat) {
@@ -157,14 +188,11 @@ proof fn within_permits(
   spec placements = seats.map(seat => placement_of(catalog, seat))
   allowed_alike(written, catalog, transcript, placements, seats)
   prove every seat in seats {
-    catalog.course_of(seat.attempt.course) is not none
-      and is_same_course(written, code, seat.attempt.course)
-        == (catalog.course_of(seat.attempt.course) == catalog.course_of(code))
+    is_same_course(written, code, seat.attempt.course)
+      == (catalog.key_of(seat.attempt.course) == catalog.key_of(code))
   }
 
-  if catalog.course_of(code) is some(course) {
-    each_permit_gives_one_more_place(catalog, transcript, placements, course, permits)
-  }
+  each_permit_gives_one_more_place(catalog, transcript, placements, catalog.key_of(code), permits)
 }
 
 spec fn permits_listing(written: source.Catalog, code: Text, permits: [source.Permit]) -> [Int] {
