@@ -35,11 +35,7 @@ pub fn candidates(catalog: Catalog, attempts: [Attempt]) -> List<Placement> {
   }
 
   var found = List<Placement>()
-  for at, attempt in attempts {
-    invariant every each: Placement {
-      if is_candidate(catalog, attempts[..at], each) { found.has(each) }
-    }
-
+  for attempt in attempts {
     for requirement in 0..catalog.requirements.size {
       invariant every each: Placement {
         if is_accepted(catalog, each)

@@ -101,7 +101,6 @@ fn plan_from(catalog: Catalog, attempts: [Attempt], possible: [Step]) -> Plan {
   check_nothing_to_spare(catalog, attempts, steps, report.filled)
   made = Plan { is_complete: report.is_complete, steps, report }
 
-  prove every each in planned { made.added_to(attempts).has(each) }
   prove every way: List<Placement> {
     if is_allowed(catalog, planned, way) { is_allowed(catalog, made.added_to(attempts), way) }
   }

@@ -187,10 +187,6 @@ proof fn within_permits(
 
   spec placements = seats.map(seat => placement_of(catalog, seat))
   allowed_alike(written, catalog, transcript, placements, seats)
-  prove every seat in seats {
-    is_same_course(written, code, seat.attempt.course)
-      == (catalog.key_of(seat.attempt.course) == catalog.key_of(code))
-  }
 
   each_permit_gives_one_more_place(catalog, transcript, placements, catalog.key_of(code), permits)
 }
