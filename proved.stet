@@ -154,7 +154,7 @@ pub proof fn a_course_fills_two_places_only_by_a_permit(
 pub spec fn has_permit(catalog: Catalog, placement: Placement) -> Bool {
   placement.ticket.permit is not none
     and catalog.requirements.get(placement.requirement) is some(requirement)
-    and catalog.is_permit_for(placement.ticket.permit, placement.attempt.course, requirement)
+    and catalog.is_permit_for(placement.ticket.permit, placement.ticket.course, requirement)
 }
 
 // A course fills at most one place without a permit, and at most one under each permit.

@@ -338,10 +338,10 @@ pub fn Catalog.key_of(self, code: Str) -> CourseKey {
 pub spec fn Catalog.is_permit_for(
   self,
   permit: Size?,
-  code: Str,
+  key: CourseKey,
   requirement: Requirement,
 ) -> Bool {
-  course = @course_of(code) else return permit is none
+  :numbered(course) = key else return permit is none
   if requirement.courses.get(course) is some(listing) { return permit == listing.permit }
   (if permit is some(index) { @permit_reaches(index, course, requirement) } else { true })
     and every earlier in 0..(permit else @permit_scopes.size) {
@@ -363,12 +363,12 @@ pub spec fn Catalog.permit_reaches(
 }
 
 // The permit, if any, under which the course would fill a place of this requirement.
-pub fn Catalog.permit_for(self, code: Str, requirement: Requirement) -> Size? {
+pub fn Catalog.permit_for(self, key: CourseKey, requirement: Requirement) -> Size? {
   claim every permit: Size? {
-    @is_permit_for(permit, code, requirement) == (permit == result)
+    @is_permit_for(permit, key, requirement) == (permit == result)
   }
 
-  course = try @course_of(code)
+  :numbered(course) = key else return none
   if requirement.courses.get(course) is some(listing) { return listing.permit }
 
   // Only an approval puts the course here. If one of its permits names this requirement too, that
@@ -393,19 +393,25 @@ pub spec fn Catalog.is_listed_or_approved(
 }
 
 // Whether this attempt could count in that requirement, if its grade were good enough.
-pub fn Catalog.is_eligible(self, attempt: Attempt, requirement: Requirement) -> Bool {
+// The caller passes the attempt's key, since looking it up for each requirement is slow.
+pub fn Catalog.is_eligible(
+  self,
+  attempt: Attempt,
+  key: CourseKey,
+  requirement: Requirement,
+) -> Bool {
+  proved require key == @key_of(attempt.course)
   claim result == @is_listed_or_approved(attempt, requirement)
 
   attempt.is_approved_for(requirement.name)
-    or (@course_of(attempt.course) is some(course) and requirement.courses.has(course))
+    or (key is :numbered(course) and requirement.courses.has(course))
 }
 
 pub fn Catalog.is_eligible_anywhere(self, attempt: Attempt) -> Bool {
   claim result == any each in @requirements { @is_listed_or_approved(attempt, each) }
 
-  (@course_of(attempt.course) is some(course)
-      and @requirements.any(each => each.courses.has(course)))
-    or @requirements.any(each => attempt.is_approved_for(each.name))
+  key = @key_of(attempt.course)
+  @requirements.any(each => @is_eligible(attempt, key, each))
 }
 
 pub spec fn Catalog.is_good_enough(self, attempt: Attempt, requirement: Requirement) -> Bool {

@@ -12,19 +12,22 @@ pub data Ticket { course: CourseKey, permit: Size? }
 pub data Placement { attempt: Attempt, requirement: Size, ticket: Ticket }
 
 // Returns the ticket that the attempt would spend on this requirement, if it's accepted there.
-pub fn ticket_for(catalog: Catalog, attempt: Attempt, requirement_index: Size) -> Ticket? {
+pub fn ticket_for(
+  catalog: Catalog,
+  attempt: Attempt,
+  course: CourseKey,
+  requirement_index: Size,
+) -> Ticket? {
+  proved require course == catalog.key_of(attempt.course)
   claim every ticket: Ticket {
     (result == ticket)
       == is_accepted(catalog, Placement { attempt, requirement: requirement_index, ticket })
   }
 
   requirement = try catalog.requirements.get(requirement_index)
-  if not catalog.is_eligible(attempt, requirement) { return none }
+  if not catalog.is_eligible(attempt, course, requirement) { return none }
   if not catalog.meets_minimum(attempt, requirement) { return none }
-  Ticket {
-    course: catalog.key_of(attempt.course),
-    permit: catalog.permit_for(attempt.course, requirement),
-  }
+  Ticket { course, permit: catalog.permit_for(course, requirement) }
 }
 
 // Returns every placement that would be allowed if it were the only one, in the attempts' order.
@@ -36,6 +39,7 @@ pub fn candidates(catalog: Catalog, attempts: [Attempt]) -> List<Placement> {
 
   var found = List<Placement>()
   for attempt in attempts {
+    course = catalog.key_of(attempt.course)
     for requirement in 0..catalog.requirements.size {
       invariant every each: Placement {
         if is_accepted(catalog, each)
@@ -45,7 +49,7 @@ pub fn candidates(catalog: Catalog, attempts: [Attempt]) -> List<Placement> {
         }
       }
 
-      ticket = ticket_for(catalog, attempt, requirement) else continue
+      ticket = ticket_for(catalog, attempt, course, requirement) else continue
       found.push(Placement { attempt, requirement, ticket })
     }
   }
@@ -68,7 +72,7 @@ pub spec fn is_accepted(catalog: Catalog, placement: Placement) -> Bool {
   catalog.key_of(placement.attempt.course) == placement.ticket.course
     and catalog.requirements.get(placement.requirement) is some(requirement)
     and catalog.is_listed_or_approved(placement.attempt, requirement)
-    and catalog.is_permit_for(placement.ticket.permit, placement.attempt.course, requirement)
+    and catalog.is_permit_for(placement.ticket.permit, placement.ticket.course, requirement)
     and catalog.is_good_enough(placement.attempt, requirement)
 }
 

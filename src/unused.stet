@@ -54,7 +54,8 @@ fn reason_for(catalog: Catalog, attempt: Attempt, placements: [Placement]) -> Re
   }
 
   for index, requirement in catalog.requirements {
-    if catalog.is_eligible(attempt, requirement) and has_missing_place(catalog, placements, index) {
+    if catalog.is_eligible(attempt, course, requirement)
+        and has_missing_place(catalog, placements, index) {
       return :grade_too_low
     }
   }

@@ -10,7 +10,7 @@ spec fn seat_of(placement: Placement) -> Seat {
 spec fn placement_of(catalog: Catalog, seat: Seat) -> Placement {
   course = catalog.key_of(seat.attempt.course)
   permit: Size? = if catalog.requirements.get(seat.requirement) is some(requirement) {
-    catalog.permit_for(seat.attempt.course, requirement)
+    catalog.permit_for(course, requirement)
   } else {
     none
   }
@@ -187,7 +187,6 @@ proof fn within_permits(
 
   spec placements = seats.map(seat => placement_of(catalog, seat))
   allowed_alike(written, catalog, transcript, placements, seats)
-
   each_permit_gives_one_more_place(catalog, transcript, placements, catalog.key_of(code), permits)
 }
 
