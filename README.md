@@ -104,6 +104,30 @@ false, and `Report` shows what would still be missing.
 With 40 places and 2,000 listed courses, a plan takes 10 to 110 ms, or up to 0.4 s if each of 40
 requirements lists half or more of them. A degree of 420 places takes several seconds.
 
+## Approve a course
+
+An advisor can let one attempt count in a requirement that doesn't list its course. Give the attempt
+that requirement's exact name, in `approved_for`, or `ApprovedFor` in Go:
+
+```json
+{"course": "ROME:SEM1", "grade": "B", "is_transfer": true, "approved_for": "Humanities"}
+```
+
+`go run ./cmd/audit examples/approved.json examples/cs-2026.json` then prints this line:
+
+```text
+  Humanities: PHIL220 (A), ROME:SEM1 (B, transfer, approved for Humanities)
+```
+
+That student also has an approved attempt in progress, so with `-plan` there's this step:
+
+```text
+  finish DATA300 (approved for Mathematics), with D- or better, for Mathematics
+```
+
+Every minimum grade and transfer limit still applies, and the attempt can still count where its course
+is listed. The approval doesn't pass to other attempts at the course, and changes no choices.
+
 ## Write a catalog
 
 [go/examples/cs-2026.json](go/examples/cs-2026.json) is a full example. Only `degree`, `year` and
@@ -140,6 +164,9 @@ This one counts X in only one of Core and Writing, and in one requirement that i
 - There's no list of valid codes. A misspelled code is refused in a permit's `courses`, and goes
   unnoticed anywhere else. In `equivalents`, it can let a course count under both its numbers. In
   `Offered`, it keeps the course out of a plan.
+- An approval for a name that the catalog lacks counts for nothing, so a misspelled one isn't an error.
+- A course counts once, however many of its attempts are approved, unless a permit says otherwise. So
+  two different seminars need two codes.
 - A plan leaves out a wish that isn't needed.
 - A plan isn't always the shortest possible. It may take two wished courses where one with a permit
   would fill both places.
@@ -156,9 +183,9 @@ the code that compiles or audits. [proved.stet](proved.stet) has the main claims
 - Each requirement keeps its places, its transfer limit, and exactly its courses and its groups'.
   The degree keeps its transfer limit.
 - A requirement's course has a permit there exactly when that permit lists them both.
-- A requirement accepts an attempt exactly when it lists the course, and the grade meets its minimum,
-  the degree's and, for a transfer, the transfer minimum. A failed, withdrawn or unfinished attempt
-  is never accepted.
+- A requirement accepts an attempt exactly when it lists the course or the attempt is approved for it,
+  and the grade meets its minimum, the degree's and, for a transfer, the transfer minimum. A failed,
+  withdrawn or unfinished attempt is never accepted.
 - A permit that names different requirements has `only_one`, and each code in a permit's `courses` is
   listed by a requirement that it names.
 - For each course that has equivalents, one list holds every code that requirements list it under.
@@ -168,6 +195,8 @@ the code that compiles or audits. [proved.stet](proved.stet) has the main claims
   is overfilled, and no transfer limit is passed.
 - A course fills at most one place, and one more for each permit that lists it, among that permit's
   requirements. It never fills two places of one requirement. Retakes and equivalents are one course.
+- An approval gets no attempt past a minimum grade or a transfer limit, and opens no requirement but
+  the one that it names.
 - No allowed assignment fills more places.
 
 The flow search isn't proved. If its answer failed a check, `Audit` would return an error and no
@@ -178,16 +207,17 @@ moves are proved to keep all of the above.
 - It shows that assignment, and says "complete" exactly when no place is missing.
 - No course is in a place that it could leave by itself, within the limits, for a missing one in a
   requirement with fewer courses to spare.
-- No attempt is `not_needed` while a requirement with a missing place lists its course.
+- No attempt is `not_needed` while a requirement with a missing place lists its course, or is the one
+  that it's approved for.
 - If the written catalog allows any way to fill every place, it says "complete".
-- Adding attempts never reduces the total of places filled. One requirement may lose a place to
-  another.
+- Adding attempts, or approving any that had no approval, never reduces the total of places filled.
+  One requirement may lose a place to another.
 - The order of the transcript changes nothing in it.
 
 **Checked on every plan,** by checks that are proved to mean this:
-- A student who passes every step with at least its grade fills as many places as any choice of
-  offered and unfinished courses could. If any such choice would graduate, the plan says that it
-  completes the degree, and if it says so, that student graduates.
+- A student who passes every step with at least its grade, and keeps its approval, fills as many places
+  as any choice of offered and unfinished courses could without a new approval. If any such choice would
+  graduate, the plan says that it completes the degree, and if it says so, that student graduates.
 - Leaving out any one step, or getting less than its grade while the others just meet theirs, fills
   fewer places.
 
@@ -195,26 +225,28 @@ The search for steps and grades isn't proved. If its answer failed a check, `Pla
 error and no plan. That this never happens is only tested.
 
 **Proved** of every plan that's given:
-- Each step is at a course that a requirement lists. It's either offered and at the university, or
-  the student has an unfinished attempt at it, and it's a transfer just if that attempt is.
+- Each step is at a course that a requirement lists, or is approved for a requirement. It's either
+  offered, at the university and without an approval, or the student has an unfinished attempt at it
+  with the same approval, and it's a transfer just if that attempt is.
 - The order of the transcript, and of `Offered`, changes nothing in it.
 
 The proofs begin after the JSON is read, and end before the answer is written as JSON. They rely on
 the claims of Stet's own libraries. They don't say that a good catalog is accepted.
 
-**Only tested:**
+**Only tested,** with approvals added to half of the generated transcripts:
 
 | What | How |
 |-|-|
 | A catalog is refused exactly when NOTES.md says, for a mistake that it has | Against a separate model, on 3,000 generated catalogs. Blanks by blanking each text in turn. Unknown or repeated fields, and values out of range, by examples |
-| An audit gives a report, and the flow settles ties by transfers and then by courses to spare | Against a model that tries every assignment, on 6,000 generated cases |
-| Only single moves follow the flow, and each uses its best attempt, at home if one will do | Against a model that tries every order of moves, on 1,000 cases with many retakes. Which move wins, by an example |
-| The choices, a suggestion's code, `is_retake`, and the reasons for unused attempts | Against that model, on 2,000 cases |
-| The helpful courses are exactly those that would fill another place | By adding each course and auditing again, on 1,000 small cases and 100 crowded ones |
-| A plan is given, and its steps, their order, kinds, codes, grades and requirements, and its report are as NOTES.md says | Against a model that drops one step and tries one letter at a time, on 2,000 small cases. The steps and grades also on 300 with many choices |
+| An audit gives a report, and the flow settles ties by transfers and then by courses to spare | Against a model that tries every assignment, on 12,000 generated cases |
+| Only single moves follow the flow, and each uses its best attempt, at home if one will do | Against a model that tries every order of moves, on 2,000 cases with many retakes. Which move wins, by an example |
+| The choices, a suggestion's code, `is_retake`, and the reasons for unused attempts | Against that model, on 4,000 cases |
+| The helpful courses are exactly those that would fill another place | By adding each course and auditing again, on 2,000 small cases and 200 crowded ones |
+| A plan is given, and its steps, their order, kinds, codes, approvals, grades and requirements, and its report are as NOTES.md says | Against a model that drops one step and tries one letter at a time, on 4,000 small cases. The steps and grades also on 600 with many choices |
+| A transcript with no approvals gets the report and plan that it did before there were any | By the examples and generated cases that have none |
 | A plan for 40 places and 2,000 courses takes under a second | By timing five shapes of catalog for three students, with plans that finish and that fall short |
 | JSON, including the grades' marks and the defaults | By examples, and by passing generated cases through it |
 | The Go package, audits and plans that run at once, and a degree of 420 places | By examples |
 | The command refuses a damaged transcript, and fails if it can't write its report | By damaging each field in turn, and by an example |
-| The command's flags, and how it prints a plan | By examples |
+| The command's flags, and how it prints a plan and an approval | By examples |
 | Time grows in step with the number of courses that a catalog lists | By timing 400 and 25,600 |

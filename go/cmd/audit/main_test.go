@@ -50,6 +50,28 @@ func Example_describe() {
 	// CC:9 (A, transfer, approved for Arts)
 }
 
+func TestTheApprovalsInTheReadmeArePrinted(t *testing.T) {
+	degree, err := compile(examples + "cs-2026.json")
+	if err != nil {
+		t.Fatal(err)
+	}
+	defer degree.Close()
+	transcript, err := os.ReadFile(examples + "approved.json")
+	if err != nil {
+		t.Fatal(err)
+	}
+
+	var report, steps strings.Builder
+	err = audit(&report, degree, transcript)
+	if err != nil || !strings.Contains(report.String(), "  Humanities: PHIL220 (A), ROME:SEM1 (B, transfer, approved for Humanities)\n") {
+		t.Errorf("got %q, %v", report.String(), err)
+	}
+	err = plan(&steps, degree, transcript, degreeaudit.PlanOptions{})
+	if err != nil || !strings.Contains(steps.String(), "  finish DATA300 (approved for Mathematics), with D- or better, for Mathematics\n") {
+		t.Errorf("got %q, %v", steps.String(), err)
+	}
+}
+
 // runOn audits a transcript file that has this text.
 func runOn(t *testing.T, transcriptJSON string) error {
 	t.Helper()
