@@ -182,13 +182,13 @@ the code that compiles or audits. [proved.stet](proved.stet) has the main claims
 - Two codes are one course exactly when its lists of equivalents link them.
 - Each requirement keeps its places, its transfer limit, and exactly its courses and its groups'.
   The degree keeps its transfer limit.
-- A requirement's course has a permit there exactly when that permit lists them both.
+- Where a requirement lists a course, a permit applies exactly when it names them both.
 - A requirement accepts an attempt exactly when it lists the course or the attempt is approved for it,
   and the grade meets its minimum, the degree's and, for a transfer, the transfer minimum. A failed,
   withdrawn or unfinished attempt is never accepted.
 - A permit that names different requirements has `only_one`, and each code in a permit's `courses` is
   listed by a requirement that it names.
-- For each course that has equivalents, one list holds every code that requirements list it under.
+- If requirements list a course under several codes, one list of equivalents holds them all.
 
 **Checked on every audit,** by checks that are proved to mean this of the written catalog:
 - Every filled place has an attempt on the transcript that the requirement accepts. No requirement
@@ -199,14 +199,18 @@ the code that compiles or audits. [proved.stet](proved.stet) has the main claims
   the one that it names.
 - No allowed assignment fills more places.
 
+Here and below, `only_one` has a gap. If an attempt is approved for a requirement that two of its
+course's permits name, only the first applies there. So the course may fill two requirements that the
+second names, and the order of the permits can change the verdict.
+
 The flow search isn't proved. If its answer failed a check, `Audit` would return an error and no
 report. That this never happens is only tested. Courses then move toward required places, and the
 moves are proved to keep all of the above.
 
 **Proved** of every report that's given:
 - It shows that assignment, and says "complete" exactly when no place is missing.
-- No course is in a place that it could leave by itself, within the limits, for a missing one in a
-  requirement with fewer courses to spare.
+- No course could move by itself, within the limits, to a missing place in a requirement with fewer
+  courses to spare. A requirement's courses to spare are those it lists, less its places.
 - No attempt is `not_needed` while a requirement with a missing place lists its course, or is the one
   that it's approved for.
 - If the written catalog allows any way to fill every place, it says "complete".
@@ -215,19 +219,24 @@ moves are proved to keep all of the above.
 - The order of the transcript changes nothing in it.
 
 **Checked on every plan,** by checks that are proved to mean this:
-- A student who passes every step with at least its grade, and keeps its approval, fills as many places
-  as any choice of offered and unfinished courses could without a new approval. If any such choice would
-  graduate, the plan says that it completes the degree, and if it says so, that student graduates.
-- Leaving out any one step, or getting less than its grade while the others just meet theirs, fills
-  fewer places.
+- A student who follows the plan fills as many places as any choice of offered and unfinished courses
+  could without a new approval.
+- If any such choice would graduate, the plan says that it completes the degree. If it says so, a
+  student who follows it graduates.
+- While the other steps just meet their grades, leaving out a step or getting less than its grade
+  fills fewer places. That better grades in the others can't replace a step is only tested. Another
+  choice of courses may need lower grades.
+
+To follow a plan is to pass each step with at least its grade, with its approval, and at home or by
+transfer as the step says. Every finished attempt has to stay on the transcript, even after a retake.
 
 The search for steps and grades isn't proved. If its answer failed a check, `Plan` would return an
 error and no plan. That this never happens is only tested.
 
 **Proved** of every plan that's given:
-- Each step is at a course that a requirement lists, or is approved for a requirement. It's either
-  offered, at the university and without an approval, or the student has an unfinished attempt at it
-  with the same approval, and it's a transfer just if that attempt is.
+- A requirement lists each step's course, or the step is approved for one.
+- A step is either an offered course, taken at the university with no approval, or one of the student's
+  unfinished attempts, with the same approval and the same `is_transfer`.
 - The order of the transcript, and of `Offered`, changes nothing in it.
 
 The proofs begin after the JSON is read, and end before the answer is written as JSON. They rely on
