@@ -45,3 +45,49 @@ Each of these was seen. None breaks NOTES.md, but each could hurt a student. The
 
 The gaps that the owner has settled act as described. Those tried were a transfer without
 `is_transfer`, a misspelled equivalent or approval, and an empty `Helpful` while a place is missing.
+
+## 2027-01-08, at 3f1920a: no bug found
+
+This looked where the review above didn't, again through a release build and Go.
+
+- About 7,300 random degrees of 5 to 20 overlapping requirements, with transfer limits. Without approvals,
+  each report and plan was the same as from a build of 63d90fe, which is from before there were any.
+- The same cases, over half of them with approvals. Shuffling the catalog and writing out its requirements'
+  groups changed no total, helpful course or step. No two permits named one requirement. Giving every attempt
+  twice changed no place. Adding each course bore out `Helpful` and its grades.
+- Following those plans one step at a time, with final grades replacing unfinished ones, and planning again:
+  61,000 plans. Each kept its goal, and was exactly one step shorter.
+- Odd numbers, grades and nulls in catalogs, and every Unicode character in codes, names, terms and options.
+- 20,000 degrees open at once, a catalog's buffer overwritten after `Compile`, and 1,000 goroutines mixing
+  plans with transcripts and catalogs that were cut short, under Go's profiler.
+- 40,000 permits, 400,000 lists of equivalents, and 4,000 attempts, each in turn. No call took over 2 s.
+
+### For the owner to decide
+
+Each of these was seen. None breaks NOTES.md. The worst come first.
+
+1. **An approval can make a required course that's been passed show as missing.** Take Lab(Y) and then
+   Core(X), with an A in X, which fills Core. Approve it for Lab, and the command says "Core: needs 1 more
+   of X", though a retake would add nothing. `Helpful` rightly has only Y. If the catalog has Core first,
+   X stays there. Should a tie go to the requirement that lists the course?
+2. **Two courses are merged without warning if requirements list only one of them.** Take Core(CS101) and
+   Arts(Y), with the equivalents [CS101, CC:1] and [CS102, CC:1]. As in CS102 and Y complete the degree,
+   without CS101. The owner allowed such links, but they now defeat approvals too: with an A in CS101, an A
+   in CS102 that's approved for Arts is `repeated`.
+3. **A null transfer limit means no limit.** Core(X) with `"max_transfer_places": null`, on the degree or the
+   requirement, is completed by a transferred X. A null `min_transfer_grade` is refused. Refuse this too?
+4. **A permit that can do nothing is accepted.** Take Core(X Y) and Writing(X Z), with an A in X. The permit
+   `{"requirements": ["Writing"]}` leaves a place missing, with no warning. So does one with a group that
+   holds X, and `"requirements": []`.
+5. **A plan can rely on an incomplete that has lapsed.** For Core(X), with both an I and an F in X and nothing
+   offered, it says that finishing X completes the degree. The records service has to drop the I.
+6. **The command prints codes as they are.** A line break in a transcript's code can print a false line such
+   as "D 2026: complete, 1 of 1 places filled". Codes with spaces run together: "1 more of CS 101 CS 102".
+7. **A plan for 40 places and 2,000 courses can take 1.0 to 1.6 s,** where README.md says under a second.
+   The shape is extreme. Take Core(X, minimum B), Electives(X Y), and 38 more requirements that each list
+   half of the courses, with nine minimum grades among them. Transfers fill those 38, which is the degree's
+   limit. Add a C in X, and transferred As in X and Y, and offer nothing. The audit alone takes about as long.
+   Without the transferred X, each takes under 0.1 s.
+8. **A caller that uses `go mod vendor` doesn't build,** since the library's C header is left behind.
+9. **The error for a catalog's `"min_grade": "c"` offers F, P, NP, W, I and IP,** though only a letter from
+   A+ to D- is allowed there.
