@@ -2,7 +2,7 @@
 // its test says so.
 
 import /src/audit { audit }
-import /src/catalog { Catalog }
+import /src/catalog { Catalog, Problem }
 import /src/fixtures { catalog_of, transcript_of, word_for }
 
 // Gives each requirement's attempts with a _ for each missing place, and then each unused attempt
@@ -135,4 +135,36 @@ test "an approved course counts in only one of the requirements that its permit 
 test "an approval that two permits reach comes under the first" {
   expect outline(with_permits("{arts_or_writing}, {core_or_writing}"), "X:A>Writing")
     == "Writing(X:A>Writing) Core(X:A>Writing) Arts(_)"
+}
+
+// Arts doesn't list X, so only an approval can put it there.
+fn with_permits_naming_arts(permits: Str) -> Catalog {
+  catalog_of("""
+    "groups": \{"current": ["X"], "former": ["OLD"]},
+    "equivalents": [["OLD", "X"]],
+    "requirements": [
+      \{"name": "Core", "places": 1, "courses": ["X", "Y"]},
+      \{"name": "Arts", "places": 1, "courses": ["Z"]},
+      \{"name": "Writing", "places": 1, "courses": ["X"]}
+    ],
+    "double_counting": [{permits}]
+    """)
+}
+
+const core_or_arts = `{"courses": ["X"], "requirements": ["Core", "Arts"], "only_one": true}`
+
+test "two permits for a course can't name one requirement, even if it doesn't list the course" {
+  holds = each(`"courses": ["X"]`, `"groups": ["former"]`)
+  second = `{"requirements": ["Writing", "Arts"], "only_one": true, ` + holds + `}`
+  permits = each("{core_or_arts}, {second}", "{second}, {core_or_arts}")
+  expect with_permits_naming_arts(permits) fails Problem.overlapping_permits("X", "Arts")
+  expect Problem.overlapping_permits("X", "Arts").text()
+    == `two permits let X double count for "Arts"`
+}
+
+test "a permit that doesn't apply to a course may share a requirement with one that does" {
+  idle = `{"groups": ["current"], "requirements": ["Arts"]}`
+  permits = each("{core_or_arts}", "{core_or_arts}, {idle}", "{idle}, {core_or_arts}")
+  expect outline(with_permits_naming_arts(permits), "Y:A X:A>Arts")
+    == "Core(Y:A) Arts(X:A>Arts) Writing(X:A>Arts)"
 }
