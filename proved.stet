@@ -8,7 +8,7 @@ import ./src/audit { Report, audit }
 import ./src/bounds { is_as_good, weaker_fills_no_more }
 import ./src/catalog { Catalog, compile }
 import ./src/meaning {
-  Seat, accepts, allows, fills_every_place, is_listed, is_same_course, may_both_count,
+  Seat, accepts, allows, applies, fills_every_place, is_listed, is_same_course, may_both_count,
   permit_covers, permit_reaches, seats_in, uses_permit,
 }
 import ./src/numbering { CourseKey }
@@ -117,6 +117,59 @@ pub proof fn an_approval_waives_nothing_else(written: source.Catalog, transcript
   }
 
   a_report_keeps_the_written_rules(written, transcript)
+}
+
+// The harm that `only_one` rules out, whatever `allows` says, and whichever attempts are approved.
+pub proof fn a_course_fills_only_one_of_a_permits_requirements(
+  written: source.Catalog,
+  transcript: [Attempt],
+  permit: source.Permit,
+  code: Text,
+  first: Size,
+  second: Size,
+) {
+  require any each in written.double_counting { each == permit }
+  require applies(written, permit, code)
+
+  claim if compile(written) returns catalog and audit(catalog, transcript) returns report {
+    first == second
+      or not counts_under(written, permit, code, report, first)
+      or not counts_under(written, permit, code, report, second)
+  }
+
+  a_report_keeps_the_written_rules(written, transcript)
+}
+
+// The permit names the requirement with this index, and the report has the course there.
+pub spec fn counts_under(
+  written: source.Catalog,
+  permit: source.Permit,
+  code: Str,
+  report: Report,
+  index: Int,
+) -> Bool {
+  report.requirements.get(index) is some(progress)
+    and (any name in permit.requirements { name == progress.name })
+    and any attempt in progress.filled_by { is_same_course(written, code, attempt.course) }
+}
+
+pub proof fn the_order_of_permits_never_changes_the_places_filled(
+  written: source.Catalog,
+  reordered: source.Catalog,
+  transcript: [Attempt],
+) {
+  require is_permutation(written.double_counting, reordered.double_counting)
+  require identical(
+    reordered,
+    source.Catalog { ..written, double_counting: reordered.double_counting },
+  )
+
+  claim if compile(written) returns first
+      and compile(reordered) returns second
+      and audit(first, transcript) returns before
+      and audit(second, transcript) returns after {
+    before.filled == after.filled
+  }
 }
 
 // So the finer points of `uses_permit` only matter to a seat that needs its approval.

@@ -41,6 +41,11 @@ pub spec fn permit_covers(written: Catalog, index: Int, code: Str, requirement: 
     and any name in permit.requirements { name == requirement }
 }
 
+// The permit holds the course, and one of the requirements that it names lists the course.
+pub spec fn applies(written: Catalog, permit: Permit, code: Str) -> Bool {
+  is_listed(written, code, permit.courses, permit.groups) and affects(written, permit, code)
+}
+
 // ---- What a catalog has to make plain ----
 
 pub spec fn is_unambiguous(permit: Permit) -> Bool {

@@ -97,6 +97,10 @@ pub fn can_affect(catalog: Catalog, permit: Permit, code: Str) -> Bool {
   )
 }
 
+pub fn applies(catalog: Catalog, permit: Permit, code: Str) -> Bool {
+  is_listed(catalog, code, permit.courses, permit.groups) and can_affect(catalog, permit, code)
+}
+
 fn permit_of(catalog: Catalog, seat: Seat) -> Int? {
   permits_for(catalog, seat.attempt.course, catalog.requirements[seat.requirement].name)
     .first_where(index => can_affect(catalog, catalog.double_counting[index], seat.attempt.course))
