@@ -1,13 +1,7 @@
 # Notes
 
 ## Open questions
-- "Each approved attempt fills one missing place" clashes with rules 1 and 2 where a course has two
-  approved attempts, or already fills a place. Those rules win, so the course still counts once. Should
-  a seminar that's repeated under one code count twice? Today each offering needs its own code.
-- "Permits go by the catalog's own lists", but an `only_one` permit may name a requirement that doesn't
-  list one of its courses. An approval for that requirement comes under the permit, or the course would
-  count in two that it names, against rule 1. If two such permits name it, only the first applies.
-  Should that catalog be refused instead?
+None.
 
 ## Rules that must always hold
 1. No course fills two places unless the catalog explicitly permits it.
@@ -29,6 +23,9 @@
 13. An approval never gets an attempt past a minimum grade or a transfer limit, and opens no
     requirement but the one that it names.
 14. A transcript with no approvals gets the report and plan that it would if there were no such thing.
+15. Where an `only_one` permit applies to a course, no approval puts it in two of that permit's
+    requirements.
+16. The order of a catalog's permits never changes the number of places that I fill.
 
 ## Other rules
 - Course codes are compared exactly, so `cs101` isn't `CS101`. A code that no requirement lists is
@@ -51,8 +48,11 @@
 - Of a course's attempts at home, or of those transferred, a place shows the one with the best letter
   that its requirement accepts. A P comes after every letter there, even one that's lower than it's worth.
 - A catalog is refused if it has no requirements, two of one name, an unknown field, group or
-  requirement, a repeated field or group, a blank name or code, a value that's out of range, or two
-  permits for the same course in a requirement that lists it, or if nobody could complete it.
+  requirement, a repeated field or group, a blank name or code, or a value that's out of range, or
+  if nobody could complete it.
+- A permit applies to a course that it holds, directly, through a group or under an equivalent code, if
+  one of its requirements lists that course. A catalog is refused if two permits that apply to one course
+  name the same requirement, even one that doesn't list it. The error names the course and the requirement.
 - A permit that names two or more different requirements is refused unless it has `"only_one": true`.
   The error names them, and gives both ways out. The field changes nothing in any other permit.
 - Each code in a permit's `courses` must be listed by a requirement that the permit names: directly,
@@ -69,6 +69,7 @@
 - A code that the catalog never mentions is a course of its own, with no equivalents.
 - An approval adds nothing to choices, courses to spare or suggestions. It gives no permit to a course
   that none of the permit's requirements lists, even if the course is in one of the permit's groups.
+- An approval for a requirement comes under a permit that applies to the course and names that requirement.
 - Of attempts that differ only in their approval, and that would do the same job, a place shows the one
   without an approval, and then the first by the name's bytes.
 - A name that the catalog lacks opens nothing. It's still repeated, and still ranks a `finish` step.
@@ -96,6 +97,7 @@
 ### Settled by the owner
 - A transfer limit counts places, so a transferred course that fills two places uses two of it.
 - Any one attempt may count, and a retake replaces no grade.
+- A seminar that's repeated under one code counts once, even if each attempt is approved.
 - One course fills one place, with no credit hours or averages.
 - Only `is_transfer` marks a transfer, and the records service answers for it.
 - There are no one-way equivalents, and there's no list of valid codes. So a misspelled code goes

@@ -155,6 +155,10 @@ This one counts X in only one of Core and Writing, and in one requirement that i
 {"courses": ["X"], "requirements": ["Core", "Writing"], "only_one": true}
 ```
 
+A permit applies to a course that it holds, if one of its requirements lists that course. A catalog is
+refused if two permits that apply to one course name the same requirement. That's so even if the
+requirement doesn't list the course, since an approval could put it there.
+
 ## Limits
 
 - Only `is_transfer` marks a transfer, and the records service answers for it. Another school's
@@ -188,6 +192,7 @@ the code that compiles or audits. [proved.stet](proved.stet) has the main claims
   withdrawn or unfinished attempt is never accepted.
 - A permit that names different requirements has `only_one`, and each code in a permit's `courses` is
   listed by a requirement that it names.
+- No two permits that apply to one course name the same requirement.
 - If requirements list a course under several codes, one list of equivalents holds them all.
 
 **Checked on every audit,** by checks that are proved to mean this of the written catalog:
@@ -195,13 +200,11 @@ the code that compiles or audits. [proved.stet](proved.stet) has the main claims
   is overfilled, and no transfer limit is passed.
 - A course fills at most one place, and one more for each permit that lists it, among that permit's
   requirements. It never fills two places of one requirement. Retakes and equivalents are one course.
+- A course fills at most one of the requirements named by a permit that applies to it, whichever of its
+  attempts are approved.
 - An approval gets no attempt past a minimum grade or a transfer limit, and opens no requirement but
   the one that it names.
 - No allowed assignment fills more places.
-
-Here and below, `only_one` has a gap. If an attempt is approved for a requirement that two of its
-course's permits name, only the first applies there. So the course may fill two requirements that the
-second names, and the order of the permits can change the verdict.
 
 The flow search isn't proved. If its answer failed a check, `Audit` would return an error and no
 report. That this never happens is only tested. Courses then move toward required places, and the
@@ -217,6 +220,8 @@ moves are proved to keep all of the above.
 - Adding attempts, or approving any that had no approval, never reduces the total of places filled.
   One requirement may lose a place to another.
 - The order of the transcript changes nothing in it.
+- The order of the catalog's permits doesn't change the total of places filled. That it doesn't decide
+  whether the catalog is refused is only tested.
 
 **Checked on every plan,** by checks that are proved to mean this:
 - A student who follows the plan fills as many places as any choice of offered and unfinished courses
@@ -247,6 +252,7 @@ the claims of Stet's own libraries. They don't say that a good catalog is accept
 | What | How |
 |-|-|
 | A catalog is refused exactly when NOTES.md says, for a mistake that it has | Against a separate model, on 3,000 generated catalogs. Blanks by blanking each text in turn. Unknown or repeated fields, and values out of range, by examples |
+| The order of the permits doesn't decide a refusal | By reversing them in 4,000 catalogs that have several for a course |
 | An audit gives a report, and the flow settles ties by transfers and then by courses to spare | Against a model that tries every assignment, on 12,000 generated cases |
 | Only single moves follow the flow, and each uses its best attempt, at home if one will do | Against a model that tries every order of moves, on 2,000 cases with many retakes. Which move wins, by an example |
 | The choices, a suggestion's code, `is_retake`, and the reasons for unused attempts | Against that model, on 4,000 cases |

@@ -2,14 +2,14 @@
 // and those on `audit`, that its report shows an allowed assignment and that none is larger. The
 // rules for plans in NOTES.md come last.
 
-part src/proofs/written
+part src/proofs/reordered, src/proofs/written
 
 import ./src/audit { Report, audit }
 import ./src/bounds { is_as_good, weaker_fills_no_more }
 import ./src/catalog { Catalog, compile }
 import ./src/meaning {
   Seat, accepts, allows, applies, fills_every_place, is_listed, is_same_course, may_both_count,
-  permit_covers, permit_reaches, seats_in, uses_permit,
+  keeps_permits_apart, permit_covers, seats_in, uses_permit,
 }
 import ./src/numbering { CourseKey }
 import ./src/placement { Placement, Ticket, is_allowed, is_candidate }
@@ -137,6 +137,27 @@ pub proof fn a_course_fills_only_one_of_a_permits_requirements(
       or not counts_under(written, permit, code, report, second)
   }
 
+  if compile(written) returns catalog and audit(catalog, transcript) returns report {
+    prove every seats: List<Seat> {
+      if allows(written, transcript, seats) and is_report_of(report, written, seats) {
+        first == second
+          or not counts_under(written, permit, code, report, first)
+          or not counts_under(written, permit, code, report, second)
+      }
+    } by {
+      seated_under(written, permit, code, report, seats, first)
+      seated_under(written, permit, code, report, seats, second)
+      prove every later in 0..seats.size {
+        every earlier in 0..later {
+          not is_under(written, permit, code, seats[earlier])
+            or not is_under(written, permit, code, seats[later])
+        }
+      } by {
+        clash_under_one_permit(written, catalog, permit, code, seats[earlier], seats[later])
+      }
+    }
+  }
+
   a_report_keeps_the_written_rules(written, transcript)
 }
 
@@ -159,10 +180,10 @@ pub proof fn the_order_of_permits_never_changes_the_places_filled(
   transcript: [Attempt],
 ) {
   require is_permutation(written.double_counting, reordered.double_counting)
-  require identical(
-    reordered,
-    source.Catalog { ..written, double_counting: reordered.double_counting },
-  )
+  require identical(reordered, source.Catalog {
+    ..written,
+    double_counting: reordered.double_counting,
+  })
 
   claim if compile(written) returns first
       and compile(reordered) returns second
@@ -170,6 +191,9 @@ pub proof fn the_order_of_permits_never_changes_the_places_filled(
       and audit(second, transcript) returns after {
     before.filled == after.filled
   }
+
+  no_fewer_when_reordered(written, reordered, transcript)
+  no_fewer_when_reordered(reordered, written, transcript)
 }
 
 // So the finer points of `uses_permit` only matter to a seat that needs its approval.

@@ -4,7 +4,7 @@ part proofs/catalog
 
 import ./meaning {
   affects_each_course, is_in_a_requirement, is_listed, is_named, is_same_course, is_unambiguous,
-  merges_only_on_purpose, permit_covers,
+  keeps_permits_apart, merges_only_on_purpose, permit_covers, permit_governs,
 }
 import ./merges { accidental_merge }
 import ./numbering {
@@ -76,7 +76,10 @@ fn quoted(names: [Text]) -> Text { names.map(name => "\"{name}\"").join(" and ")
 
 pub fn compile(written: source.Catalog) -> Catalog {
   claim if succeeds { result.is_compiled_from(written) }
-  claim if succeeds { merges_only_on_purpose(written) }
+  claim if succeeds {
+    merges_only_on_purpose(written) and keeps_permits_apart(written)
+  }
+
   claim if succeeds {
     every permit in written.double_counting {
       is_unambiguous(permit) and affects_each_course(written, permit)
@@ -116,6 +119,8 @@ pub fn compile(written: source.Catalog) -> Catalog {
     catalog.check_permit_courses(permit)
   }
 
+  catalog.check_permits_apart()
+  proof apart_as_written(catalog, written)
   catalog
 }
 
@@ -303,6 +308,52 @@ fn Catalog.check_permit_courses(self, permit: source.Permit) {
   }
 }
 
+// An approval can put a course in a requirement that doesn't list it, so `grant_permit` can't see
+// every overlap.
+fn Catalog.check_permits_apart(self) {
+  claim if succeeds { @has_permits_apart() }
+
+  granted = @granted_permits()
+  var permit_in = Map<(Course, Text), Size>()
+  for (course, permit), code in granted {
+    invariant every done, _ in granted {
+      _rest.has(done) or @is_recorded(done.0, done.1, permit_in)
+    }
+
+    spec before = permit_in
+    for at, name in @permit_scopes[permit] {
+      invariant every key, earlier in before { permit_in.get(key) == earlier }
+      invariant every done in @permit_scopes[permit][..at] {
+        permit_in.get((course, done)) == permit
+      }
+
+      if permit_in.get_or_insert((course, name), permit) != permit {
+        fail Problem.overlapping_permits(code, name)
+      }
+    }
+  }
+}
+
+// Each course with each permit that applies to it, and a code that the course is listed by.
+fn Catalog.granted_permits(self) -> Map<(Course, Size), Text> {
+  claim every requirement in @requirements {
+    every course, listing in requirement.courses {
+      if listing.permit is some(permit) { result.has((course, permit)) }
+    }
+  }
+
+  var granted = Map<(Course, Size), Text>()
+  for requirement in @requirements {
+    for course, listing in requirement.courses {
+      if listing.permit is some(permit) {
+        _ = granted.get_or_insert((course, permit), listing.code)
+      }
+    }
+  }
+
+  granted
+}
+
 fn expand(
   codes: [source.Name],
   groups: [source.Name],
@@ -372,7 +423,8 @@ pub fn Catalog.permit_for(self, key: CourseKey, requirement: Requirement) -> Siz
   if requirement.courses.get(course) is some(listing) { return listing.permit }
 
   // Only an approval puts the course here. If one of its permits names this requirement too, that
-  // still applies, or the course could count in two of them despite `only_one`.
+  // still applies, or the course could count in two of them despite `only_one`. No second one does,
+  // or the catalog would have been refused.
   for index, names in @permit_scopes {
     if names.any(name => name == requirement.name)
         and @requirements.any(each => each.courses.get(course)?.permit == index) {

@@ -46,7 +46,29 @@ pub spec fn applies(written: Catalog, permit: Permit, code: Str) -> Bool {
   is_listed(written, code, permit.courses, permit.groups) and affects(written, permit, code)
 }
 
+// The permit with this index applies to the course and names the requirement, which needn't list
+// the course. An approval gives no permit to a course that none of the permit's requirements lists.
+pub spec fn permit_governs(written: Catalog, index: Int, code: Str, requirement: Str) -> Bool {
+  permit_covers(written, index, code, requirement)
+    and affects(written, written.double_counting[index], code)
+}
+
 // ---- What a catalog has to make plain ----
+
+// No two permits that apply to one course name the same requirement.
+pub spec fn keeps_permits_apart(written: Catalog) -> Bool {
+  every code: Text {
+    every name: Text {
+      every a: Size {
+        every b: Size {
+          if permit_governs(written, a, code, name) and permit_governs(written, b, code, name) {
+            a == b
+          }
+        }
+      }
+    }
+  }
+}
 
 pub spec fn is_unambiguous(permit: Permit) -> Bool {
   permit.only_one or every name in permit.requirements { name == permit.requirements[0] }
@@ -124,17 +146,9 @@ pub spec fn may_both_count(written: Catalog, a: Seat, b: Seat) -> Bool {
   }
 }
 
-// Only a seat that needs its approval can be within reach of two permits.
 pub spec fn uses_permit(written: Catalog, seat: Seat, index: Int) -> Bool {
-  permit_reaches(written, seat, index)
-    and every earlier in 0..index { not permit_reaches(written, seat, earlier) }
-}
-
-// An approval gives no permit to a course that none of the permit's requirements lists.
-pub spec fn permit_reaches(written: Catalog, seat: Seat, index: Int) -> Bool {
   written.requirements.get(seat.requirement) is some(requirement)
-    and permit_covers(written, index, seat.attempt.course, requirement.name)
-    and affects(written, written.double_counting[index], seat.attempt.course)
+    and permit_governs(written, index, seat.attempt.course, requirement.name)
 }
 
 pub spec fn fills_every_place(written: Catalog, seats: [Seat]) -> Bool {

@@ -132,9 +132,9 @@ test "an approved course counts in only one of the requirements that its permit 
     == "Writing(X:A>Writing) Core(_) Arts(X:A>Writing)"
 }
 
-test "an approval that two permits reach comes under the first" {
-  expect outline(with_permits("{arts_or_writing}, {core_or_writing}"), "X:A>Writing")
-    == "Writing(X:A>Writing) Core(X:A>Writing) Arts(_)"
+test "a catalog is refused if two permits could reach one approval" {
+  permits = "{arts_or_writing}, {core_or_writing}"
+  expect with_permits(permits) fails Problem.overlapping_permits("X", "Writing")
 }
 
 // Arts doesn't list X, so only an approval can put it there.

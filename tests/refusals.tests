@@ -70,8 +70,9 @@ fn mistakes_in(written: Catalog) -> List<Problem> {
 
   short = shortfall(written, written.requirements)
   for index, requirement in written.requirements {
-    for code in codes_listed(written, requirement) {
-      if model.permits_for(written, code, requirement.name).size > 1 {
+    naming = written.double_counting.filter(permit => permit.requirements.has(requirement.name))
+    for code in codes {
+      if naming.count(permit => model.applies(written, permit, code)) > 1 {
         mistakes.push(:overlapping_permits(code, requirement.name))
       }
     }

@@ -76,3 +76,74 @@ proof fn stays_as_written(
 
   claim after.is_as_written(original, written, courses)
 }
+
+spec fn Catalog.has_permits_apart(self) -> Bool {
+  every course: Course {
+    every name: Text {
+      every a: Size {
+        every b: Size {
+          if @grants(a, course, name) and @grants(b, course, name) { a == b }
+        }
+      }
+    }
+  }
+}
+
+// The permit applies to the course, and names that requirement.
+spec fn Catalog.grants(self, permit: Size, course: Course, requirement: Str) -> Bool {
+  @permit_scopes.get(permit) is some(names)
+    and (any name in names { name == requirement })
+    and any each in @requirements {
+      each.courses.get(course) is some(listing) and listing.permit == permit
+    }
+}
+
+spec fn Catalog.is_recorded(
+  self,
+  course: Course,
+  permit: Size,
+  permit_in: Map<(Course, Text), Size>,
+) -> Bool {
+  @permit_scopes.get(permit) is some(names)
+    and every name in names { permit_in.get((course, name)) == permit }
+}
+
+proof fn apart_as_written(catalog: Catalog, written: source.Catalog) {
+  require catalog.is_compiled_from(written), catalog.has_permits_apart()
+
+  claim keeps_permits_apart(written)
+
+  prove every code: Text {
+    every name: Text {
+      every index: Size {
+        if permit_governs(written, index, code, name) {
+          catalog.course_of(code) is some(course) and catalog.grants(index, course, name)
+        }
+      }
+    }
+  } by {
+    granted_as_written(catalog, written, index, code, name)
+  }
+}
+
+proof fn granted_as_written(
+  catalog: Catalog,
+  written: source.Catalog,
+  index: Size,
+  code: Text,
+  name: Text,
+) {
+  require catalog.is_compiled_from(written)
+
+  claim if permit_governs(written, index, code, name) {
+    catalog.course_of(code) is some(course) and catalog.grants(index, course, name)
+  }
+
+  if catalog.course_of(code) is some(course) {
+    prove every each in catalog.requirements {
+      if each.courses.get(course) is some(listing) {
+        (listing.permit == index) == permit_covers(written, index, code, each.name)
+      }
+    }
+  }
+}

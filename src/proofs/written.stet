@@ -40,7 +40,7 @@ proof fn accepted_alike(
 }
 
 proof fn ticket_is_as_written(written: source.Catalog, catalog: Catalog, seat: Seat) {
-  require catalog.is_compiled_from(written), accepts(written, seat)
+  require catalog.is_compiled_from(written), keeps_permits_apart(written), accepts(written, seat)
 
   spec ticket = placement_of(catalog, seat).ticket
   claim catalog.key_of(seat.attempt.course) == ticket.course
@@ -49,7 +49,7 @@ proof fn ticket_is_as_written(written: source.Catalog, catalog: Catalog, seat: S
   }
 
   prove every index: Size {
-    permit_reaches(written, seat, index) == is_reached(catalog, seat, index)
+    uses_permit(written, seat, index) == is_reached(catalog, seat, index)
   } by {
     reached_alike(written, catalog, seat, index)
   }
@@ -68,7 +68,7 @@ spec fn is_reached(catalog: Catalog, seat: Seat, index: Int) -> Bool {
 proof fn reached_alike(written: source.Catalog, catalog: Catalog, seat: Seat, index: Size) {
   require catalog.is_compiled_from(written)
 
-  claim permit_reaches(written, seat, index) == is_reached(catalog, seat, index)
+  claim uses_permit(written, seat, index) == is_reached(catalog, seat, index)
 
   spec code = seat.attempt.course
   if catalog.course_of(code) is some(course) {
@@ -81,7 +81,8 @@ proof fn reached_alike(written: source.Catalog, catalog: Catalog, seat: Seat, in
 }
 
 proof fn clash_alike(written: source.Catalog, catalog: Catalog, a: Seat, b: Seat) {
-  require catalog.is_compiled_from(written), accepts(written, a), accepts(written, b)
+  require catalog.is_compiled_from(written), keeps_permits_apart(written)
+  require accepts(written, a), accepts(written, b)
 
   claim may_both_count(written, a, b)
     == (placement_of(catalog, a).ticket != placement_of(catalog, b).ticket)
@@ -113,7 +114,8 @@ proof fn allowed_alike(
   placements: [Placement],
   seats: [Seat],
 ) {
-  require catalog.is_compiled_from(written), placements.size == seats.size
+  require catalog.is_compiled_from(written), keeps_permits_apart(written)
+  require placements.size == seats.size
   require every at, seat in seats { placements[at] == placement_of(catalog, seat) }
 
   claim is_allowed(catalog, transcript, placements) == allows(written, transcript, seats)
@@ -180,7 +182,8 @@ proof fn within_permits(
   seats: List<Seat>,
   code: Text,
 ) {
-  require catalog.is_compiled_from(written), allows(written, transcript, seats)
+  require catalog.is_compiled_from(written), keeps_permits_apart(written)
+  require allows(written, transcript, seats)
 
   spec permits = permits_listing(written, code, written.double_counting)
   claim seats.count(seat => is_same_course(written, code, seat.attempt.course)) <= 1 + permits.size
@@ -203,5 +206,53 @@ spec fn permits_listing(written: source.Catalog, code: Text, permits: [source.Pe
     earlier + [permits.size - 1]
   } else {
     earlier
+  }
+}
+
+spec fn is_under(written: source.Catalog, permit: source.Permit, code: Str, seat: Seat) -> Bool {
+  written.requirements.get(seat.requirement) is some(requirement)
+    and (any name in permit.requirements { name == requirement.name })
+    and is_same_course(written, code, seat.attempt.course)
+}
+
+proof fn seated_under(
+  written: source.Catalog,
+  permit: source.Permit,
+  code: Text,
+  report: Report,
+  seats: [Seat],
+  index: Size,
+) {
+  require is_report_of(report, written, seats)
+
+  claim if counts_under(written, permit, code, report, index) {
+    any seat in seats {
+      seat.requirement == index and is_under(written, permit, code, seat)
+    }
+  }
+}
+
+proof fn clash_under_one_permit(
+  written: source.Catalog,
+  catalog: Catalog,
+  permit: source.Permit,
+  code: Text,
+  a: Seat,
+  b: Seat,
+) {
+  require catalog.is_compiled_from(written), keeps_permits_apart(written)
+  require any each in written.double_counting { each == permit }
+  require applies(written, permit, code)
+
+  claim if is_under(written, permit, code, a) and is_under(written, permit, code, b) {
+    not may_both_count(written, a, b)
+  }
+
+  prove every index, each in written.double_counting {
+    if each == permit
+        and is_under(written, permit, code, a)
+        and is_under(written, permit, code, b) {
+      uses_permit(written, a, index) and uses_permit(written, b, index)
+    }
   }
 }
