@@ -107,3 +107,24 @@ test "an approval that's null, a number, a list or repeated is refused" {
   expect degree.audit(bad) fails Invalid { .. }
   expect degree.plan(bad, `{}`) fails Invalid { .. }
 }
+
+const arts = `{"name": "Arts", "places": 2, "courses": ["X", "Y"]}`
+
+test "an attempt at a blank course refuses the transcript, approved or not" {
+  degree = degree_with(arts)
+  course = json.quote(each("", " ", "\t", "\u{a0}"))
+  (attempts, at) = each(
+    (`{"approved_for": "Arts", "grade": "A", "course": ` + course + `}`, 1),
+    (`{"course": "Y", "grade": "A"}, {"grade": "A", "course": ` + course + `}`, 2),
+  )
+  transcript = `[{"course": "X", "grade": "A"}, ` + attempts + `]`
+  message = "\"[{at}].course\": can't be blank"
+  expect degree.audit(transcript) fails refusal and refusal.message == message
+  expect degree.plan(transcript, `{}`) fails refusal and refusal.message == message
+}
+
+test "a code with a space around it isn't trimmed" {
+  transcript = `[{"course": "X", "grade": "A"}, {"course": " Y", "grade": "A"}]`
+  report = json.parse(degree_with(arts).audit(transcript))
+  expect report.at("unused").item(0).at("attempt").at("course").text() == " Y"
+}

@@ -3,6 +3,7 @@ package degreeaudit
 import (
 	"errors"
 	"reflect"
+	"strings"
 	"sync"
 	"testing"
 )
@@ -66,6 +67,18 @@ func TestAPlanRefusesATranscriptAsAnAuditDoes(t *testing.T) {
 	_, got := degree.Plan(transcript, PlanOptions{})
 	if !errors.Is(got, ErrInvalidTranscript) || got.Error() != want.Error() {
 		t.Errorf("got %v, want %v", got, want)
+	}
+}
+
+func TestAnAttemptWithNoCourseIsRefused(t *testing.T) {
+	degree := mustCompile(t, []byte(smallCatalog))
+	transcript := []Attempt{{Course: "STAT1", Grade: "A"}, {Grade: "A", ApprovedFor: "Math"}}
+	_, auditErr := degree.Audit(transcript)
+	_, planErr := degree.Plan(transcript, PlanOptions{})
+	for _, err := range []error{auditErr, planErr} {
+		if !errors.Is(err, ErrInvalidTranscript) || !strings.Contains(err.Error(), "[1].course") {
+			t.Errorf("got %v", err)
+		}
 	}
 }
 
