@@ -1,13 +1,14 @@
-// A catalog is refused exactly when NOTES.md says, and for a mistake that it really has. These
-// cases go in as JSON, through the call that Go makes.
+// A catalog or a transcript is refused exactly when NOTES.md says, and for a mistake that it really
+// has. These cases go in as JSON, through the calls that Go makes.
 
 import json
 import random { Rng }
 import /degree_audit { Degree }
 import /src/catalog { Problem }
 import /src/source { Catalog, Permit, Requirement }
+import /src/transcript { Attempt }
 import ./model
-import ./samples { Mend, any_catalog, codes }
+import ./samples { Mend, any_attempt, any_catalog, codes }
 
 test "a catalog is refused if it has a mistake, and otherwise someone can complete it" {
   var rng = random.new(each(0..3000))
@@ -43,6 +44,49 @@ test "no text in a catalog may be blank, wherever it is" {
     blanked[index] = ["", " "][rng.below(2)]
     expect Degree.compile(blanked.join(`"`)) fails _
   }
+}
+
+// The last three aren't blank, though two of them can't be seen.
+const pieces: List<Text> = [
+  " ",
+  "\t",
+  "\n",
+  "\u{a0}",
+  "\u{2028}",
+  "\u{3000}",
+  "\u{200b}",
+  "\u{feff}",
+  "\u{ad}",
+  "\u{200e}",
+  "X",
+]
+
+test "a transcript is refused exactly when it has a course that no catalog could list" {
+  var rng = random.new(each(0..500))
+  code = List.filled_by(rng.below(4), _ => pieces[rng.below(pieces.size)]).join("")
+  var attempts = List.filled_by(rng.below(4), _ => json.encode(any_attempt(edit rng)))
+  at = rng.below(attempts.size + 1)
+  odd = Attempt { ..any_attempt(edit rng), course: "ODD", approved_for: ["", "R"][rng.below(2)] }
+  attempts.insert(at, json.encode(odd).replace(`"ODD"`, json.quote(code)))
+  transcript = "[{attempts.join(", ")}]"
+
+  degree = degree_listing("X")
+  _ = degree_listing(code) catch _ {
+    message = "\"[{at}].course\": can't be blank"
+    expect degree.audit(transcript) fails refusal and refusal.message == message
+    expect degree.plan(transcript, `{}`) fails refusal and refusal.message == message
+    return
+  }
+
+  expect degree.audit(transcript) succeeds
+  expect degree.plan(transcript, `{}`) succeeds
+}
+
+fn degree_listing(code: Str) -> Degree {
+  Degree.compile("""
+    \{"degree": "BS", "year": 2026,
+      "requirements": [\{"name": "R", "places": 1, "courses": [{json.quote(code)}]}]}
+    """)
 }
 
 // Permits overlap and courses run short by chance. These are the mistakes that chance never makes.
