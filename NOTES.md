@@ -35,6 +35,8 @@ None.
 - Equivalence goes both ways, and carries through a shared code.
 - A transcript is refused as a whole if it has an unknown grade or, in JSON, a field that's unknown,
   repeated or null, or an attempt without a course or a grade.
+- It's also refused if any attempt's course is blank, approved or not, and the error says which attempt.
+  Blank means what it does in a catalog: nothing but Unicode spaces, line breaks and zero-width characters.
 - A course in progress doesn't count, and may be suggested as a retake.
 - Among assignments that fill as many places, the audit uses the fewest transfers, and then favors
   the requirements with the fewest courses to spare. Other ties are settled the same way every time.

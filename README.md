@@ -72,6 +72,10 @@ it to `AuditJSON` as it is, since Go's own reader would guess at a repeated or n
 [go/report.go](go/report.go) describes the report. A 42-place degree takes under 10 ms to audit if
 it lists a few hundred courses, and about 75 ms if it lists 10,000.
 
+A transcript is refused as a whole, for an audit or a plan, if any attempt's course is empty or only
+whitespace. The error is an `ErrInvalidTranscript` that counts attempts from 0, so `"[1].course": can't
+be blank` means the second. Other codes are compared exactly, and aren't trimmed.
+
 `Helpful` lists the courses that would each fill another place by themselves. It leaves out one
 that only helps together with another, even if it's required, and can be empty while places are
 missing. So also show each unfinished requirement's `Choices` and `MinGrade`, or make a plan.
@@ -252,6 +256,7 @@ the claims of Stet's own libraries. They don't say that a good catalog is accept
 | What | How |
 |-|-|
 | A catalog is refused exactly when NOTES.md says, for a mistake that it has | Against a separate model, on 3,000 generated catalogs. Blanks by blanking each text in turn. Unknown or repeated fields, and values out of range, by examples |
+| A transcript with a blank course is refused, and the error says which attempt | Against what a catalog refuses, on 500 generated codes |
 | The order of the permits doesn't decide a refusal | By reversing them in 4,000 catalogs that have several for a course |
 | An audit gives a report, and the flow settles ties by transfers and then by courses to spare | Against a model that tries every assignment, on 12,000 generated cases |
 | Only single moves follow the flow, and each uses its best attempt, at home if one will do | Against a model that tries every order of moves, on 2,000 cases with many retakes. Which move wins, by an example |

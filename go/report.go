@@ -6,7 +6,7 @@ type Grade string
 
 // An Attempt is one time that the student took a course.
 type Attempt struct {
-	Course     string `json:"course"`
+	Course     string `json:"course"` // If it's blank, the whole transcript is refused.
 	Grade      Grade  `json:"grade"`
 	IsTransfer bool   `json:"is_transfer"`
 	Term       string `json:"term"` // Only a label, which the report repeats.

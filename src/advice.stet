@@ -4,13 +4,14 @@ import ./catalog { Catalog }
 import ./numbering { Course }
 import ./flow { Forecast }
 import ./placement { candidates }
+import ./source { Name }
 import ./transcript { Attempt, Grade }
 
 // A course to pass at the university itself, with at least that grade.
 pub data Suggestion { course: Text, min_grade: Grade, is_retake: Bool }
 
 // A course, and the grades at which one more requirement begins to accept it.
-type Offering { code: Text, thresholds: List<Grade> = [] }
+type Offering { code: Name, thresholds: List<Grade> = [] }
 
 // Returns each course that would, by itself, fill more than `filled` places. It may do that
 // indirectly, by freeing another course or some of a transfer limit.

@@ -5,6 +5,7 @@ import ./advice { Suggestion, helpful_courses }
 import ./assignment { best_assignment }
 import ./catalog { Catalog, Problem }
 import ./placement { Placement, is_allowed, is_settled }
+import ./source { Name }
 import ./transcript { Attempt, Grade, in_standard_order }
 import ./unused { Unused, is_still_wanted, unused_attempts }
 
@@ -125,7 +126,7 @@ fn progress(catalog: Catalog, placements: [Placement], index: Size) -> Progress 
 // Fails if even a student with the top grade in every course couldn't graduate, as when two
 // requirements need the same course and no permit lets it count twice.
 pub fn check_attainable(catalog: Catalog) {
-  var codes = Set<Text>()
+  var codes = Set<Name>()
   for requirement in catalog.requirements {
     for _, listing in requirement.courses { codes.add(listing.code) }
   }

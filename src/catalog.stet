@@ -38,7 +38,7 @@ pub data Requirement {
 
 // How a requirement accepts a course: the code that it was listed by, and the index of the permit,
 // if there is one, that lets it count here as well as elsewhere.
-pub data Listing { code: Text, permit: Size? = none }
+pub data Listing { code: source.Name, permit: Size? = none }
 
 pub type Problem =
   | no_requirements

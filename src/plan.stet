@@ -6,6 +6,7 @@ import ./audit { Report, audit }
 import ./bounds { covers, fills_at_most, is_as_good, weaker_fills_no_more }
 import ./catalog { Catalog }
 import ./placement { Placement, is_allowed }
+import ./source { Name }
 import ./steps { Kind, Options, Step, could_become, is_open, possible_steps, with_steps }
 import ./transcript { Attempt, Letter, in_standard_order, just_below }
 import ./trimming { lower_grades, needed_steps }
@@ -19,7 +20,7 @@ pub data Plan {
 
 pub data PlannedStep {
   kind: Kind,
-  course: Text,
+  course: Name,
   min_grade: Letter,
   is_transfer: Bool,
   // Only a `finish` step can have an approval.

@@ -5,6 +5,7 @@ import ./advice { suggested_codes }
 import ./bounds { could_count, is_as_good, is_in_degree }
 import ./catalog { Catalog }
 import ./numbering { Course }
+import ./source { Name }
 import ./transcript { Attempt }
 
 pub data Options {
@@ -109,7 +110,7 @@ fn offered_steps(
   })
 }
 
-type Offer { course: Course, code: Text }
+type Offer { course: Course, code: Name }
 
 // Returns each of these courses that a requirement lists, once, under the first of its codes.
 fn distinct_courses(catalog: Catalog, codes: [Text]) -> List<Offer> {
@@ -133,6 +134,8 @@ fn distinct_courses(catalog: Catalog, codes: [Text]) -> List<Offer> {
     }
 
     course = listed_course(catalog, code) else continue
+
+    // allow(slow-guard): the catalog has this code, so it isn't blank, and one character shows that.
     if seen.add(course) { offers.push(Offer { course, code }) }
   }
 

@@ -1,6 +1,7 @@
 // What the records service knows of a student. A transcript is a list of attempts, in any order.
 
 import json { Json }
+import ./source { Name }
 
 // The passing grades come first, from best to worst. Only a passing letter has a rank, since the
 // catalog says which letter a P is worth.
@@ -52,7 +53,7 @@ pub fn just_below(minimum: Letter) -> Grade {
 
 // One time that the student took a course. The term is only a label, which the report repeats.
 pub data Attempt {
-  course: Text,
+  course: Name,
   grade: Grade,
   is_transfer: Bool = false,
   term: Text = "",
