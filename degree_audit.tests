@@ -128,3 +128,30 @@ test "a code with a space around it isn't trimmed" {
   report = json.parse(degree_with(arts).audit(transcript))
   expect report.at("unused").item(0).at("attempt").at("course").text() == " Y"
 }
+
+// The arguments are more members, each with a comma after it.
+fn core_degree(of_degree: Str = "", of_core: Str = "") -> Degree {
+  Degree.compile("""
+    \{{of_degree} "degree": "BS", "year": 2026,
+      "requirements": [\{{of_core} "name": "Core", "places": 1, "courses": ["X"]}]}
+    """)
+}
+
+test "a null transfer limit is refused, and the error says where it is" {
+  limit = `"max_transfer_places": null,`
+  expect core_degree(of_degree: limit) fails refusal
+    and refusal.message.starts_with(`"max_transfer_places": `)
+  expect core_degree(of_core: limit) fails refusal
+    and refusal.message.starts_with(`"requirements[0].max_transfer_places": `)
+}
+
+test "a transfer limit of 0 allows none, and without the field there's no limit" {
+  transcript = `[{"course": "X", "grade": "A", "is_transfer": true}]`
+  expect json.parse(core_degree().audit(transcript)).at("is_complete").bool()
+
+  limit = `"max_transfer_places": 0,`
+  degree = each(core_degree(of_degree: limit), core_degree(of_core: limit))
+  report = json.parse(degree.audit(transcript))
+  expect report.at("requirements").item(0).at("missing").int() == 1
+  expect report.at("unused").item(0).at("reason").text() == "transfer_limit"
+}
