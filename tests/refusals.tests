@@ -1,7 +1,7 @@
 // A catalog or a transcript is refused exactly when NOTES.md says, and for a mistake that it really
 // has. These cases go in as JSON, through the calls that Go makes.
 
-import json
+import json { Tree }
 import random { Rng }
 import /degree_audit { Degree }
 import /src/catalog { Problem }
@@ -44,6 +44,47 @@ test "no text in a catalog may be blank, wherever it is" {
     blanked[index] = ["", " "][rng.below(2)]
     expect Degree.compile(blanked.join(`"`)) fails _
   }
+}
+
+test "no value in a catalog may be null, wherever it is, and the error says where" {
+  var rng = random.new(each(0..200))
+  var written = any_catalog(edit rng)
+  for mend in Mend.all { mend.apply(edit written) }
+  catalog_json = json.encode(written)
+  _ = Degree.compile(catalog_json) catch _ { return }
+
+  for (path, nulled) in with_each_null(json.parse(catalog_json).root().tree()) {
+    // The JSON reader gives a * for a group's name.
+    place = path.trim_prefix(".").replace("groups.group", "groups.*")
+    expect Degree.compile(json.encode_deep(nulled)) fails refusal
+      and refusal.message == "\"{place}\": is null"
+  }
+}
+
+// Each way to replace one value inside the tree with null, and the path to that value.
+fn with_each_null(tree: Tree) -> List<(Text, Tree)> {
+  var found = List<(Text, Tree)>()
+  if tree is :list(items) {
+    for index, item in items {
+      for (path, nulled) in with_each_null(item) + [("", :null)] {
+        var changed = copy items
+        changed[index] = nulled
+        found.push(("[{index}]{path}", :list(changed)))
+      }
+    }
+  }
+
+  if tree is :object(fields) {
+    for index, name in fields.names {
+      for (path, nulled) in with_each_null(fields.values[index]) + [("", :null)] {
+        var changed = copy tree
+        _ = changed.put(name, nulled)
+        found.push((".{name}{path}", changed))
+      }
+    }
+  }
+
+  found
 }
 
 // The last three aren't blank, though two of them can't be seen.
