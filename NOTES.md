@@ -50,8 +50,8 @@ None.
 - Of a course's attempts at home, or of those transferred, a place shows the one with the best letter
   that its requirement accepts. A P comes after every letter there, even one that's lower than it's worth.
 - A catalog is refused if it has no requirements, two of one name, an unknown field, group or
-  requirement, a repeated field or group, a blank name or code, or a value that's out of range, or
-  if nobody could complete it.
+  requirement, a repeated field or group, a blank name or code, or a value that's null or out of range,
+  or if nobody could complete it. So the way to have no transfer limit is to leave the field out.
 - A permit applies to a course that it holds, directly, through a group or under an equivalent code, if
   one of its requirements lists that course. A catalog is refused if two permits that apply to one course
   name the same requirement, even one that doesn't list it. The error names the course and the requirement.

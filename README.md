@@ -135,7 +135,8 @@ is listed. The approval doesn't pass to other attempts at the course, and change
 ## Write a catalog
 
 [go/examples/cs-2026.json](go/examples/cs-2026.json) is a full example. Only `degree`, `year` and
-`requirements` are needed.
+`requirements` are needed. A null is refused anywhere, and the error says where it is. So to have no
+transfer limit, leave `max_transfer_places` out.
 
 | Field | Meaning |
 |-|-|
@@ -255,7 +256,7 @@ the claims of Stet's own libraries. They don't say that a good catalog is accept
 
 | What | How |
 |-|-|
-| A catalog is refused exactly when NOTES.md says, for a mistake that it has | Against a separate model, on 3,000 generated catalogs. Blanks by blanking each text in turn. Unknown or repeated fields, and values out of range, by examples |
+| A catalog is refused exactly when NOTES.md says, for a mistake that it has | Against a separate model, on 3,000 generated catalogs. Blanks and nulls by replacing each text or value in turn. Unknown or repeated fields, and values out of range, by examples |
 | A transcript with a blank course is refused, and the error says which attempt | Against what a catalog refuses, on 500 generated codes |
 | The order of the permits doesn't decide a refusal | By reversing them in 4,000 catalogs that have several for a course |
 | An audit gives a report, and the flow settles ties by transfers and then by courses to spare | Against a model that tries every assignment, on 12,000 generated cases |

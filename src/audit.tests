@@ -1,4 +1,4 @@
-import ./fixtures { catalog_of, transcript_of, word_for }
+import ./fixtures { catalog_of, limit_member, transcript_of, word_for }
 
 fn small_degree() -> Catalog {
   catalog_of(`
@@ -35,18 +35,17 @@ test "a course and its equivalent count once" {
   expect audit(small_degree(), transcript_of("CS1:A OLD1:A:transfer")).filled == 1
 }
 
-// Core needs a B in X, and the electives take any grade. A limit is a number or "null".
+// Core needs a B in X, and the electives take any grade.
 fn required_course_degree(
-  degree_limit: Str = "null",
-  core_limit: Str = "null",
+  degree_limit: Int? = none,
+  core_limit: Int? = none,
   more: Str = "",
 ) -> Catalog {
   catalog_of("""
-    "max_transfer_places": {degree_limit},
+    {limit_member(degree_limit)}
     "requirements": [
       \{"name": "Electives", "places": 1, "courses": ["X", "Y"]},
-      \{"name": "Core", "places": 1, "courses": ["X"], "min_grade": "B",
-        "max_transfer_places": {core_limit}}
+      \{"name": "Core", "places": 1, "courses": ["X"], {limit_member(core_limit)} "min_grade": "B"}
       {more}
     ]
     """)
@@ -69,14 +68,14 @@ test "a lower grade at home doesn't take a transfer out of a required place" {
 }
 
 test "a course stays among the electives if no transfer may fill the required place" {
-  catalog = each(required_course_degree(degree_limit: "0"), required_course_degree(core_limit: "0"))
+  catalog = each(required_course_degree(degree_limit: 0), required_course_degree(core_limit: 0))
   expect outline(catalog, "X:A:transfer X:C") == "Electives(X:C) Core() repeated(X:A:transfer)"
 }
 
 test "a required place only gets a transfer that the degree's limit has to spare" {
   (degree_limit, expected) = each(
-    ("1", "Electives(X:C) Core() Art(Z:A:transfer) repeated(X:A:transfer)"),
-    ("2", "Electives() Core(X:A:transfer) Art(Z:A:transfer) repeated(X:C)"),
+    (1, "Electives(X:C) Core() Art(Z:A:transfer) repeated(X:A:transfer)"),
+    (2, "Electives() Core(X:A:transfer) Art(Z:A:transfer) repeated(X:C)"),
   )
   catalog = required_course_degree(
     degree_limit,

@@ -13,6 +13,11 @@ pub fn catalog_of(members: Str) -> Catalog {
   )
 }
 
+// A transfer limit as a member with a comma after it, or nothing if there's no limit.
+pub fn limit_member(limit: Int?) -> Text {
+  if limit is some(most) { "\"max_transfer_places\": {most}," } else { "" }
+}
+
 // Reads "CS101:A", or "CC:1:A:transfer". An approval comes last, as in "Q:B>Arts".
 pub fn attempt_of(word: Str) -> Attempt {
   (taken, approval) = word.cut('>')

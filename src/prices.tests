@@ -1,13 +1,11 @@
-import ./fixtures { catalog_of, transcript_of }
+import ./fixtures { catalog_of, limit_member, transcript_of }
 import ./flow { propose }
 import ./placement { candidates }
 
 test "prices rule out only what's impossible, with or without a transfer limit" {
-  (limit, most) = each(("null", 2), ("1", 1))
-  catalog = catalog_of(
-    `"requirements": [{"name": "R", "places": 3, "courses": ["X", "Y", "Z"]}], "max_transfer_places": `
-      + limit
-  )
+  (limit, most) = each((limit_member(none), 2), (limit_member(1), 1))
+  catalog =
+    catalog_of(limit + `"requirements": [{"name": "R", "places": 3, "courses": ["X", "Y", "Z"]}]`)
   options = candidates(catalog, transcript_of("X:A:transfer Y:A:transfer"))
   prices = propose(catalog, options).prices
   expect prices.rule_out_more_than(most, catalog, options)

@@ -42,4 +42,6 @@ pub data Permit {
   only_one: Bool = false,
 }
 
-pub Catalog is Json
+// A null would otherwise be read as a field that was left out, and so would lift a transfer limit.
+pub Catalog is Json { null_is_none = false }
+pub Requirement is Json { null_is_none = false }
