@@ -168,3 +168,30 @@ test "a permit that doesn't apply to a course may share a requirement with one t
   expect outline(with_permits_naming_arts(permits), "Y:A X:A>Arts")
     == "Core(Y:A) Arts(X:A>Arts) Writing(X:A>Arts)"
 }
+
+const lab = `{"name": "Lab", "places": 1, "courses": ["Y"]}`
+
+// The members are Core's, apart from its name and its one place.
+fn lab_then_core(members: Str) -> Catalog {
+  catalog_of("\"requirements\": [{lab}, \{\"name\": \"Core\", \"places\": 1, {members}}]")
+}
+
+test "with equally many courses to spare, a course goes where it's listed, in either order" {
+  core = `{"name": "Core", "places": 1, "courses": ["X"]}`
+  (requirements, expected) =
+    each(("{lab}, {core}", "Lab(_) Core(X:A>Lab)"), ("{core}, {lab}", "Core(X:A>Lab) Lab(_)"))
+  catalog = catalog_of("\"requirements\": [{requirements}]")
+  expect outline(catalog, "X:A>Lab") == expected
+  expect audit(catalog, transcript_of("X:A>Lab")).helpful.map(each => each.course) == ["Y"]
+}
+
+test "a course may use another attempt to go where it's listed" {
+  expect outline(lab_then_core(`"courses": ["X"], "min_grade": "B"`), "X:C>Lab X:A:transfer")
+    == "Lab(_) Core(X:A:transfer) repeated(X:C>Lab)"
+}
+
+test "an approved course stays if its place has fewer courses to spare, or a limit keeps it there" {
+  expect outline(lab_then_core(`"courses": ["X", "Z"]`), "X:A>Lab") == "Lab(X:A>Lab) Core(_)"
+  expect outline(lab_then_core(`"courses": ["X"], "max_transfer_places": 0`), "X:A:transfer>Lab")
+    == "Lab(X:A:transfer>Lab) Core(_)"
+}
