@@ -1,6 +1,6 @@
 // The ways in which an attempt can fill a place.
 
-import ./catalog { Catalog }
+import ./catalog { Catalog, Requirement }
 import ./numbering { CourseKey }
 import ./transcript { Attempt }
 
@@ -96,7 +96,7 @@ pub spec fn is_allowed(catalog: Catalog, transcript: [Attempt], placements: [Pla
     and fit_together(catalog, placements)
 }
 
-// No course could leave its place, by itself, for one in a requirement with fewer courses to spare.
+// No course could leave its place, by itself, for one in a requirement that comes first for it.
 pub spec fn is_settled(catalog: Catalog, transcript: [Attempt], placements: [Placement]) -> Bool {
   every to: Placement {
     if is_candidate(catalog, transcript, to) {
@@ -111,6 +111,16 @@ pub spec fn could_move(catalog: Catalog, placements: [Placement], at: Int, to: P
     and from.ticket.course == to.ticket.course
     and catalog.requirements.get(from.requirement) is some(left)
     and catalog.requirements.get(to.requirement) is some(entered)
-    and entered.courses.size - entered.places < left.courses.size - left.places
+    and comes_first(to.ticket.course, entered, left)
     and fit_together(catalog, placements.with_item_at(at, to))
+}
+
+// The first has fewer courses to spare, or it has as many and only it lists the course.
+pub spec fn comes_first(key: CourseKey, first: Requirement, second: Requirement) -> Bool {
+  lead = (second.courses.size - second.places) - (first.courses.size - first.places)
+  lead > 0
+    or (lead == 0
+      and key is :numbered(course)
+      and first.courses.has(course)
+      and not second.courses.has(course))
 }

@@ -183,7 +183,8 @@ fn best_merit_from(catalog: Catalog, taken: [Seat], options: [Seat]) -> Merit {
   best
 }
 
-// What the seats could become if one course left its place for one with fewer courses to spare.
+// What the seats could become if one course left its place for one with fewer courses to spare, or
+// left one that takes it only by approval for one that lists it and has as many to spare.
 pub fn after_one_move(catalog: Catalog, options: [Seat], seats: [Seat]) -> List<List<Seat>> {
   spare = catalog.requirements.map(each => to_spare(catalog, each))
   var outcomes = List<List<Seat>>()
@@ -191,15 +192,23 @@ pub fn after_one_move(catalog: Catalog, options: [Seat], seats: [Seat]) -> List<
     others = seats[..index] + seats[index + 1..]
     codes = equivalents_of(catalog, seat.attempt.course)
     for option in options {
-      if codes.has(option.attempt.course)
-          and spare[option.requirement] < spare[seat.requirement]
-          and can_add(catalog, others, option) {
-        outcomes.push(others + [option])
+      if not codes.has(option.attempt.course) { continue }
+      is_earlier = if spare[option.requirement] == spare[seat.requirement] {
+        needs_approval(catalog, seat) and not needs_approval(catalog, option)
+      } else {
+        spare[option.requirement] < spare[seat.requirement]
       }
+
+      if is_earlier and can_add(catalog, others, option) { outcomes.push(others + [option]) }
     }
   }
 
   outcomes
+}
+
+fn needs_approval(catalog: Catalog, seat: Seat) -> Bool {
+  requirement = catalog.requirements[seat.requirement]
+  not is_listed(catalog, seat.attempt.course, requirement.courses, requirement.groups)
 }
 
 // Every way that the seats could end up, if courses moved in any order until none could.

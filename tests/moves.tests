@@ -9,7 +9,7 @@ import /src/transcript { Attempt, Grade, in_standard_order }
 import ./model { seats_in }
 import ./samples { Sample, codes, proposed_seats, vary_approvals }
 
-test "no course is left in a place that it could leave for one with fewer courses to spare" {
+test "no course is left in a place that it could leave for one that comes first" {
   var rng = random.new(each(0..2000))
   Sample { written, catalog, transcript } = retaken_sample(edit rng)
   seats = seats_in(audit(catalog, transcript))
