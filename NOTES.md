@@ -13,7 +13,8 @@ None.
 6. The order of the transcript never changes the verdict.
 7. A course that's said to help does fill another place, and none that would is left out.
 8. No report leaves a course in a place that it could leave by itself, within the limits, for a
-   missing one with fewer courses to spare.
+   missing one with fewer courses to spare. Nor does it leave one in a requirement that takes it only by
+   approval, if it could move in that way to one that lists it and has equally many to spare.
 9. If I pass every step of a plan with at least its grade, I fill as many places as any choice of
    offered and unfinished courses could. So if there's a way to graduate, I graduate.
 10. A plan never asks for more than I need: leaving out any one step, or getting less than its grade
@@ -43,7 +44,8 @@ None.
   A requirement's courses to spare are those it lists, less its places.
 - Then courses move, one at a time, until rule 8 holds. A move may use another attempt, and so
   another transfer. The missing places are tried in rounds, from the fewest courses to spare, with
-  attempts at home before transfers, and then better grades first.
+  attempts at home before transfers, and then better grades first. A move between requirements with
+  equally many to spare begins a new round.
 - An attempt is only `not_needed` if every requirement that lists its course is full. If those that
   accept it are full, and one with a missing place wants a better grade, it's `grade_too_low`.
 - Suggestions are courses taken at the university, under the code that a requirement first lists.

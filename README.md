@@ -130,7 +130,8 @@ That student also has an approved attempt in progress, so with `-plan` there's t
 ```
 
 Every minimum grade and transfer limit still applies, and the attempt can still count where its course
-is listed. The approval doesn't pass to other attempts at the course, and changes no choices.
+is listed. Between requirements with equally many courses to spare, the one that lists the course comes
+first. The approval doesn't pass to other attempts at the course, and changes no choices.
 
 ## Write a catalog
 
@@ -219,6 +220,8 @@ moves are proved to keep all of the above.
 - It shows that assignment, and says "complete" exactly when no place is missing.
 - No course could move by itself, within the limits, to a missing place in a requirement with fewer
   courses to spare. A requirement's courses to spare are those it lists, less its places.
+- Nor could a course move in that way from a requirement that takes it only by approval to one that
+  lists it and has equally many to spare.
 - No attempt is `not_needed` while a requirement with a missing place lists its course, or is the one
   that it's approved for.
 - If the written catalog allows any way to fill every place, it says "complete".

@@ -1,10 +1,11 @@
 // The flow saves a transfer before it favors a required place, so it can leave a course among the
-// electives while a transfer of it would meet a requirement. This moves such courses.
+// electives while a transfer of it would meet a requirement. It can also leave a course where it's
+// only approved, while a requirement that lists it has no more to spare. This moves such courses.
 
 import ./catalog { Catalog }
 import ./placement { Placement, could_move, fit_together, has_missing_place }
 
-// Moves one course at a time to a missing place with fewer courses to spare, until none can move.
+// Moves one course at a time to a missing place that comes first for it, until none can move.
 pub fn settle(catalog: Catalog, candidates: [Placement], edit placements: List<Placement>) {
   proved require fit_together(catalog, placements)
   proved require every each in placements { candidates.has(each) }
@@ -32,8 +33,12 @@ fn fill_targets(catalog: Catalog, targets: [Placement], edit placements: List<Pl
   var has_moved = false
   for target in targets {
     at = find_mover(catalog, placements, target) else continue
+    is_tie = to_spare(catalog, placements[at]) == to_spare(catalog, target)
     placements[at] = target
     has_moved = true
+
+    // The best targets for the place that it left may have been passed over, so a new round begins.
+    if is_tie { break }
   }
 
   has_moved
@@ -49,7 +54,7 @@ fn find_mover(catalog: Catalog, placements: [Placement], to: Placement) -> Size?
 
   placements.find_where(
     from => from.ticket.course == to.ticket.course
-      and to_spare(catalog, to) < to_spare(catalog, from)
+      and precedence(catalog, to) < precedence(catalog, from)
       and can_replace(catalog, placements, from, to)
   )
 }
@@ -66,6 +71,13 @@ fn can_replace(catalog: Catalog, placements: [Placement], from: Placement, to: P
 
   limit = catalog.max_transfer_places else return true
   from.attempt.is_transfer or placements.count(each => each.attempt.is_transfer) < limit
+}
+
+// Of two places for one course, the one for which this is less comes first.
+fn precedence(catalog: Catalog, placement: Placement) -> (Int, Bool) {
+  is_listed = placement.ticket.course is :numbered(course)
+    and catalog.requirements[placement.requirement].courses.has(course)
+  (to_spare(catalog, placement), not is_listed)
 }
 
 fn to_spare(catalog: Catalog, placement: Placement) -> Int {

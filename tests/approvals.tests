@@ -195,3 +195,15 @@ test "an approved course stays if its place has fewer courses to spare, or a lim
   expect outline(lab_then_core(`"courses": ["X"], "max_transfer_places": 0`), "X:A:transfer>Lab")
     == "Lab(X:A:transfer>Lab) Core(_)"
 }
+
+test "the place that an approved course leaves goes to an attempt at home before a transfer" {
+  catalog = catalog_of(`
+    "requirements": [
+      {"name": "Lab", "places": 1, "courses": ["Y"]},
+      {"name": "Core", "places": 1, "courses": ["X"], "min_grade": "B"},
+      {"name": "Electives", "places": 1, "courses": ["Y", "Z"]}
+    ]
+    `)
+  expect outline(catalog, "X:C>Lab X:A:transfer Y:C Y:A:transfer")
+    == "Lab(Y:C) Core(X:A:transfer) Electives(_) repeated(Y:A:transfer) repeated(X:C>Lab)"
+}
