@@ -27,6 +27,7 @@ None.
 15. Where an `only_one` permit applies to a course, no approval puts it in two of that permit's
     requirements.
 16. The order of a catalog's permits never changes the number of places that I fill.
+17. No text in my transcript can add a line to a printed report or plan.
 
 ## Other rules
 - Course codes are compared exactly, so `cs101` isn't `CS101`. A code that no requirement lists is
@@ -64,6 +65,8 @@ None.
   The permit's `groups` may hold other courses, for which it does nothing.
 - Where requirements list one course under several codes, directly or through their groups, one list
   of equivalents must hold them all. Otherwise the catalog is refused, and those codes are named.
+- The command quotes as Go does, so a quoted text also has escapes for `\`, `"` and anything else that
+  isn't printable. The space that gets a choice quoted is the ordinary one, and not a no-break space.
 
 ### Approvals
 - A requirement accepts an attempt whose `approved_for` is its exact name, as if it listed the course

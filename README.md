@@ -39,6 +39,11 @@ Plan for BS Computer Science 2026: completes the degree
 After that plan, BS Computer Science 2026: complete, 10 of 10 places filled
 ```
 
+A code, an approval or a name is printed in double quotes, with backslash escapes, if it holds a control
+character or a Unicode line or paragraph separator. So no text can add a line. In a list of choices, a
+code is also quoted if it holds a space or a double quote, as in `needs 1 more of "CS 101" "CS 102" X`.
+Only the command does this, and the library returns each text as it was given.
+
 ## Call it from Go
 
 Build go/lib as above. Then, in your own module, with the path to this project's go folder:
@@ -273,4 +278,5 @@ the claims of Stet's own libraries. They don't say that a good catalog is accept
 | The Go package, audits and plans that run at once, and a degree of 420 places | By examples |
 | The command refuses a damaged transcript, and fails if it can't write its report | By damaging each field in turn, and by an example |
 | The command's flags, and how it prints a plan and an approval | By examples |
+| No text adds a line to a printed report or plan, and choices don't run together | By putting each control character, separator and space in every text, and by examples |
 | Time grows in step with the number of courses that a catalog lists | By timing 400 and 25,600 |

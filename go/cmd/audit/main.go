@@ -113,7 +113,7 @@ func printReport(out io.Writer, report *degreeaudit.Report) {
 		verdict = "complete"
 	}
 	fmt.Fprintf(out, "%s %d: %s, %d of %d places filled\n",
-		report.Degree, report.Year, verdict, report.Filled, report.Filled+report.Missing)
+		shown(report.Degree), report.Year, verdict, report.Filled, report.Filled+report.Missing)
 
 	for _, progress := range report.Requirements {
 		var parts []string
@@ -121,10 +121,10 @@ func printReport(out io.Writer, report *degreeaudit.Report) {
 			parts = append(parts, describe(attempt))
 		}
 		if progress.Missing > 0 {
-			choices := strings.Join(progress.Choices, " ")
+			choices := joinShown(progress.Choices, shownAsChoice, " ")
 			parts = append(parts, fmt.Sprintf("needs %d more of %s", progress.Missing, choices))
 		}
-		fmt.Fprintf(out, "  %s: %s\n", progress.Name, strings.Join(parts, ", "))
+		fmt.Fprintf(out, "  %s: %s\n", shown(progress.Name), strings.Join(parts, ", "))
 	}
 	for _, unused := range report.Unused {
 		reason := strings.ReplaceAll(string(unused.Reason), "_", " ")
@@ -135,13 +135,13 @@ func printReport(out io.Writer, report *degreeaudit.Report) {
 		if suggestion.IsRetake {
 			verb = "retake"
 		}
-		fmt.Fprintf(out, "  + would help: %s %s, with %s or better\n", verb, suggestion.Course, suggestion.MinGrade)
+		fmt.Fprintf(out, "  + would help: %s %s, with %s or better\n", verb, shown(suggestion.Course), suggestion.MinGrade)
 	}
 }
 
 func describe(attempt degreeaudit.Attempt) string {
 	details := append([]string{string(attempt.Grade)}, labels(attempt.IsTransfer, attempt.ApprovedFor)...)
-	return fmt.Sprintf("%s (%s)", attempt.Course, strings.Join(details, ", "))
+	return fmt.Sprintf("%s (%s)", shown(attempt.Course), strings.Join(details, ", "))
 }
 
 func labels(isTransfer bool, approvedFor string) []string {
@@ -150,7 +150,7 @@ func labels(isTransfer bool, approvedFor string) []string {
 		found = append(found, "transfer")
 	}
 	if approvedFor != "" {
-		found = append(found, "approved for "+approvedFor)
+		found = append(found, "approved for "+shown(approvedFor))
 	}
 	return found
 }
