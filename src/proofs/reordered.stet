@@ -34,7 +34,6 @@ proof fn still_allowed(a: source.Catalog, b: source.Catalog, transcript: [Attemp
 
   claim allows(b, transcript, seats)
 
-  same_lists(a, b)
   prove every second in 0..seats.size {
     every first in 0..second { may_both_count(b, seats[first], seats[second]) }
   } by {
