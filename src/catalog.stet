@@ -394,20 +394,16 @@ pub spec fn Catalog.is_permit_for(
 ) -> Bool {
   :numbered(course) = key else return permit is none
   if requirement.courses.get(course) is some(listing) { return permit == listing.permit }
-  (if permit is some(index) { @permit_reaches(index, course, requirement) } else { true })
+  (if permit is some(index) { @permit_reaches(index, course, requirement.name) } else { true })
     and every earlier in 0..(permit else @permit_scopes.size) {
-      not @permit_reaches(earlier, course, requirement)
+      not @permit_reaches(earlier, course, requirement.name)
     }
 }
 
-pub spec fn Catalog.permit_reaches(
-  self,
-  index: Int,
-  course: Course,
-  requirement: Requirement,
-) -> Bool {
+// The permit applies to the course, and names that requirement.
+pub spec fn Catalog.permit_reaches(self, index: Int, course: Course, requirement: Str) -> Bool {
   @permit_scopes.get(index) is some(names)
-    and (any name in names { name == requirement.name })
+    and (any name in names { name == requirement })
     and any each in @requirements {
       each.courses.get(course) is some(listing) and listing.permit is some(own) and own == index
     }

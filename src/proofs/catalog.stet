@@ -82,20 +82,11 @@ spec fn Catalog.has_permits_apart(self) -> Bool {
     every name: Text {
       every a: Size {
         every b: Size {
-          if @grants(a, course, name) and @grants(b, course, name) { a == b }
+          if @permit_reaches(a, course, name) and @permit_reaches(b, course, name) { a == b }
         }
       }
     }
   }
-}
-
-// The permit applies to the course, and names that requirement.
-spec fn Catalog.grants(self, permit: Size, course: Course, requirement: Str) -> Bool {
-  @permit_scopes.get(permit) is some(names)
-    and (any name in names { name == requirement })
-    and any each in @requirements {
-      each.courses.get(course) is some(listing) and listing.permit == permit
-    }
 }
 
 spec fn Catalog.is_recorded(
@@ -117,7 +108,7 @@ proof fn apart_as_written(catalog: Catalog, written: source.Catalog) {
     every name: Text {
       every index: Size {
         if permit_governs(written, index, code, name) {
-          catalog.course_of(code) is some(course) and catalog.grants(index, course, name)
+          catalog.course_of(code) is some(course) and catalog.permit_reaches(index, course, name)
         }
       }
     }
@@ -136,7 +127,7 @@ proof fn granted_as_written(
   require catalog.is_compiled_from(written)
 
   claim if permit_governs(written, index, code, name) {
-    catalog.course_of(code) is some(course) and catalog.grants(index, course, name)
+    catalog.course_of(code) is some(course) and catalog.permit_reaches(index, course, name)
   }
 
   if catalog.course_of(code) is some(course) {

@@ -61,7 +61,7 @@ spec fn is_reached(catalog: Catalog, seat: Seat, index: Int) -> Bool {
     and if requirement.courses.get(course) is some(listing) {
       listing.permit is some(own) and own == index
     } else {
-      catalog.permit_reaches(index, course, requirement)
+      catalog.permit_reaches(index, course, requirement.name)
     }
 }
 
