@@ -1,6 +1,7 @@
-// Short ways to write catalogs and transcripts in tests.
+// Short ways to write catalogs, transcripts and reports in tests.
 
 import json
+import ./audit { audit }
 import ./catalog { Catalog }
 import ./source
 import ./steps { Options }
@@ -37,6 +38,20 @@ pub fn word_for(attempt: Attempt) -> Text {
 }
 
 pub fn transcript_of(words: Str) -> List<Attempt> { words.words().map(attempt_of) }
+
+// Gives each requirement's attempts with a _ for each missing place, and then each unused attempt
+// with its reason.
+pub fn outline(catalog: Catalog, transcript: Str) -> Text {
+  report = audit(catalog, transcript_of(transcript))
+  expect report.is_complete == (report.missing == 0)
+
+  places = report.requirements.map(each => {
+    words = each.filled_by.map(word_for) + List<Text>.filled(each.missing, "_")
+    "{each.name}({words.join(" ")})"
+  })
+
+  (places + report.unused.map(each => "{each.reason}({word_for(each.attempt)})")).join(" ")
+}
 
 pub fn options_of(offered: Str? = none, wishes: Str = "") -> Options {
   Options { offered: offered.map(codes_of), wishes: codes_of(wishes) }

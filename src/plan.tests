@@ -1,7 +1,7 @@
 import ./fixtures { catalog_of, options_of, transcript_of }
 
 // Gives each step, and then each requirement that would still have places missing.
-fn outline(catalog: Catalog, transcript: Str, offered: Str? = none, wishes: Str = "") -> Text {
+fn plan_for(catalog: Catalog, transcript: Str, offered: Str? = none, wishes: Str = "") -> Text {
   made = plan(catalog, transcript_of(transcript), options_of(offered, wishes))
   unfinished = made.report.requirements.filter(each => each.missing > 0)
   expect made.is_complete == unfinished.is_empty()
@@ -23,9 +23,9 @@ test "two courses that only help together are planned together, or not at all" {
       {"name": "Core", "places": 1, "courses": ["X"], "min_grade": "B"}
     ]
     `)
-  expect outline(catalog, "X:C") == "take Y (D-) for Electives, retake X (B) for Core"
-  expect outline(catalog, "X:C", offered: "X") == "Core misses 1"
-  expect outline(catalog, "X:A Y:A") == ""
+  expect plan_for(catalog, "X:C") == "take Y (D-) for Electives, retake X (B) for Core"
+  expect plan_for(catalog, "X:C", offered: "X") == "Core misses 1"
+  expect plan_for(catalog, "X:A Y:A") == ""
 }
 
 fn major() -> Catalog {
@@ -37,19 +37,19 @@ fn major() -> Catalog {
 }
 
 test "a plan takes offered wishes, and then courses that were never passed" {
-  expect outline(major(), "") == "take W (C) for Major, take X (C) for Major"
-  expect outline(major(), "", wishes: "Z Q Y X") == "take Z (C) for Major, take Y (C) for Major"
-  expect outline(major(), "", offered: "W X Y", wishes: "Z Q Y X")
+  expect plan_for(major(), "") == "take W (C) for Major, take X (C) for Major"
+  expect plan_for(major(), "", wishes: "Z Q Y X") == "take Z (C) for Major, take Y (C) for Major"
+  expect plan_for(major(), "", offered: "W X Y", wishes: "Z Q Y X")
     == "take Y (C) for Major, take X (C) for Major"
-  expect outline(major(), "W:D X:F") == "retake X (C) for Major, take Y (C) for Major"
+  expect plan_for(major(), "W:D X:F") == "retake X (C) for Major, take Y (C) for Major"
 }
 
 test "a plan finishes this term's courses, as far as they're needed" {
-  expect outline(major(), "Z:IP") == "finish Z (C) for Major, take W (C) for Major"
-  expect outline(major(), "Z:IP", offered: "") == "finish Z (C) for Major, Major misses 1"
-  expect outline(major(), "Y:I Z:IP", offered: "")
+  expect plan_for(major(), "Z:IP") == "finish Z (C) for Major, take W (C) for Major"
+  expect plan_for(major(), "Z:IP", offered: "") == "finish Z (C) for Major, Major misses 1"
+  expect plan_for(major(), "Y:I Z:IP", offered: "")
     == "finish Y (C) for Major, finish Z (C) for Major"
-  expect outline(major(), "W:A Y:I Z:IP") == "finish Y (C) for Major"
+  expect plan_for(major(), "W:A Y:I Z:IP") == "finish Y (C) for Major"
 }
 
 test "a course that counts twice is planned unless the wishes do without it" {
@@ -60,8 +60,8 @@ test "a course that counts twice is planned unless the wishes do without it" {
     ],
     "double_counting": [{"courses": ["Z"], "requirements": ["Writing"]}]
     `)
-  expect outline(catalog, "", wishes: each("", "X")) == "take Z (D-) for Arts and Writing"
-  expect outline(catalog, "", wishes: "X W") == "take X (D-) for Writing, take W (D-) for Arts"
+  expect plan_for(catalog, "", wishes: each("", "X")) == "take Z (D-) for Arts and Writing"
+  expect plan_for(catalog, "", wishes: "X W") == "take X (D-) for Writing, take W (D-) for Arts"
 }
 
 test "an unfinished transfer is finished under the transfer rules" {
@@ -70,8 +70,8 @@ test "an unfinished transfer is finished under the transfer rules" {
     "equivalents": [["X", "CC:1"]],
     "requirements": [{"name": "Core", "places": 1, "courses": ["X"]}]
     `
-  expect outline(catalog_of(members), "CC:1:IP:transfer") == "finish CC:1 (B, a transfer) for Core"
-  expect outline(catalog_of(`"max_transfer_places": 0, ` + members), "CC:1:IP:transfer")
+  expect plan_for(catalog_of(members), "CC:1:IP:transfer") == "finish CC:1 (B, a transfer) for Core"
+  expect plan_for(catalog_of(`"max_transfer_places": 0, ` + members), "CC:1:IP:transfer")
     == "retake X (D-) for Core"
 }
 
@@ -84,8 +84,8 @@ test "a step may free the degree's transfer limit for another requirement" {
     ]
     `)
   transcript = "X:A:transfer Y:A:transfer"
-  expect outline(catalog, transcript) == "take Z (D-) for Arts"
-  expect outline(catalog, transcript, offered: "X") == "retake X (D-) for Core"
+  expect plan_for(catalog, transcript) == "take Z (D-) for Arts"
+  expect plan_for(catalog, transcript, offered: "X") == "retake X (D-) for Core"
 
   report = plan(catalog, transcript_of(transcript), options_of("X")).report
   expect report.requirements[1].filled_by == transcript_of("Y:A:transfer")
@@ -99,8 +99,8 @@ test "an old catalog's course is planned under the code that's offered today" {
       {"name": "Arts", "places": 1, "courses": ["Z"]}
     ]
     `)
-  expect outline(catalog, "") == "take OLD (D-) for Core, take Z (D-) for Arts"
-  expect outline(catalog, "", offered: "NEW Q") == "take NEW (D-) for Core, Arts misses 1"
+  expect plan_for(catalog, "") == "take OLD (D-) for Core, take Z (D-) for Arts"
+  expect plan_for(catalog, "", offered: "NEW Q") == "take NEW (D-) for Core, Arts misses 1"
 }
 
 test "the better ranked step gets the lower grade" {
@@ -110,8 +110,8 @@ test "the better ranked step gets the lower grade" {
       {"name": "Electives", "places": 1, "courses": ["X", "Y"]}
     ]
     `)
-  expect outline(catalog, "") == "take X (D-) for Electives, take Y (B) for Honors"
-  expect outline(catalog, "Y:IP") == "finish Y (D-) for Electives, take X (B) for Honors"
+  expect plan_for(catalog, "") == "take X (D-) for Electives, take Y (B) for Honors"
+  expect plan_for(catalog, "Y:IP") == "finish Y (D-) for Electives, take X (B) for Honors"
 }
 
 fn core_and_arts() -> Catalog {
@@ -124,20 +124,20 @@ fn core_and_arts() -> Catalog {
 }
 
 test "an approved attempt is finished with its approval, but never retaken with it" {
-  expect outline(core_and_arts(), each("Q:IP>Core", "Q:I>Core"))
+  expect plan_for(core_and_arts(), each("Q:IP>Core", "Q:I>Core"))
     == "finish Q (B, approved for Core) for Core, take Y (D-) for Arts"
-  expect outline(core_and_arts(), "Q:A>Core") == "take Y (D-) for Arts"
-  expect outline(core_and_arts(), "Q:F>Core") == "take X (B) for Core, take Y (D-) for Arts"
-  expect outline(core_and_arts(), "Q:F>Core Y:F>Core", offered: "Q Y", wishes: "Q")
+  expect plan_for(core_and_arts(), "Q:A>Core") == "take Y (D-) for Arts"
+  expect plan_for(core_and_arts(), "Q:F>Core") == "take X (B) for Core, take Y (D-) for Arts"
+  expect plan_for(core_and_arts(), "Q:F>Core Y:F>Core", offered: "Q Y", wishes: "Q")
     == "retake Y (D-) for Arts, Core misses 1"
 }
 
 test "a step keeps an approval that it doesn't use" {
-  expect outline(core_and_arts(), "X:IP>Arts Z:IP>Lacking")
+  expect plan_for(core_and_arts(), "X:IP>Arts Z:IP>Lacking")
     == "finish X (B, approved for Arts) for Core, finish Z (D-, approved for Lacking) for Arts"
 }
 
 test "a course that's unfinished twice is finished once, whatever its approvals" {
-  expect outline(core_and_arts(), each("Q:IP>Core Q:IP>Arts", "Q:I>Core Q:IP>Arts"))
+  expect plan_for(core_and_arts(), each("Q:IP>Core Q:IP>Arts", "Q:I>Core Q:IP>Arts"))
     == "finish Q (D-, approved for Arts) for Arts, take X (B) for Core"
 }

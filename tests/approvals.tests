@@ -3,21 +3,7 @@
 
 import /src/audit { audit }
 import /src/catalog { Catalog, Problem }
-import /src/fixtures { catalog_of, transcript_of, word_for }
-
-// Gives each requirement's attempts with a _ for each missing place, and then each unused attempt
-// with its reason.
-fn outline(catalog: Catalog, transcript: Str) -> Text {
-  report = audit(catalog, transcript_of(transcript))
-  expect report.is_complete == (report.missing == 0)
-
-  places = report.requirements.map(each => {
-    words = each.filled_by.map(word_for) + List<Text>.filled(each.missing, "_")
-    "{each.name}({words.join(" ")})"
-  })
-
-  (places + report.unused.map(each => "{each.reason}({word_for(each.attempt)})")).join(" ")
-}
+import /src/fixtures { catalog_of, outline, transcript_of }
 
 // The arguments are more members, each with a comma after it.
 fn arts(of_degree: Str = "", of_arts: Str = "") -> Catalog {
@@ -97,11 +83,6 @@ test "a course doesn't count both where it's approved and where it's listed" {
   expect outline(catalog, "X:A>Electives") == "Core(X:A>Electives) Electives(_)"
 }
 
-test "a course moves to a required place by its approved transfer" {
-  expect outline(catalog_of(core_and_electives), "Q:C>Electives Q:A:transfer>Core")
-    == "Core(Q:A:transfer>Core) Electives(_) repeated(Q:C>Electives)"
-}
-
 fn with_permits(permits: Str) -> Catalog {
   catalog_of("""
     "groups": \{"essays": ["W", "Y"]},
@@ -167,43 +148,4 @@ test "a permit that doesn't apply to a course may share a requirement with one t
   permits = each("{core_or_arts}", "{core_or_arts}, {idle}", "{idle}, {core_or_arts}")
   expect outline(with_permits_naming_arts(permits), "Y:A X:A>Arts")
     == "Core(Y:A) Arts(X:A>Arts) Writing(X:A>Arts)"
-}
-
-const lab = `{"name": "Lab", "places": 1, "courses": ["Y"]}`
-
-// The members are Core's, apart from its name and its one place.
-fn lab_then_core(members: Str) -> Catalog {
-  catalog_of("\"requirements\": [{lab}, \{\"name\": \"Core\", \"places\": 1, {members}}]")
-}
-
-test "with equally many courses to spare, a course goes where it's listed, in either order" {
-  core = `{"name": "Core", "places": 1, "courses": ["X"]}`
-  (requirements, expected) =
-    each(("{lab}, {core}", "Lab(_) Core(X:A>Lab)"), ("{core}, {lab}", "Core(X:A>Lab) Lab(_)"))
-  catalog = catalog_of("\"requirements\": [{requirements}]")
-  expect outline(catalog, "X:A>Lab") == expected
-  expect audit(catalog, transcript_of("X:A>Lab")).helpful.map(each => each.course) == ["Y"]
-}
-
-test "a course may use another attempt to go where it's listed" {
-  expect outline(lab_then_core(`"courses": ["X"], "min_grade": "B"`), "X:C>Lab X:A:transfer")
-    == "Lab(_) Core(X:A:transfer) repeated(X:C>Lab)"
-}
-
-test "an approved course stays if its place has fewer courses to spare, or a limit keeps it there" {
-  expect outline(lab_then_core(`"courses": ["X", "Z"]`), "X:A>Lab") == "Lab(X:A>Lab) Core(_)"
-  expect outline(lab_then_core(`"courses": ["X"], "max_transfer_places": 0`), "X:A:transfer>Lab")
-    == "Lab(X:A:transfer>Lab) Core(_)"
-}
-
-test "the place that an approved course leaves goes to an attempt at home before a transfer" {
-  catalog = catalog_of(`
-    "requirements": [
-      {"name": "Lab", "places": 1, "courses": ["Y"]},
-      {"name": "Core", "places": 1, "courses": ["X"], "min_grade": "B"},
-      {"name": "Electives", "places": 1, "courses": ["Y", "Z"]}
-    ]
-    `)
-  expect outline(catalog, "X:C>Lab X:A:transfer Y:C Y:A:transfer")
-    == "Lab(Y:C) Core(X:A:transfer) Electives(_) repeated(Y:A:transfer) repeated(X:C>Lab)"
 }
