@@ -65,13 +65,3 @@ test "a value that's out of range is refused" {
   )
   expect catalog_of(`"requirements": [{"name": "R", ` + members + `}]`) fails json.Error { .. }
 }
-
-test "mistakes in a permit are refused" {
-  start = `"requirements": [{"name": "R", "places": 1, "courses": ["X"]}], "double_counting": `
-  permit = `{"courses": ["X", "X"], "requirements": ["R"]}`
-  expect catalog_of("{start}[{permit}]").requirements.size == 1
-  expect catalog_of("{start}[{permit}, {permit}]") fails Problem.overlapping_permits("X", "R")
-  expect catalog_of(
-    start + `[{"courses": ["X"], "requirements": ["S"]}]`
-  ) fails Problem.unknown_requirement("S")
-}

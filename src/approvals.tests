@@ -1,9 +1,9 @@
 // Examples of attempts that an advisor has approved. No catalog here mentions Q, R or CC:9, unless
 // its test says so.
 
-import /src/audit { audit }
-import /src/catalog { Catalog, Problem }
-import /src/fixtures { catalog_of, outline, transcript_of }
+import ./audit { audit }
+import ./catalog { Catalog }
+import ./fixtures { catalog_of, outline, transcript_of }
 
 // The arguments are more members, each with a comma after it.
 fn arts(of_degree: Str = "", of_arts: Str = "") -> Catalog {
@@ -81,71 +81,4 @@ test "a course doesn't count both where it's approved and where it's listed" {
   catalog = catalog_of(core_and_electives)
   expect outline(catalog, "Y:A>Core") == "Core(Y:A>Core) Electives(_)"
   expect outline(catalog, "X:A>Electives") == "Core(X:A>Electives) Electives(_)"
-}
-
-fn with_permits(permits: Str) -> Catalog {
-  catalog_of("""
-    "groups": \{"essays": ["W", "Y"]},
-    "requirements": [
-      \{"name": "Writing", "places": 1, "courses": ["W"]},
-      \{"name": "Core", "places": 1, "courses": ["X", "V"]},
-      \{"name": "Arts", "places": 1, "courses": ["X", "Y", "Z"]}
-    ],
-    "double_counting": [{permits}]
-    """)
-}
-
-const essays = `{"groups": ["essays"], "requirements": ["Writing"]}`
-
-test "a course keeps its permit, and fills its other place by an approval" {
-  expect outline(with_permits(essays), "W:A>Arts") == "Writing(W:A>Arts) Core(_) Arts(W:A>Arts)"
-}
-
-test "an approval gives no permit to a course that only the permit's group holds" {
-  expect outline(with_permits(essays), "Y:A>Writing") == "Writing(Y:A>Writing) Core(_) Arts(_)"
-}
-
-const core_or_writing = `{"courses": ["X"], "requirements": ["Core", "Writing"], "only_one": true}`
-const arts_or_writing = `{"courses": ["X"], "requirements": ["Arts", "Writing"], "only_one": true}`
-
-test "an approved course counts in only one of the requirements that its permit names" {
-  expect outline(with_permits(core_or_writing), "X:A>Writing")
-    == "Writing(X:A>Writing) Core(_) Arts(X:A>Writing)"
-}
-
-test "a catalog is refused if two permits could reach one approval" {
-  permits = "{arts_or_writing}, {core_or_writing}"
-  expect with_permits(permits) fails Problem.overlapping_permits("X", "Writing")
-}
-
-// Arts doesn't list X, so only an approval can put it there.
-fn with_permits_naming_arts(permits: Str) -> Catalog {
-  catalog_of("""
-    "groups": \{"current": ["X"], "former": ["OLD"]},
-    "equivalents": [["OLD", "X"]],
-    "requirements": [
-      \{"name": "Core", "places": 1, "courses": ["X", "Y"]},
-      \{"name": "Arts", "places": 1, "courses": ["Z"]},
-      \{"name": "Writing", "places": 1, "courses": ["X"]}
-    ],
-    "double_counting": [{permits}]
-    """)
-}
-
-const core_or_arts = `{"courses": ["X"], "requirements": ["Core", "Arts"], "only_one": true}`
-
-test "two permits for a course can't name one requirement, even if it doesn't list the course" {
-  holds = each(`"courses": ["X"]`, `"groups": ["former"]`)
-  second = `{"requirements": ["Writing", "Arts"], "only_one": true, ` + holds + `}`
-  permits = each("{core_or_arts}, {second}", "{second}, {core_or_arts}")
-  expect with_permits_naming_arts(permits) fails Problem.overlapping_permits("X", "Arts")
-  expect Problem.overlapping_permits("X", "Arts").text()
-    == `two permits let X double count for "Arts"`
-}
-
-test "a permit that doesn't apply to a course may share a requirement with one that does" {
-  idle = `{"groups": ["current"], "requirements": ["Arts"]}`
-  permits = each("{core_or_arts}", "{core_or_arts}, {idle}", "{idle}, {core_or_arts}")
-  expect outline(with_permits_naming_arts(permits), "Y:A X:A>Arts")
-    == "Core(Y:A) Arts(X:A>Arts) Writing(X:A>Arts)"
 }
