@@ -6,45 +6,39 @@ import /src/assignment { best_assignment }
 import /src/audit { audit }
 import /src/catalog { compile }
 import /src/plan { plan }
-import /src/source { Name, Permit, Requirement }
+import /src/source { Permit }
 import /src/steps { Options }
 import /src/transcript { Attempt, Grade, Letter }
-import ./plan_model { planned_steps }
-import ./samples { Sample, vary_approvals }
+import ./plan_model { attempt_for, planned_steps }
+import ./samples { RequirementShape, Sample, any_requirement, vary_approvals }
 
 const course_count = 20
+const letters: List<Letter> = [:a, :c]
 
-fn any_letter(edit rng: Rng) -> Letter {
-  if rng.below(2) == 0 { :a } else { :c }
-}
-
-fn any_requirement(edit rng: Rng, name: Name) -> Requirement {
-  places = 1 + rng.below(3)
-  var courses: List<Name> = List.filled_by(course_count, number => "C{number}")
-  rng.shuffle(edit courses)
-  courses.truncate(places + rng.below(4))
-
-  Requirement {
-    name,
-    places: u32(places),
-    courses,
-    min_grade: any_letter(edit rng),
-    max_transfer_places: [0, 1, 2, u32.max_value()][rng.below(4)],
+fn crowded_shape() -> RequirementShape {
+  RequirementShape {
+    courses: List.filled_by(course_count, number => "C{number}"),
+    most_places: 3,
+    most_to_spare: 3,
+    min_grades: letters,
+    draw_transfer_limit: usually_low_limit,
   }
 }
 
-fn any_transcript(edit rng: Rng) -> List<Attempt> {
+fn usually_low_limit(edit rng: Rng) -> u32? { [0, 1, 2, u32.max_value()][rng.below(4)] }
+
+fn crowded_transcript(edit rng: Rng) -> List<Attempt> {
   List.filled_by(30, _ => Attempt {
     course: "C{rng.below(course_count)}",
-    grade: any_letter(edit rng),
+    grade: letters[rng.below(2)],
     is_transfer: rng.below(3) > 0,
   })
 }
 
 test "one more transfer place never loses a place, and gains at most one" {
   var rng = random.new(each(0..200))
-  requirements = List.filled_by(10, index => any_requirement(edit rng, "R{index}"))
-  transcript = any_transcript(edit rng)
+  requirements = List.filled_by(10, index => any_requirement(edit rng, "R{index}", crowded_shape()))
+  transcript = crowded_transcript(edit rng)
 
   var previous: Int? = none
   for limit in 0..12 {
@@ -68,10 +62,13 @@ test "a crowded degree suggests exactly the courses that would fill another plac
     degree: "BS",
     year: 2026,
     max_transfer_places: u32(rng.below(8)),
-    requirements: List.filled_by(10, index => any_requirement(edit rng, "R{index}")),
+    requirements: List.filled_by(
+      10,
+      index => any_requirement(edit rng, "R{index}", crowded_shape()),
+    ),
   }
 
-  drawn = Sample { written, catalog: compile(written), transcript: any_transcript(edit rng) }
+  drawn = Sample { written, catalog: compile(written), transcript: crowded_transcript(edit rng) }
   Sample { catalog, transcript, .. } = vary_approvals(edit rng, drawn)
   report = audit(catalog, transcript)
 
@@ -90,7 +87,7 @@ test "a crowded degree suggests exactly the courses that would fill another plac
 test "a plan among many choices has the model's steps" {
   var rng = random.new(each(0..300))
   requirements = List.filled_by(2 + rng.below(4), index => {
-    var requirement = any_requirement(edit rng, "R{index}")
+    var requirement = any_requirement(edit rng, "R{index}", crowded_shape())
     for _ in 0..rng.below(30) { requirement.courses.push("C{rng.below(course_count)}") }
     requirement
   })
@@ -106,7 +103,7 @@ test "a plan among many choices has the model's steps" {
     }),
   }
 
-  var transcript = any_transcript(edit rng)
+  var transcript = crowded_transcript(edit rng)
   transcript.truncate(rng.below(20))
   for edit attempt in transcript {
     if rng.below(2) == 0 { attempt.grade = :in_progress }
@@ -114,12 +111,6 @@ test "a plan among many choices has the model's steps" {
 
   options = Options { wishes: List.filled_by(rng.below(12), _ => "C{rng.below(course_count)}") }
   drawn = vary_approvals(edit rng, Sample { written, catalog: compile(written), transcript })
-  expect plan(drawn.catalog, drawn.transcript, options).steps.map(step => {
-    Attempt {
-      course: step.course,
-      grade: step.min_grade,
-      is_transfer: step.is_transfer,
-      approved_for: step.approved_for,
-    }
-  }) == planned_steps(drawn, options).map(step => step.attempt)
+  expect plan(drawn.catalog, drawn.transcript, options).steps.map(attempt_for)
+    == planned_steps(drawn, options).map(step => step.attempt)
 }

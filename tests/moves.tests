@@ -4,10 +4,12 @@
 import random { Rng }
 import /src/audit { audit }
 import /src/catalog { compile }
-import /src/source { Name, Permit, Requirement }
+import /src/source { Permit }
 import /src/transcript { Attempt, Grade, in_standard_order }
 import ./model { seats_in }
-import ./samples { Sample, codes, proposed_seats, vary_approvals }
+import ./samples {
+  RequirementShape, Sample, any_limit, any_requirement, codes, proposed_seats, vary_approvals,
+}
 
 test "no course is left in a place that it could leave for one that comes first" {
   var rng = random.new(each(0..2000))
@@ -42,13 +44,24 @@ test "after any moves, a place has its best attempt, and a transfer only if none
 }
 
 fn retaken_sample(edit rng: Rng) -> Sample {
+  shape = RequirementShape {
+    courses: codes,
+    most_places: 2,
+    most_to_spare: 4,
+    min_grades: [:a, :b, :c],
+    draw_transfer_limit: any_limit(_, 2),
+  }
+
   written = source.Catalog {
     degree: "BS",
     year: 2026,
-    max_transfer_places: any_limit(edit rng, 5),
+    max_transfer_places: any_limit(edit rng, most: 5),
     groups: Map.of_pairs([("permitted", codes.filter(_ => rng.below(3) == 0))]),
     equivalents: codes.map(code => [code, "CC:{code}"]),
-    requirements: List.filled_by(3 + rng.below(5), index => any_requirement(edit rng, "R{index}")),
+    requirements: List.filled_by(
+      3 + rng.below(5),
+      index => any_requirement(edit rng, "R{index}", shape),
+    ),
     double_counting: [Permit { groups: ["permitted"], requirements: ["R0"] }],
   }
 
@@ -65,23 +78,4 @@ fn retaken_sample(edit rng: Rng) -> Sample {
   }
 
   vary_approvals(edit rng, Sample { catalog: compile(written), written, transcript })
-}
-
-fn any_requirement(edit rng: Rng, name: Name) -> Requirement {
-  places = 1 + rng.below(2)
-  var courses = copy codes
-  rng.shuffle(edit courses)
-  courses.truncate(places + rng.below(5))
-
-  Requirement {
-    name,
-    places: u32(places),
-    courses,
-    min_grade: [Grade.a, :b, :c][rng.below(3)],
-    max_transfer_places: any_limit(edit rng, 2),
-  }
-}
-
-fn any_limit(edit rng: Rng, most: Size) -> u32? {
-  if rng.below(2) == 0 { u32(rng.below(most + 1)) } else { none }
 }

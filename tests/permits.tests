@@ -13,9 +13,9 @@ const names: List<Name> = ["R0", "R1", "R2", "R3"]
 
 test "a course never fills two of the requirements that one of its permits names" {
   var rng = random.new(each(0..4000))
-  written = any_catalog(edit rng)
+  written = catalog_with_permits(edit rng)
   catalog = compile(written) catch Problem(_) { return }
-  seats = model.seats_in(audit(catalog, any_transcript(edit rng)))
+  seats = model.seats_in(audit(catalog, approved_transcript(edit rng)))
 
   for permit in written.double_counting {
     for code in codes.filter(each => model.applies(written, permit, each)) {
@@ -30,8 +30,8 @@ test "a course never fills two of the requirements that one of its permits names
 
 test "the order of the permits changes neither a refusal nor the places filled" {
   var rng = random.new(each(0..4000))
-  written = any_catalog(edit rng)
-  transcript = any_transcript(edit rng)
+  written = catalog_with_permits(edit rng)
+  transcript = approved_transcript(edit rng)
   reordered = Catalog { ..written, double_counting: written.double_counting.reversed() }
   expect places_filled(reordered, transcript) == places_filled(written, transcript)
 }
@@ -42,7 +42,7 @@ fn places_filled(written: Catalog, transcript: [Attempt]) -> Int? {
   audit(catalog, transcript).filled
 }
 
-fn any_catalog(edit rng: Rng) -> Catalog {
+fn catalog_with_permits(edit rng: Rng) -> Catalog {
   Catalog {
     degree: "BS",
     year: 2026,
@@ -63,7 +63,7 @@ fn any_catalog(edit rng: Rng) -> Catalog {
   }
 }
 
-fn any_transcript(edit rng: Rng) -> List<Attempt> {
+fn approved_transcript(edit rng: Rng) -> List<Attempt> {
   List.filled_by(2 + rng.below(3), _ => Attempt {
     course: one_of(codes, edit rng),
     grade: :a,

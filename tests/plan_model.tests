@@ -2,11 +2,21 @@
 // only calls `best_assignment`, whose count is proved to be the most that the catalog allows.
 
 import /src/assignment { best_assignment }
+import /src/plan { PlannedStep }
 import /src/source { Catalog }
 import /src/steps { Options, Step }
 import /src/transcript { Attempt, Grade }
 import ./model { courses_of, equivalents_of, is_eligible, is_listed, permits_for }
 import ./samples { Sample }
+
+pub fn attempt_for(step: PlannedStep) -> Attempt {
+  Attempt {
+    course: step.course,
+    grade: step.min_grade,
+    is_transfer: step.is_transfer,
+    approved_for: step.approved_for,
+  }
+}
 
 pub fn places_filled(sample: Sample, added: [Attempt]) -> Int {
   best_assignment(sample.catalog, sample.transcript + added).size

@@ -2,11 +2,11 @@
 
 import random { Rng }
 import /src/audit { audit }
-import /src/plan { PlannedStep, plan }
+import /src/plan { plan }
 import /src/steps { Options, Step }
 import /src/transcript { Attempt, Grade }
-import ./plan_model { places_filled, planned_steps }
-import ./samples { Sample, any_attempt, codes, unapproved_sample, vary_approvals }
+import ./plan_model { attempt_for, places_filled, planned_steps }
+import ./samples { Sample, any_attempt, any_codes, codes, unapproved_sample, vary_approvals }
 import ./model
 
 // By chance alone, few attempts would be unfinished.
@@ -25,22 +25,10 @@ fn student(edit rng: Rng) -> Sample {
 }
 
 fn any_options(edit rng: Rng) -> Options {
+  among = codes + ["UNKNOWN"]
   Options {
-    offered: if rng.below(2) == 0 { any_codes(edit rng, 10) } else { none },
-    wishes: any_codes(edit rng, 4),
-  }
-}
-
-fn any_codes(edit rng: Rng, most: Size) -> List<Text> {
-  List.filled_by(rng.below(most + 1), _ => "{codes.get(rng.below(codes.size + 1)) else "UNKNOWN"}")
-}
-
-fn attempt_for(step: PlannedStep) -> Attempt {
-  Attempt {
-    course: step.course,
-    grade: step.min_grade,
-    is_transfer: step.is_transfer,
-    approved_for: step.approved_for,
+    offered: if rng.below(2) == 0 { any_codes(edit rng, 10, among) } else { none },
+    wishes: any_codes(edit rng, 4, among),
   }
 }
 

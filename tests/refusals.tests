@@ -8,13 +8,13 @@ import /src/catalog { Problem }
 import /src/source { Catalog, Permit, Requirement }
 import /src/transcript { Attempt }
 import ./model
-import ./samples { Mend, any_attempt, any_catalog, codes }
+import ./samples { RefusalRemedy, any_attempt, any_catalog, codes, remedy_refusals }
 
 test "a catalog is refused if it has a mistake, and otherwise someone can complete it" {
   var rng = random.new(each(0..3000))
   var written = any_catalog(edit rng)
-  for mend in Mend.all {
-    if rng.below(4) > 0 { mend.apply(edit written) }
+  for remedy in RefusalRemedy.all {
+    if rng.below(4) > 0 { remedy.apply(edit written) }
   }
 
   if rng.below(4) == 0 { add_mistake(edit written, edit rng) }
@@ -33,7 +33,7 @@ test "a catalog is refused if it has a mistake, and otherwise someone can comple
 test "no text in a catalog may be blank, wherever it is" {
   var rng = random.new(each(0..200))
   var written = any_catalog(edit rng)
-  for mend in Mend.all { mend.apply(edit written) }
+  remedy_refusals(edit written)
   catalog_json = json.encode(written)
   _ = Degree.compile(catalog_json) catch _ { return }
 
@@ -49,7 +49,7 @@ test "no text in a catalog may be blank, wherever it is" {
 test "no value in a catalog may be null, wherever it is, and the error says where" {
   var rng = random.new(each(0..200))
   var written = any_catalog(edit rng)
-  for mend in Mend.all { mend.apply(edit written) }
+  remedy_refusals(edit written)
   catalog_json = json.encode(written)
   _ = Degree.compile(catalog_json) catch _ { return }
 

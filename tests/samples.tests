@@ -45,7 +45,7 @@ pub fn unapproved_sample(edit rng: Rng) -> Sample {
 
   for _ in 0..1000 {
     var written = if is_busy { busy_catalog(edit rng) } else { any_catalog(edit rng) }
-    for mend in Mend.all { mend.apply(edit written) }
+    remedy_refusals(edit written)
     catalog = compile(written) catch Problem(_) { continue }
     return Sample { written, catalog, transcript }
   }
@@ -53,15 +53,20 @@ pub fn unapproved_sample(edit rng: Rng) -> Sample {
   panic("every catalog was refused")
 }
 
-// Each rewrites a catalog that would be refused as misleading, and keeps what it allows.
-pub type Mend = add_only_one | drop_unlisted_courses | join_listed_codes
+// Random catalogs often meet three of the refusals. Each of these rewrites a catalog to avoid one
+// of them, and keeps what it allows.
+pub type RefusalRemedy = add_only_one | drop_unlisted_courses | join_listed_codes
 
-pub fn Mend.apply(self, edit written: source.Catalog) {
+pub fn RefusalRemedy.apply(self, edit written: source.Catalog) {
   match self {
     :add_only_one => add_only_one(edit written)
     :drop_unlisted_courses => drop_unlisted_courses(edit written)
     :join_listed_codes => join_listed_codes(edit written)
   }
+}
+
+pub fn remedy_refusals(edit written: source.Catalog) {
+  for remedy in RefusalRemedy.all { remedy.apply(edit written) }
 }
 
 fn add_only_one(edit written: source.Catalog) {
@@ -129,7 +134,7 @@ pub fn any_catalog(edit rng: Rng) -> source.Catalog {
     courses: any_codes(edit rng, 6),
     groups: any_groups(edit rng),
     min_grade: any_minimum(edit rng, one_in: 2),
-    max_transfer_places: any_limit(edit rng),
+    max_transfer_places: any_limit(edit rng, most: 2),
   })
 
   permits = List.filled_by(rng.below(3), _ => Permit {
@@ -144,7 +149,7 @@ pub fn any_catalog(edit rng: Rng) -> source.Catalog {
     min_grade: any_minimum(edit rng, one_in: 6),
     min_transfer_grade: any_minimum(edit rng, one_in: 4),
     pass_counts_as: any_minimum(edit rng, one_in: 1),
-    max_transfer_places: any_limit(edit rng),
+    max_transfer_places: any_limit(edit rng, most: 2),
     groups: Map.of_pairs([("group", any_codes(edit rng, 5))]),
     equivalents: List.filled_by(rng.below(3), _ => any_codes(edit rng, 3)),
     requirements,
@@ -152,10 +157,35 @@ pub fn any_catalog(edit rng: Rng) -> source.Catalog {
   }
 }
 
-fn any_code(edit rng: Rng) -> Name { codes[rng.below(codes.size)] }
+// What `any_requirement` may draw.
+pub data RequirementShape {
+  courses: List<Name>,
+  most_places: Size,
+  most_to_spare: Size,
+  min_grades: List<Letter>,
+  draw_transfer_limit: fn(edit Rng) -> u32?,
+}
 
-fn any_codes(edit rng: Rng, most: Size) -> List<Name> {
-  List.filled_by(rng.below(most + 1), _ => any_code(edit rng))
+// It lists enough different courses to fill its places.
+pub fn any_requirement(edit rng: Rng, name: Name, shape: RequirementShape) -> Requirement {
+  places = 1 + rng.below(shape.most_places)
+  var courses = copy shape.courses
+  rng.shuffle(edit courses)
+  courses.truncate(places + rng.below(shape.most_to_spare + 1))
+
+  Requirement {
+    name,
+    places: u32(places),
+    courses,
+    min_grade: shape.min_grades[rng.below(shape.min_grades.size)],
+    max_transfer_places: shape.draw_transfer_limit(edit rng),
+  }
+}
+
+fn any_code(edit rng: Rng, among: [Name] = codes) -> Name { among[rng.below(among.size)] }
+
+pub fn any_codes(edit rng: Rng, most: Size, among: [Name] = codes) -> List<Name> {
+  List.filled_by(rng.below(most + 1), _ => any_code(edit rng, among))
 }
 
 fn any_groups(edit rng: Rng) -> List<Name> {
@@ -166,6 +196,6 @@ fn any_minimum(edit rng: Rng, one_in: Size) -> Letter {
   if rng.below(one_in) == 0 { Grade.all[rng.below(12)] } else { :d_minus }
 }
 
-fn any_limit(edit rng: Rng) -> u32? {
-  if rng.below(2) == 0 { u32(rng.below(3)) } else { none }
+pub fn any_limit(edit rng: Rng, most: Size) -> u32? {
+  if rng.below(2) == 0 { u32(rng.below(most + 1)) } else { none }
 }
