@@ -1,6 +1,4 @@
-fn degree_with(requirement: Str) -> Degree {
-  Degree.compile(`{"degree": "BS", "year": 2026, "requirements": [` + requirement + `]}`)
-}
+import ./src/fixtures { degree_with }
 
 const core = `{"name": "Core", "places": 1, "courses": ["CS1"]}`
 
@@ -49,7 +47,6 @@ test "a misspelled limit is refused" {
 }
 
 test "an unknown or repeated name is refused anywhere in a catalog" {
-  start = `{"degree": "BS", "year": 2026, "requirements": [` + core + `], `
   (good, bad) = each(
     (`"max_transfer_places": 0`, `"max_transfers": 0`),
     (`"min_grade": "B"`, `"min_grade": "B", "min_grade": "D"`),
@@ -59,8 +56,8 @@ test "an unknown or repeated name is refused anywhere in a catalog" {
       `"double_counting": [{"course": ["CS1"], "requirements": ["Core"]}]`,
     ),
   )
-  expect Degree.compile(start + good + `}`) succeeds
-  expect Degree.compile(start + bad + `}`) fails Invalid { .. }
+  expect degree_with(core, "{good},") succeeds
+  expect degree_with(core, "{bad},") fails Invalid { .. }
 }
 
 test "a misspelled is_transfer is refused, since it would dodge the transfer limits" {
@@ -75,8 +72,7 @@ test "a catalog that nobody could complete is refused" {
 }
 
 test "a group whose name was left blank is refused" {
-  start = `{"degree": "BS", "year": 2026, "requirements": [` + core + `], `
-  expect Degree.compile(start + `"groups": {"": ["CS2"]}}`) fails Invalid { .. }
+  expect degree_with(core, `"groups": {"": ["CS2"]},`) fails Invalid { .. }
 }
 
 test "a plan refuses a transcript with the error that an audit gives" {
@@ -129,29 +125,23 @@ test "a code with a space around it isn't trimmed" {
   expect report.at("unused").item(0).at("attempt").at("course").text() == " Y"
 }
 
-// The arguments are more members, each with a comma after it.
-fn core_degree(of_degree: Str = "", of_core: Str = "") -> Degree {
-  Degree.compile("""
-    \{{of_degree} "degree": "BS", "year": 2026,
-      "requirements": [\{{of_core} "name": "Core", "places": 1, "courses": ["X"]}]}
-    """)
-}
-
 test "a null transfer limit is refused, and the error says where it is" {
-  limit = `"max_transfer_places": null,`
-  expect core_degree(of_degree: limit) fails refusal
+  expect degree_with(core, `"max_transfer_places": null,`) fails refusal
     and refusal.message.starts_with(`"max_transfer_places": `)
-  expect core_degree(of_core: limit) fails refusal
+  expect degree_with(core_with_limit("null")) fails refusal
     and refusal.message.starts_with(`"requirements[0].max_transfer_places": `)
 }
 
 test "a transfer limit of 0 allows none, and without the field there's no limit" {
-  transcript = `[{"course": "X", "grade": "A", "is_transfer": true}]`
-  expect json.parse(core_degree().audit(transcript)).at("is_complete").bool()
+  transcript = `[{"course": "CS1", "grade": "A", "is_transfer": true}]`
+  expect json.parse(degree_with(core).audit(transcript)).at("is_complete").bool()
 
-  limit = `"max_transfer_places": 0,`
-  degree = each(core_degree(of_degree: limit), core_degree(of_core: limit))
+  degree = each(degree_with(core, `"max_transfer_places": 0,`), degree_with(core_with_limit("0")))
   report = json.parse(degree.audit(transcript))
   expect report.at("requirements").item(0).at("missing").int() == 1
   expect report.at("unused").item(0).at("reason").text() == "transfer_limit"
+}
+
+fn core_with_limit(limit: Str) -> Text {
+  `{"name": "Core", "places": 1, "courses": ["CS1"], "max_transfer_places": ` + limit + `}`
 }

@@ -111,8 +111,20 @@ func TestDegreeSurvivesAnInvalidTranscript(t *testing.T) {
 }
 
 func TestAuditsRunTogetherUntilClosed(t *testing.T) {
+	runTogetherUntilClosed(t, func(degree *Degree) (any, error) { return degree.Audit(finished) })
+}
+
+func TestPlansRunTogetherUntilClosed(t *testing.T) {
+	runTogetherUntilClosed(t, func(degree *Degree) (any, error) { return degree.Plan(nil, PlanOptions{}) })
+}
+
+// runTogetherUntilClosed expects each goroutine to get the answer that a lone call does, or ErrClosed.
+func runTogetherUntilClosed(t *testing.T, answer func(*Degree) (any, error)) {
 	degree := mustCompile(t, []byte(smallCatalog))
-	want := mustAudit(t, degree, finished)
+	want, err := answer(degree)
+	if err != nil {
+		t.Fatal(err)
+	}
 	var workers sync.WaitGroup
 	for range 8 {
 		workers.Add(1)
@@ -120,7 +132,7 @@ func TestAuditsRunTogetherUntilClosed(t *testing.T) {
 			defer workers.Done()
 			defer degree.Close() // The first to finish closes it under the others.
 			for range 300 {
-				got, err := degree.Audit(finished)
+				got, err := answer(degree)
 				if errors.Is(err, ErrClosed) {
 					return
 				}
@@ -132,7 +144,7 @@ func TestAuditsRunTogetherUntilClosed(t *testing.T) {
 		}()
 	}
 	workers.Wait()
-	if _, err := degree.Audit(finished); !errors.Is(err, ErrClosed) {
+	if _, err := answer(degree); !errors.Is(err, ErrClosed) {
 		t.Errorf("got %v", err)
 	}
 }

@@ -4,7 +4,6 @@ import (
 	"errors"
 	"reflect"
 	"strings"
-	"sync"
 	"testing"
 )
 
@@ -79,32 +78,5 @@ func TestAnAttemptWithNoCourseIsRefused(t *testing.T) {
 		if !errors.Is(err, ErrInvalidTranscript) || !strings.Contains(err.Error(), "[1].course") {
 			t.Errorf("got %v", err)
 		}
-	}
-}
-
-func TestPlansRunTogetherUntilClosed(t *testing.T) {
-	degree := mustCompile(t, []byte(smallCatalog))
-	want := mustPlan(t, degree, nil, PlanOptions{})
-	var workers sync.WaitGroup
-	for range 8 {
-		workers.Add(1)
-		go func() {
-			defer workers.Done()
-			defer degree.Close() // The first to finish closes it under the others.
-			for range 300 {
-				got, err := degree.Plan(nil, PlanOptions{})
-				if errors.Is(err, ErrClosed) {
-					return
-				}
-				if !reflect.DeepEqual(got, want) {
-					t.Errorf("got %+v, %v", got, err)
-					return
-				}
-			}
-		}()
-	}
-	workers.Wait()
-	if _, err := degree.Plan(nil, PlanOptions{}); !errors.Is(err, ErrClosed) {
-		t.Errorf("got %v", err)
 	}
 }

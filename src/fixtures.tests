@@ -1,6 +1,7 @@
 // Short ways to write catalogs, transcripts and reports in tests.
 
 import json
+import /degree_audit { Degree }
 import ./audit { audit }
 import ./catalog { Catalog }
 import ./source
@@ -9,10 +10,15 @@ import ./transcript { Attempt, Grade }
 
 // Compiles a catalog, given the members of its JSON object apart from the degree and the year.
 pub fn catalog_of(members: Str) -> Catalog {
-  catalog.compile(
-    json.decode_strict<source.Catalog>(`{"degree": "BS", "year": 2026, ` + members + `}`)
-  )
+  catalog.compile(json.decode_strict<source.Catalog>(catalog_json(members)))
 }
+
+// Compiles these requirements by the call that Go makes. Each other member has a comma after it.
+pub fn degree_with(requirements: Str, other_members: Str = "") -> Degree {
+  Degree.compile(catalog_json("{other_members} \"requirements\": [{requirements}]"))
+}
+
+fn catalog_json(members: Str) -> Text { `{"degree": "BS", "year": 2026, ` + members + `}` }
 
 // A transfer limit as a member with a comma after it, or nothing if there's no limit.
 pub fn limit_member(limit: Int?) -> Text {

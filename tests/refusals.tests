@@ -5,6 +5,7 @@ import json { Tree }
 import random { Rng }
 import /degree_audit { Degree }
 import /src/catalog { Problem }
+import /src/fixtures { degree_with }
 import /src/source { Catalog, Permit, Requirement }
 import /src/transcript { Attempt }
 import ./model
@@ -111,8 +112,9 @@ test "a transcript is refused exactly when it has a course that no catalog could
   attempts.insert(at, json.encode(odd).replace(`"ODD"`, json.quote(code)))
   transcript = "[{attempts.join(", ")}]"
 
-  degree = degree_listing("X")
-  _ = degree_listing(code) catch _ {
+  requirement = `{"name": "R", "places": 1, "courses": ["X"]}`
+  degree = degree_with(requirement)
+  _ = degree_with(requirement.replace(`"X"`, json.quote(code))) catch _ {
     message = "\"[{at}].course\": can't be blank"
     expect degree.audit(transcript) fails refusal and refusal.message == message
     expect degree.plan(transcript, `{}`) fails refusal and refusal.message == message
@@ -121,13 +123,6 @@ test "a transcript is refused exactly when it has a course that no catalog could
 
   expect degree.audit(transcript) succeeds
   expect degree.plan(transcript, `{}`) succeeds
-}
-
-fn degree_listing(code: Str) -> Degree {
-  Degree.compile("""
-    \{"degree": "BS", "year": 2026,
-      "requirements": [\{"name": "R", "places": 1, "courses": [{json.quote(code)}]}]}
-    """)
 }
 
 // Permits overlap and courses run short by chance. These are the mistakes that chance never makes.
