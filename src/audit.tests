@@ -1,4 +1,4 @@
-import ./fixtures { catalog_of, transcript_of }
+import ./fixtures { catalog_of, outline, transcript_of }
 
 fn small_degree() -> Catalog {
   catalog_of(`
@@ -29,6 +29,15 @@ test "a retaken course counts once, by its best attempt" {
   expect report.filled == 1
   expect report.requirements[1].filled_by == transcript_of("CS2:A")
   expect report.requirements[1].choices == ["CS1", "CS3", "CS4"]
+}
+
+test "a P comes after every letter that the requirement accepts, whatever it's worth" {
+  (minimum, expected) = each(("D-", "Core(X:D) repeated(X:P)"), ("C", "Core(X:P) repeated(X:D)"))
+  catalog = catalog_of("""
+    "pass_counts_as": "B",
+    "requirements": [\{"name": "Core", "places": 1, "courses": ["X"], "min_grade": "{minimum}"}]
+    """)
+  expect outline(catalog, "X:P X:D") == expected
 }
 
 test "a course and its equivalent count once" {

@@ -1,7 +1,9 @@
 import json
-import ./audit { audit }
+import ./advice { Suggestion }
+import ./audit { Report, audit }
 import ./catalog { Catalog, Problem }
-import ./fixtures { catalog_of, outline, transcript_of }
+import ./fixtures { catalog_of, degree_with, limit_member, options_of, outline, transcript_of }
+import ./plan { plan }
 
 // ---- The requirements that a permit names ----
 
@@ -79,6 +81,61 @@ test "a permit for a course that its requirements don't list is refused" {
 test "a permit may give an equivalent code, or a group that holds other courses" {
   catalog = with_permit_for_writing(each(`"courses": ["OLD"]`, `"groups": ["intensive"]`))
   expect audit(catalog, transcript_of("X:A")).is_complete
+}
+
+test "a permit that holds no courses, or names no requirements, does nothing" {
+  permit = each(`{"requirements": ["Writing"]}`, `{"groups": ["essays"], "requirements": []}`)
+  degree = degree_with(
+    `{"name": "Core", "places": 1, "courses": ["X"]},`
+      + `{"name": "Writing", "places": 1, "courses": ["X", "Z"]}`,
+    `"groups": {"essays": ["X"]}, "double_counting": [` + permit + `],`,
+  )
+  report = json.decode_strict<Report>(degree.audit(json.encode(transcript_of("X:A"))))
+  expect report.requirements.map(each => (each.filled_by, each.missing))
+    == [(transcript_of("X:A"), 0), ([], 1)]
+}
+
+// ---- The places that it gives ----
+
+fn core_and_writing(transfer_limit: Int) -> Catalog {
+  catalog_of(
+    limit_member(transfer_limit) + `
+      "requirements": [
+        {"name": "Core", "places": 1, "courses": ["X"]},
+        {"name": "Writing", "places": 1, "courses": ["X"]}
+      ],
+      "double_counting": [{"courses": ["X"], "requirements": ["Writing"]}]
+      `
+  )
+}
+
+test "a transferred course that fills two places uses two of the transfer limit" {
+  report = audit(core_and_writing(transfer_limit: 1), transcript_of("X:A:transfer"))
+  expect (report.filled, report.missing) == (1, 1) and report.unused.is_empty()
+  expect report.helpful == [Suggestion { course: "X", min_grade: :d_minus, is_retake: true }]
+  expect audit(core_and_writing(transfer_limit: 2), transcript_of("X:A:transfer")).is_complete
+}
+
+test "each of a course's permits gives it one more place" {
+  catalog = catalog_of(`
+    "requirements": [
+      {"name": "Core", "places": 1, "courses": ["X"]},
+      {"name": "Writing", "places": 1, "courses": ["X"]},
+      {"name": "Ethics", "places": 1, "courses": ["X"], "min_grade": "B"}
+    ],
+    "double_counting": [
+      {"courses": ["X"], "requirements": ["Writing"]},
+      {"courses": ["X"], "requirements": ["Ethics"]}
+    ]
+    `)
+  expect outline(catalog, "X:C") == "Core(X:C) Writing(X:C) Ethics(_)"
+  expect audit(catalog, transcript_of("X:C")).helpful
+    == [Suggestion { course: "X", min_grade: :b, is_retake: true }]
+
+  steps = plan(catalog, [], options_of()).steps
+  expect steps.map(
+    step => "{step.kind} {step.course}:{step.min_grade} {step.requirements.join(" ")}"
+  ) == ["take X:B Core Writing Ethics"]
 }
 
 // ---- With approvals ----
@@ -161,4 +218,14 @@ test "a permit that doesn't apply to a course may share a requirement with one t
   permits = each("{core_or_arts}", "{core_or_arts}, {idle}", "{idle}, {core_or_arts}")
   expect outline(with_permits_naming_arts(permits), "Y:A X:A>Arts")
     == "Core(Y:A) Arts(X:A>Arts) Writing(X:A>Arts)"
+}
+
+test "an overlap is named before a permit's other mistakes only where the course is listed" {
+  ambiguous = `{"requirements": ["Core", "Arts"]}`
+  expect with_permits_naming_arts(
+    "{ambiguous}, {core_or_arts}, {core_or_arts}"
+  ) fails Problem.overlapping_permits("X", "Core")
+  expect with_permits_naming_arts(
+    "{core_or_arts}, {arts_or_writing}, {ambiguous}"
+  ) fails Problem.ambiguous_permit(["Core", "Arts"])
 }

@@ -141,3 +141,21 @@ test "a course that's unfinished twice is finished once, whatever its approvals"
   expect plan_for(core_and_arts(), each("Q:IP>Core Q:IP>Arts", "Q:I>Core Q:IP>Arts"))
     == "finish Q (D-, approved for Arts) for Arts, take X (B) for Core"
 }
+
+const core = `{"name": "Core", "places": 1, "courses": ["X"]}`
+
+test "a plan relies on an incomplete, even beside an F in that course" {
+  catalog = catalog_of("\"requirements\": [{core}]")
+  expect plan_for(catalog, "X:I X:F", offered: "") == "finish X (D-) for Core"
+
+  unused = plan(catalog, transcript_of("X:I X:F"), options_of("")).report.unused
+  expect unused.map(each => "{each.attempt.grade} {each.reason}")
+    == ["F not_passed", "I not_passed"]
+}
+
+test "an approved attempt is finished for the requirement that lists it, in either order" {
+  lab = `{"name": "Lab", "places": 1, "courses": ["Y"]}`
+  requirements = each("{lab}, {core}", "{core}, {lab}")
+  expect plan_for(catalog_of("\"requirements\": [{requirements}]"), "X:IP>Lab", offered: "")
+    == "finish X (D-, approved for Lab) for Core, Lab misses 1"
+}

@@ -72,14 +72,55 @@ func TestTheApprovalsInTheReadmeArePrinted(t *testing.T) {
 	}
 }
 
+// fileWith returns the path of a new file that has this text.
+func fileWith(t *testing.T, text string) string {
+	t.Helper()
+	path := filepath.Join(t.TempDir(), "input.json")
+	if err := os.WriteFile(path, []byte(text), 0o600); err != nil {
+		t.Fatal(err)
+	}
+	return path
+}
+
+func catalogFile(t *testing.T, requirements string) string {
+	t.Helper()
+	return fileWith(t, `{"degree": "BS", "year": 2026, "requirements": [`+requirements+`]}`)
+}
+
 // runOn audits a transcript file that has this text.
 func runOn(t *testing.T, transcriptJSON string) error {
 	t.Helper()
-	path := filepath.Join(t.TempDir(), "transcript.json")
-	if err := os.WriteFile(path, []byte(transcriptJSON), 0o600); err != nil {
+	return run(fileWith(t, transcriptJSON), examples+"cs-2026.json")
+}
+
+// outputOf runs the command, and returns what it printed.
+func outputOf(t *testing.T, args ...string) (string, error) {
+	t.Helper()
+	out, err := os.Create(filepath.Join(t.TempDir(), "stdout"))
+	if err != nil {
 		t.Fatal(err)
 	}
-	return run(path, examples+"cs-2026.json")
+	defer out.Close()
+	defer func(stdout *os.File) { os.Stdout = stdout }(os.Stdout)
+	os.Stdout = out
+
+	runErr := run(args...)
+	output, err := os.ReadFile(out.Name())
+	if err != nil {
+		t.Fatal(err)
+	}
+	return string(output), runErr
+}
+
+func TestTheCommandStopsAtARefusedCatalog(t *testing.T) {
+	good, bad := catalogFile(t, `{"name": "Core", "places": 1, "courses": ["X"]}`), catalogFile(t, "")
+	output, err := outputOf(t, fileWith(t, `[{"course": "X", "grade": "A"}]`), good, bad, good)
+	if output != "BS 2026: complete, 1 of 1 places filled\n  Core: X (A)\n" {
+		t.Errorf("got %q", output)
+	}
+	if err == nil || err.Error() != bad+": invalid catalog: there are no requirements" {
+		t.Errorf("got %v", err)
+	}
 }
 
 func TestTwoAttemptsRunTogetherAreRefused(t *testing.T) {

@@ -69,6 +69,20 @@ func TestListsOfCodesAreRead(t *testing.T) {
 	}
 }
 
+func TestASpaceIsDroppedBeforeAnOfferedCodeButNotAfterIt(t *testing.T) {
+	catalog := catalogFile(t, `{"name": "Arts", "places": 2, "courses": ["X", "Y"]}`)
+	const takeX, takeY = "  take X, with D- or better, for Arts\n", "  take Y, with D- or better, for Arts\n"
+	for offered, want := range map[string]string{
+		"X, Y": "completes the degree\n" + takeX + takeY,
+		"X ,Y": "can't complete the degree\n" + takeY,
+	} {
+		output, err := outputOf(t, "-plan", "-offered", offered, fileWith(t, "[]"), catalog)
+		if err != nil || !strings.HasPrefix(output, "Plan for BS 2026: "+want+"After that plan") {
+			t.Errorf("%q: got %q, %v", offered, output, err)
+		}
+	}
+}
+
 func TestMisusedFlagsAreRefused(t *testing.T) {
 	for _, args := range []string{
 		"-plan transcript.json",
