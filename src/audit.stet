@@ -3,8 +3,10 @@
 import json { Json }
 import ./advice { Suggestion, helpful_courses }
 import ./assignment { best_assignment }
-import ./catalog { Catalog, Problem }
+import ./catalog { Catalog }
+import ./eligibility { is_listed_or_approved }
 import ./placement { Placement, is_allowed, is_settled }
+import ./problem { Problem }
 import ./source { Name }
 import ./transcript { Attempt, Grade, in_standard_order }
 import ./unused { Unused, is_still_wanted, unused_attempts }
@@ -71,7 +73,7 @@ pub spec fn Report.dismisses_no_wanted_course(self, catalog: Catalog) -> Bool {
   every each in @unused {
     if each.reason == :not_needed {
       every index, requirement in catalog.requirements {
-        if catalog.is_listed_or_approved(each.attempt, requirement) {
+        if is_listed_or_approved(catalog, each.attempt, requirement) {
           @requirements.get(index) is some(shown) and shown.missing <= 0
         }
       }

@@ -2,6 +2,7 @@
 // this.
 
 import ./catalog { Catalog }
+import ./eligibility { could_count }
 import ./placement { Placement, is_allowed, is_candidate }
 import ./transcript { Attempt }
 
@@ -24,10 +25,6 @@ pub spec fn is_as_good(catalog: Catalog, better: Attempt, attempt: Attempt) -> B
 pub spec fn is_in_degree(catalog: Catalog, code: Str) -> Bool {
   catalog.course_of(code) is some(course)
     and any requirement in catalog.requirements { requirement.courses.has(course) }
-}
-
-pub spec fn could_count(catalog: Catalog, attempt: Attempt) -> Bool {
-  any requirement in catalog.requirements { catalog.is_listed_or_approved(attempt, requirement) }
 }
 
 // Whatever could count in `weaker` has an attempt in `stronger` that's as good.

@@ -10,8 +10,9 @@ import ./merges { accidental_merge }
 import ./numbering {
   Course, CourseKey, is_numbering, keeps_numbers, number_course, number_equivalents,
 }
+import ./problem { Problem }
 import ./source
-import ./transcript { Attempt, Letter }
+import ./transcript { Letter }
 
 pub type Catalog {
   pub readonly degree: Text,
@@ -39,40 +40,6 @@ pub data Requirement {
 // How a requirement accepts a course: the code that it was listed by, and the index of the permit,
 // if there is one, that lets it count here as well as elsewhere.
 pub data Listing { code: source.Name, permit: Size? = none }
-
-pub type Problem =
-  | no_requirements
-  | repeated_requirement(Text)
-  | unknown_group(Text)
-  | unknown_requirement(Text)
-  | too_few_courses(Text)
-  | overlapping_permits(code: Text, requirement: Text)
-  | ambiguous_permit(requirements: List<Text>)
-  | unlisted_permit_course(code: Text)
-  | merged_courses(codes: List<Text>)
-
-pub Problem is Shown {
-  fn text(self) -> Text {
-    match self {
-      :no_requirements => "there are no requirements"
-      :repeated_requirement(name) => "two requirements are named \"{name}\""
-      :unknown_group(name) => "no group is named \"{name}\""
-      :unknown_requirement(name) => "no requirement is named \"{name}\""
-      :too_few_courses(name) => "there aren't enough courses for anyone to fill \"{name}\""
-      :overlapping_permits(code, name) => "two permits let {code} double count for \"{name}\""
-      :ambiguous_permit(names) =>
-        "a permit names {quoted(names)}, but would count a course in only one of them: name just "
-          + "one to count a course there and elsewhere too, or add \"only_one\": true"
-      :unlisted_permit_course(code) =>
-        "a permit is for \"{code}\", but no requirement that it names lists that course"
-      :merged_courses(codes) =>
-        "requirements list {quoted(codes)}, and the equivalents make them one course, but no "
-          + "single list holds them all"
-    }
-  }
-}
-
-fn quoted(names: [Text]) -> Text { names.map(name => "\"{name}\"").join(" and ") }
 
 pub fn compile(written: source.Catalog) -> Catalog {
   claim if succeeds { result.is_compiled_from(written) }
@@ -429,56 +396,6 @@ pub fn Catalog.permit_for(self, key: CourseKey, requirement: Requirement) -> Siz
   }
 
   none
-}
-
-pub spec fn Catalog.is_listed_or_approved(
-  self,
-  attempt: Attempt,
-  requirement: Requirement,
-) -> Bool {
-  (@course_of(attempt.course) is some(course) and requirement.courses.has(course))
-    or (attempt.approved_for != "" and attempt.approved_for == requirement.name)
-}
-
-// Whether this attempt could count in that requirement, if its grade were good enough.
-// The caller passes the attempt's key, since looking it up for each requirement is slow.
-pub fn Catalog.is_eligible(
-  self,
-  attempt: Attempt,
-  key: CourseKey,
-  requirement: Requirement,
-) -> Bool {
-  proved require key == @key_of(attempt.course)
-  claim result == @is_listed_or_approved(attempt, requirement)
-
-  attempt.is_approved_for(requirement.name)
-    or (key is :numbered(course) and requirement.courses.has(course))
-}
-
-pub fn Catalog.is_eligible_anywhere(self, attempt: Attempt) -> Bool {
-  claim result == any each in @requirements { @is_listed_or_approved(attempt, each) }
-
-  key = @key_of(attempt.course)
-  @requirements.any(each => @is_eligible(attempt, key, each))
-}
-
-pub spec fn Catalog.is_good_enough(self, attempt: Attempt, requirement: Requirement) -> Bool {
-  attempt.grade.is_at_least(requirement.min_grade, @pass_counts_as)
-    and (not attempt.is_transfer or attempt.grade.is_at_least(@min_transfer_grade, @pass_counts_as))
-}
-
-// Whether this attempt's grade is good enough for that requirement.
-pub fn Catalog.meets_minimum(self, attempt: Attempt, requirement: Requirement) -> Bool {
-  claim result == @is_good_enough(attempt, requirement)
-
-  // A course that was failed, dropped or left unfinished never counts.
-  claim if result {
-    attempt.grade is not :f | :no_pass | :withdrawn | :incomplete | :in_progress
-  }
-
-  rank = if attempt.grade == :pass { @pass_counts_as.rank } else { attempt.grade.rank }
-  rank >= requirement.min_grade.rank
-    and (not attempt.is_transfer or rank >= @min_transfer_grade.rank)
 }
 
 // ---- What it means to be compiled correctly ----

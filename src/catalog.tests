@@ -1,5 +1,5 @@
 import json
-import ./fixtures { attempt_of, catalog_of }
+import ./fixtures { catalog_of }
 
 test "a requirement accepts its own courses and its groups', each once" {
   catalog = catalog_of(`
@@ -18,29 +18,6 @@ test "equivalence carries through a shared code" {
   expect catalog.course_of(each("B", "C", "D")) == catalog.course_of("A")
   expect Set.of(["A", "X", "Z"].filter_map(code => catalog.course_of(code))).size == 3
   expect catalog.course_of("a") is none
-}
-
-test "an attempt has to meet every minimum that applies to it" {
-  catalog = catalog_of(`
-    "min_grade": "C", "min_transfer_grade": "B", "pass_counts_as": "C",
-    "requirements": [
-      {"name": "Lax", "places": 1, "courses": ["X"], "min_grade": "D"},
-      {"name": "Strict", "places": 1, "courses": ["Y"], "min_grade": "A-"}
-    ]
-    `)
-  for (word, meets_lax, meets_strict) in [
-    ("X:C-", false, false),
-    ("X:C", true, false),
-    ("X:P", true, false),
-    ("X:A-", true, true),
-    ("X:B-:transfer", false, false),
-    ("X:P:transfer", false, false),
-    ("X:B:transfer", true, false),
-    ("X:A-:transfer", true, true),
-  ] {
-    expect catalog.meets_minimum(attempt_of(word), catalog.requirements[0]) == meets_lax
-    expect catalog.meets_minimum(attempt_of(word), catalog.requirements[1]) == meets_strict
-  }
 }
 
 test "mistakes in a catalog are refused" {

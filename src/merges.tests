@@ -1,6 +1,7 @@
 import ./audit { audit }
-import ./catalog { Problem }
 import ./fixtures { catalog_of, transcript_of }
+import ./problem { Problem }
+import ./catalog
 
 fn with_equivalents(lists: Str) -> catalog.Catalog {
   start = `

@@ -1,9 +1,10 @@
 import json
 import ./advice { Suggestion }
 import ./audit { Report, audit }
-import ./catalog { Catalog, Problem }
+import ./catalog { Catalog }
 import ./fixtures { catalog_of, degree_with, limit_member, options_of, outline, transcript_of }
 import ./plan { plan }
+import ./problem { Problem }
 
 // ---- The requirements that a permit names ----
 

@@ -1,6 +1,7 @@
 // The ways in which an attempt can fill a place.
 
 import ./catalog { Catalog, Requirement }
+import ./eligibility { is_eligible, is_good_enough, is_listed_or_approved, meets_minimum }
 import ./numbering { CourseKey }
 import ./transcript { Attempt }
 
@@ -25,8 +26,8 @@ pub fn ticket_for(
   }
 
   requirement = try catalog.requirements.get(requirement_index)
-  if not catalog.is_eligible(attempt, course, requirement) { return none }
-  if not catalog.meets_minimum(attempt, requirement) { return none }
+  if not is_eligible(catalog, attempt, course, requirement) { return none }
+  if not meets_minimum(catalog, attempt, requirement) { return none }
   Ticket { course, permit: catalog.permit_for(course, requirement) }
 }
 
@@ -71,9 +72,9 @@ pub spec fn is_candidate(catalog: Catalog, transcript: [Attempt], placement: Pla
 pub spec fn is_accepted(catalog: Catalog, placement: Placement) -> Bool {
   catalog.key_of(placement.attempt.course) == placement.ticket.course
     and catalog.requirements.get(placement.requirement) is some(requirement)
-    and catalog.is_listed_or_approved(placement.attempt, requirement)
+    and is_listed_or_approved(catalog, placement.attempt, requirement)
     and catalog.is_permit_for(placement.ticket.permit, placement.ticket.course, requirement)
-    and catalog.is_good_enough(placement.attempt, requirement)
+    and is_good_enough(catalog, placement.attempt, requirement)
 }
 
 // No ticket is spent twice, no requirement is overfilled, and every transfer limit is kept.

@@ -2,8 +2,9 @@
 
 import json { Json }
 import ./advice { suggested_codes }
-import ./bounds { could_count, is_as_good, is_in_degree }
+import ./bounds { is_as_good, is_in_degree }
 import ./catalog { Catalog }
+import ./eligibility { could_count, is_eligible_anywhere }
 import ./numbering { Course }
 import ./source { Name }
 import ./transcript { Attempt }
@@ -63,7 +64,7 @@ fn finishing_steps(catalog: Catalog, attempts: [Attempt]) -> List<Step> {
 
   var steps = List<Step>()
   for each in attempts {
-    if each.grade is :in_progress | :incomplete and catalog.is_eligible_anywhere(each) {
+    if each.grade is :in_progress | :incomplete and is_eligible_anywhere(catalog, each) {
       steps.push(Step { kind: :finish, attempt: Attempt { ..each, grade: :a_plus, term: "" } })
     }
   }

@@ -1,6 +1,7 @@
 // Explains why an attempt fills no place.
 
 import ./catalog { Catalog }
+import ./eligibility { is_eligible, is_eligible_anywhere, is_listed_or_approved }
 import ./placement { Placement, candidates, has_missing_place }
 import ./transcript { Attempt }
 
@@ -40,7 +41,7 @@ fn reason_for(catalog: Catalog, attempt: Attempt, placements: [Placement]) -> Re
   claim if result == :not_needed { not is_still_wanted(catalog, attempt, placements) }
 
   if not attempt.grade.is_passing() { return :not_passed }
-  if not catalog.is_eligible_anywhere(attempt) { return :not_in_degree }
+  if not is_eligible_anywhere(catalog, attempt) { return :not_in_degree }
 
   course = catalog.key_of(attempt.course)
   if placements.any(each => each.ticket.course == course) { return :repeated }
@@ -54,7 +55,7 @@ fn reason_for(catalog: Catalog, attempt: Attempt, placements: [Placement]) -> Re
   }
 
   for index, requirement in catalog.requirements {
-    if catalog.is_eligible(attempt, course, requirement)
+    if is_eligible(catalog, attempt, course, requirement)
         and has_missing_place(catalog, placements, index) {
       return :grade_too_low
     }
@@ -67,7 +68,7 @@ fn reason_for(catalog: Catalog, attempt: Attempt, placements: [Placement]) -> Re
 // for.
 pub spec fn is_still_wanted(catalog: Catalog, attempt: Attempt, placements: [Placement]) -> Bool {
   any index, requirement in catalog.requirements {
-    catalog.is_listed_or_approved(attempt, requirement)
+    is_listed_or_approved(catalog, attempt, requirement)
       and placements.count(each => each.requirement == index) < requirement.places
   }
 }

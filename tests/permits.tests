@@ -3,7 +3,8 @@
 
 import random { Rng }
 import /src/audit { audit }
-import /src/catalog { Problem, compile }
+import /src/catalog { compile }
+import /src/problem { Problem }
 import /src/source { Catalog, Name, Permit, Requirement }
 import /src/transcript { Attempt }
 import ./model

@@ -4,8 +4,8 @@
 import json { Tree }
 import random { Rng }
 import /degree_audit { Degree }
-import /src/catalog { Problem }
 import /src/fixtures { degree_with }
+import /src/problem { Problem }
 import /src/source { Catalog, Permit, Requirement }
 import /src/transcript { Attempt }
 import ./model

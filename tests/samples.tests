@@ -1,9 +1,10 @@
 // Makes small catalogs and transcripts from a few codes, so that the rules often collide.
 
 import random { Rng }
-import /src/catalog { Catalog, Problem, compile }
+import /src/catalog { Catalog, compile }
 import /src/flow { propose }
 import /src/placement { candidates }
+import /src/problem { Problem }
 import /src/source { Name, Permit, Requirement }
 import /src/transcript { Attempt, Grade, Letter, in_standard_order }
 import ./model { Seat }
