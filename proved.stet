@@ -9,7 +9,7 @@ import ./src/bounds { is_as_good, weaker_fills_no_more }
 import ./src/catalog { Catalog, compile }
 import ./src/meaning {
   Seat, accepts, allows, applies, fills_every_place, is_listed, is_same_course, may_both_count,
-  keeps_permits_apart, permit_covers, seats_in, uses_permit,
+  seats_in, uses_permit,
 }
 import ./src/numbering { CourseKey }
 import ./src/placement { Placement, Ticket, is_allowed, is_candidate }
@@ -196,8 +196,8 @@ pub proof fn the_order_of_permits_never_changes_the_places_filled(
   no_fewer_when_reordered(reordered, written, transcript)
 }
 
-// So the finer points of `uses_permit` only matter to a seat that needs its approval.
-pub proof fn a_listed_course_uses_the_permit_that_covers_it(
+// Where a requirement lists a course, a permit applies exactly when it names them both.
+pub proof fn a_listed_course_uses_the_permit_that_names_both(
   written: source.Catalog,
   seat: Seat,
   index: Size,
@@ -206,7 +206,9 @@ pub proof fn a_listed_course_uses_the_permit_that_covers_it(
       and written.requirements.get(seat.requirement) is some(requirement)
       and is_listed(written, seat.attempt.course, requirement.courses, requirement.groups) {
     uses_permit(written, seat, index)
-      == permit_covers(written, index, seat.attempt.course, requirement.name)
+      == (written.double_counting.get(index) is some(permit)
+        and is_listed(written, seat.attempt.course, permit.courses, permit.groups)
+        and any name in permit.requirements { name == requirement.name })
   }
 }
 
@@ -230,8 +232,9 @@ pub proof fn a_course_fills_two_places_only_by_a_permit(
 
 pub spec fn has_permit(catalog: Catalog, placement: Placement) -> Bool {
   placement.ticket.permit is not none
-    and catalog.requirements.get(placement.requirement) is some(requirement)
-    and catalog.is_permit_for(placement.ticket.permit, placement.ticket.course, requirement)
+    and catalog.is_permit_for(
+      placement.ticket.permit, placement.ticket.course, placement.requirement,
+    )
 }
 
 // A course fills at most one place without a permit, and at most one under each permit.
@@ -243,11 +246,9 @@ pub proof fn each_permit_gives_one_more_place(
   permits: [Int],
 ) {
   require is_allowed(catalog, transcript, placements)
-  require every requirement in catalog.requirements {
-    if key is :numbered(course)
-        and requirement.courses.get(course) is some(listing)
-        and listing.permit is some(permit) {
-      permits.has(permit)
+  require every requirement in 0..catalog.requirements.size {
+    every permit: Size {
+      if catalog.is_permit_for(permit, key, requirement) { permits.has(permit) }
     }
   }
 

@@ -51,8 +51,8 @@ fn offerings(catalog: Catalog) -> Map<Course, Offering> {
 
   var found = Map<Course, Offering>()
   for requirement in catalog.requirements {
-    for course, listing in requirement.courses {
-      edit offering = found.get_or_insert(course, Offering { code: listing.code })
+    for course, code in requirement.courses {
+      edit offering = found.get_or_insert(course, Offering { code })
       offering.thresholds.push_unique(requirement.min_grade)
     }
   }

@@ -111,8 +111,8 @@ fn progress(catalog: Catalog, placements: [Placement], index: Size) -> Progress 
   var choices = List<Text>()
   if missing > 0 {
     counted = Set.of(placed.map(each => each.ticket.course))
-    for course, listing in requirement.courses {
-      if not counted.has(:numbered(course)) { choices.push(listing.code) }
+    for course, code in requirement.courses {
+      if not counted.has(:numbered(course)) { choices.push(code) }
     }
   }
 
@@ -130,7 +130,7 @@ fn progress(catalog: Catalog, placements: [Placement], index: Size) -> Progress 
 pub fn check_attainable(catalog: Catalog) {
   var codes = Set<Name>()
   for requirement in catalog.requirements {
-    for _, listing in requirement.courses { codes.add(listing.code) }
+    for _, code in requirement.courses { codes.add(code) }
   }
 
   // A whole report would also try each course against this transcript, in quadratic time.

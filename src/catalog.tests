@@ -7,7 +7,7 @@ test "a requirement accepts its own courses and its groups', each once" {
     "equivalents": [["OLD1", "CS1"]],
     "requirements": [{"name": "R", "places": 2, "courses": ["CS1"], "groups": ["math", "logic"]}]
     `)
-  expect catalog.requirements[0].courses.map((_, listing) => listing.code) == ["CS1", "M1", "M2"]
+  expect catalog.requirements[0].courses.values() == ["CS1", "M1", "M2"]
 }
 
 test "equivalence carries through a shared code" {

@@ -34,23 +34,22 @@ pub spec fn is_listed(written: Catalog, code: Str, courses: [Name], groups: [Nam
   }
 }
 
-// The permit with this index lists the course, and names the requirement.
-pub spec fn permit_covers(written: Catalog, index: Int, code: Str, requirement: Str) -> Bool {
-  written.double_counting.get(index) is some(permit)
-    and is_listed(written, code, permit.courses, permit.groups)
-    and any name in permit.requirements { name == requirement }
-}
-
 // The permit holds the course, and one of the requirements that it names lists the course.
 pub spec fn applies(written: Catalog, permit: Permit, code: Str) -> Bool {
-  is_listed(written, code, permit.courses, permit.groups) and affects(written, permit, code)
+  is_listed(written, code, permit.courses, permit.groups)
+    and any requirement in written.requirements {
+      permit.requirements.has(requirement.name)
+        and is_listed(written, code, requirement.courses, requirement.groups)
+    }
 }
 
-// The permit with this index applies to the course and names the requirement, which needn't list
-// the course. An approval gives no permit to a course that none of the permit's requirements lists.
-pub spec fn permit_governs(written: Catalog, index: Int, code: Str, requirement: Str) -> Bool {
-  permit_covers(written, index, code, requirement)
-    and affects(written, written.double_counting[index], code)
+// The permit with this index applies to the course, and names the requirement with that index. That
+// requirement needn't be the one that lists the course.
+pub spec fn applies_in(written: Catalog, index: Int, code: Str, requirement: Int) -> Bool {
+  written.double_counting.get(index) is some(permit)
+    and written.requirements.get(requirement) is some(named)
+    and permit.requirements.has(named.name)
+    and applies(written, permit, code)
 }
 
 // ---- What a catalog has to make plain ----
@@ -58,10 +57,11 @@ pub spec fn permit_governs(written: Catalog, index: Int, code: Str, requirement:
 // No two permits that apply to one course name the same requirement.
 pub spec fn keeps_permits_apart(written: Catalog) -> Bool {
   every code: Text {
-    every name: Text {
+    every requirement: Size {
       every a: Size {
         every b: Size {
-          if permit_governs(written, a, code, name) and permit_governs(written, b, code, name) {
+          if applies_in(written, a, code, requirement)
+              and applies_in(written, b, code, requirement) {
             a == b
           }
         }
@@ -75,15 +75,8 @@ pub spec fn is_unambiguous(permit: Permit) -> Bool {
 }
 
 // Each code in the permit's `courses` is listed by a requirement that it names.
-pub spec fn affects_each_course(written: Catalog, permit: Permit) -> Bool {
-  every code in permit.courses { affects(written, permit, code) }
-}
-
-pub spec fn affects(written: Catalog, permit: Permit, code: Str) -> Bool {
-  any requirement in written.requirements {
-    permit.requirements.has(requirement.name)
-      and is_listed(written, code, requirement.courses, requirement.groups)
-  }
+pub spec fn applies_to_each_course(written: Catalog, permit: Permit) -> Bool {
+  every code in permit.courses { applies(written, permit, code) }
 }
 
 // For each course that has equivalents, one list holds every code that requirements list it under.
@@ -139,7 +132,7 @@ pub spec fn accepts(written: Catalog, seat: Seat) -> Bool {
       or grade.is_at_least(written.min_transfer_grade, written.pass_counts_as))
 }
 
-// Two seats of one course need a permit that covers just one of them, whichever attempts they are.
+// Two seats of one course need a permit that just one of them uses, whichever attempts they are.
 pub spec fn may_both_count(written: Catalog, a: Seat, b: Seat) -> Bool {
   not is_same_course(written, a.attempt.course, b.attempt.course) or any index: Size {
     uses_permit(written, a, index) != uses_permit(written, b, index)
@@ -147,8 +140,7 @@ pub spec fn may_both_count(written: Catalog, a: Seat, b: Seat) -> Bool {
 }
 
 pub spec fn uses_permit(written: Catalog, seat: Seat, index: Int) -> Bool {
-  written.requirements.get(seat.requirement) is some(requirement)
-    and permit_governs(written, index, seat.attempt.course, requirement.name)
+  applies_in(written, index, seat.attempt.course, seat.requirement)
 }
 
 pub spec fn fills_every_place(written: Catalog, seats: [Seat]) -> Bool {

@@ -6,7 +6,7 @@ import ./numbering { CourseKey }
 import ./transcript { Attempt }
 
 // A course's right to fill one place. All its attempts and equivalents have the same ticket, and
-// each permit that covers it gives it one more.
+// each permit that applies to it gives it one more.
 pub data Ticket { course: CourseKey, permit: Size? }
 
 // An attempt in one of the places of the requirement with that index.
@@ -28,7 +28,7 @@ pub fn ticket_for(
   requirement = try catalog.requirements.get(requirement_index)
   if not is_eligible(catalog, attempt, course, requirement) { return none }
   if not meets_minimum(catalog, attempt, requirement) { return none }
-  Ticket { course, permit: catalog.permit_for(course, requirement) }
+  Ticket { course, permit: catalog.permit_for(course, requirement_index) }
 }
 
 // Returns every placement that would be allowed if it were the only one, in the attempts' order.
@@ -73,7 +73,9 @@ pub spec fn is_accepted(catalog: Catalog, placement: Placement) -> Bool {
   catalog.key_of(placement.attempt.course) == placement.ticket.course
     and catalog.requirements.get(placement.requirement) is some(requirement)
     and is_listed_or_approved(catalog, placement.attempt, requirement)
-    and catalog.is_permit_for(placement.ticket.permit, placement.ticket.course, requirement)
+    and catalog.is_permit_for(
+      placement.ticket.permit, placement.ticket.course, placement.requirement,
+    )
     and is_good_enough(catalog, placement.attempt, requirement)
 }
 

@@ -151,9 +151,9 @@ fn listed_course(catalog: Catalog, code: Str) -> Course? {
 }
 
 fn has_permit(catalog: Catalog, course: Course) -> Bool {
-  catalog.requirements.any(
-    each => each.courses.get(course) is some(listing) and listing.permit is not none
-  )
+  any index in 0..catalog.requirements.size {
+    catalog.permit_for(:numbered(course), index) is not none
+  }
 }
 
 fn courses_in(catalog: Catalog, attempts: [Attempt]) -> Set<Course> {

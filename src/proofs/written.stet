@@ -9,17 +9,8 @@ spec fn seat_of(placement: Placement) -> Seat {
 // The ticket means nothing unless the requirement accepts the attempt.
 spec fn placement_of(catalog: Catalog, seat: Seat) -> Placement {
   course = catalog.key_of(seat.attempt.course)
-  permit: Size? = if catalog.requirements.get(seat.requirement) is some(requirement) {
-    catalog.permit_for(course, requirement)
-  } else {
-    none
-  }
-
-  Placement {
-    attempt: seat.attempt,
-    requirement: seat.requirement,
-    ticket: Ticket { course, permit },
-  }
+  ticket = Ticket { course, permit: catalog.permit_for(course, seat.requirement) }
+  Placement { attempt: seat.attempt, requirement: seat.requirement, ticket }
 }
 
 spec fn are_paired(placements: [Placement], seats: [Seat]) -> Bool {
@@ -40,48 +31,17 @@ proof fn accepted_alike(
 }
 
 proof fn ticket_is_as_written(written: source.Catalog, catalog: Catalog, seat: Seat) {
-  require catalog.is_compiled_from(written), keeps_permits_apart(written), accepts(written, seat)
+  require catalog.is_compiled_from(written), accepts(written, seat)
 
   spec ticket = placement_of(catalog, seat).ticket
   claim catalog.key_of(seat.attempt.course) == ticket.course
   claim every index: Size {
     (ticket.permit == index) == uses_permit(written, seat, index)
   }
-
-  prove every index: Size {
-    uses_permit(written, seat, index) == is_reached(catalog, seat, index)
-  } by {
-    reached_alike(written, catalog, seat, index)
-  }
-}
-
-spec fn is_reached(catalog: Catalog, seat: Seat, index: Int) -> Bool {
-  catalog.course_of(seat.attempt.course) is some(course)
-    and catalog.requirements.get(seat.requirement) is some(requirement)
-    and if requirement.courses.get(course) is some(listing) {
-      listing.permit is some(own) and own == index
-    } else {
-      catalog.permit_reaches(index, course, requirement.name)
-    }
-}
-
-proof fn reached_alike(written: source.Catalog, catalog: Catalog, seat: Seat, index: Size) {
-  require catalog.is_compiled_from(written)
-
-  claim uses_permit(written, seat, index) == is_reached(catalog, seat, index)
-
-  spec code = seat.attempt.course
-  if catalog.course_of(code) is some(course) {
-    prove every each in catalog.requirements {
-      if each.courses.get(course) is some(listing) {
-        (listing.permit == index) == permit_covers(written, index, code, each.name)
-      }
-    }
-  }
 }
 
 proof fn clash_alike(written: source.Catalog, catalog: Catalog, a: Seat, b: Seat) {
-  require catalog.is_compiled_from(written), keeps_permits_apart(written)
+  require catalog.is_compiled_from(written)
   require accepts(written, a), accepts(written, b)
 
   claim may_both_count(written, a, b)
@@ -114,7 +74,7 @@ proof fn allowed_alike(
   placements: [Placement],
   seats: [Seat],
 ) {
-  require catalog.is_compiled_from(written), keeps_permits_apart(written)
+  require catalog.is_compiled_from(written)
   require placements.size == seats.size
   require every at, seat in seats { placements[at] == placement_of(catalog, seat) }
 
@@ -182,7 +142,7 @@ proof fn within_permits(
   seats: List<Seat>,
   code: Text,
 ) {
-  require catalog.is_compiled_from(written), keeps_permits_apart(written)
+  require catalog.is_compiled_from(written)
   require allows(written, transcript, seats)
 
   spec permits = permits_listing(written, code, written.double_counting)
@@ -240,7 +200,7 @@ proof fn clash_under_one_permit(
   a: Seat,
   b: Seat,
 ) {
-  require catalog.is_compiled_from(written), keeps_permits_apart(written)
+  require catalog.is_compiled_from(written)
   require any each in written.double_counting { each == permit }
   require applies(written, permit, code)
 
