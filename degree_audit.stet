@@ -2,8 +2,9 @@
 // the calls that the Go package in go/ makes. Their arguments and results cross as JSON.
 
 import json
-import ./src/audit { audit, check_attainable }
-import ./src/catalog { Catalog, compile }
+import ./src/audit { audit }
+import ./src/catalog { Catalog }
+import ./src/compile { check_attainable, compile }
 import ./src/plan { plan }
 import ./src/source
 import ./src/steps { Options }

@@ -6,7 +6,9 @@ part src/proofs/reordered, src/proofs/written
 
 import ./src/audit { Report, audit }
 import ./src/bounds { is_as_good, weaker_fills_no_more }
-import ./src/catalog { Catalog, compile }
+import ./src/catalog { Catalog }
+import ./src/compile { compile }
+import ./src/compiled { is_compiled_from }
 import ./src/meaning {
   Seat, accepts, allows, applies, fills_every_place, is_listed, is_same_course, may_both_count,
   seats_in, uses_permit,

@@ -6,8 +6,6 @@ import ./assignment { best_assignment }
 import ./catalog { Catalog }
 import ./eligibility { is_listed_or_approved }
 import ./placement { Placement, is_allowed, is_settled }
-import ./problem { Problem }
-import ./source { Name }
 import ./transcript { Attempt, Grade, in_standard_order }
 import ./unused { Unused, is_still_wanted, unused_attempts }
 
@@ -122,23 +120,5 @@ fn progress(catalog: Catalog, placements: [Placement], index: Size) -> Progress 
     filled_by: placed.map(each => each.attempt),
     missing,
     choices,
-  }
-}
-
-// Fails if even a student with the top grade in every course couldn't graduate, as when two
-// requirements need the same course and no permit lets it count twice.
-pub fn check_attainable(catalog: Catalog) {
-  var codes = Set<Name>()
-  for requirement in catalog.requirements {
-    for _, code in requirement.courses { codes.add(code) }
-  }
-
-  // A whole report would also try each course against this transcript, in quadratic time.
-  attempts = in_standard_order(codes.map(course => Attempt { course, grade: :a_plus }))
-  placements = best_assignment(catalog, attempts)
-  for index, requirement in catalog.requirements {
-    if placements.count(each => each.requirement == index) < requirement.places {
-      fail Problem.too_few_courses(requirement.name)
-    }
   }
 }

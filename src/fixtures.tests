@@ -4,13 +4,14 @@ import json
 import /degree_audit { Degree }
 import ./audit { audit }
 import ./catalog { Catalog }
+import ./compile { compile }
 import ./source
 import ./steps { Options }
 import ./transcript { Attempt, Grade }
 
 // Compiles a catalog, given the members of its JSON object apart from the degree and the year.
 pub fn catalog_of(members: Str) -> Catalog {
-  catalog.compile(json.decode_strict<source.Catalog>(catalog_json(members)))
+  compile(json.decode_strict<source.Catalog>(catalog_json(members)))
 }
 
 // Compiles these requirements by the call that Go makes. Each other member has a comma after it.

@@ -4,7 +4,7 @@
 import random { Rng }
 import /src/assignment { best_assignment }
 import /src/audit { audit }
-import /src/catalog { compile }
+import /src/compile { compile }
 import /src/plan { plan }
 import /src/source { Permit }
 import /src/steps { Options }

@@ -3,7 +3,7 @@
 
 import random { Rng }
 import /src/audit { audit }
-import /src/catalog { compile }
+import /src/compile { compile }
 import /src/source { Permit }
 import /src/transcript { Attempt, Grade, in_standard_order }
 import ./model { seats_in }

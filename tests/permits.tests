@@ -3,7 +3,7 @@
 
 import random { Rng }
 import /src/audit { audit }
-import /src/catalog { compile }
+import /src/compile { compile }
 import /src/problem { Problem }
 import /src/source { Catalog, Name, Permit, Requirement }
 import /src/transcript { Attempt }

@@ -3,7 +3,8 @@
 import json
 import random
 import /degree_audit { Degree }
-import /src/audit { Report, audit, check_attainable }
+import /src/audit { Report, audit }
+import /src/compile { check_attainable }
 import /src/source { Catalog }
 import /src/transcript { Attempt }
 import /src/unused { Reason }

@@ -1,7 +1,8 @@
 // Makes small catalogs and transcripts from a few codes, so that the rules often collide.
 
 import random { Rng }
-import /src/catalog { Catalog, compile }
+import /src/catalog { Catalog }
+import /src/compile { compile }
 import /src/flow { propose }
 import /src/placement { candidates }
 import /src/problem { Problem }

@@ -24,14 +24,14 @@ proof fn accepted_alike(
   transcript: [Attempt],
   seat: Seat,
 ) {
-  require catalog.is_compiled_from(written)
+  require is_compiled_from(catalog, written)
 
   claim is_candidate(catalog, transcript, placement_of(catalog, seat))
     == (transcript.has(seat.attempt) and accepts(written, seat))
 }
 
 proof fn ticket_is_as_written(written: source.Catalog, catalog: Catalog, seat: Seat) {
-  require catalog.is_compiled_from(written), accepts(written, seat)
+  require is_compiled_from(catalog, written), accepts(written, seat)
 
   spec ticket = placement_of(catalog, seat).ticket
   claim catalog.key_of(seat.attempt.course) == ticket.course
@@ -41,7 +41,7 @@ proof fn ticket_is_as_written(written: source.Catalog, catalog: Catalog, seat: S
 }
 
 proof fn clash_alike(written: source.Catalog, catalog: Catalog, a: Seat, b: Seat) {
-  require catalog.is_compiled_from(written)
+  require is_compiled_from(catalog, written)
   require accepts(written, a), accepts(written, b)
 
   claim may_both_count(written, a, b)
@@ -74,7 +74,7 @@ proof fn allowed_alike(
   placements: [Placement],
   seats: [Seat],
 ) {
-  require catalog.is_compiled_from(written)
+  require is_compiled_from(catalog, written)
   require placements.size == seats.size
   require every at, seat in seats { placements[at] == placement_of(catalog, seat) }
 
@@ -120,7 +120,7 @@ proof fn shown_alike(
   placements: [Placement],
   seats: List<Seat>,
 ) {
-  require catalog.is_compiled_from(written),
+  require is_compiled_from(catalog, written),
     are_paired(placements, seats),
     report.shows(catalog, placements)
 
@@ -142,7 +142,7 @@ proof fn within_permits(
   seats: List<Seat>,
   code: Text,
 ) {
-  require catalog.is_compiled_from(written)
+  require is_compiled_from(catalog, written)
   require allows(written, transcript, seats)
 
   spec permits = permits_listing(written, code, written.double_counting)
@@ -200,7 +200,7 @@ proof fn clash_under_one_permit(
   a: Seat,
   b: Seat,
 ) {
-  require catalog.is_compiled_from(written)
+  require is_compiled_from(catalog, written)
   require any each in written.double_counting { each == permit }
   require applies(written, permit, code)
 
