@@ -1,8 +1,8 @@
 // Finds the courses that would bring a student closer to the degree.
 
 import ./catalog { Catalog }
+import ./forecast { Forecast }
 import ./numbering { Course }
-import ./flow { Forecast }
 import ./placement { candidates }
 import ./source { Name }
 import ./transcript { Attempt, Grade }

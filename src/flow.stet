@@ -7,6 +7,8 @@
 // since one course may have both a home and a transfer attempt. Instead transfers cost something,
 // so that the cheapest flow of each size has the fewest, and we take the largest that's within it.
 
+part pricing
+
 import graph { Flow }
 import ./catalog { Catalog }
 import ./placement { Placement, Ticket }
@@ -30,7 +32,7 @@ pub type Network {
   transfer_limit: u32?,
 }
 
-pub fn Network.new(catalog: Catalog) -> Network {
+fn Network.new(catalog: Catalog) -> Network {
   var edges = Map<(Int, Int), Edge>(), highest_cost = u32(0)
   for index, requirement in catalog.requirements {
     // This only breaks ties. It sends a course where there are the fewest alternatives, so that a
@@ -74,6 +76,27 @@ fn Network.add(edit self, candidate: Placement) -> Size? {
   @edges.size - 1
 }
 
+pub fn Network.with_candidates(take self, candidates: [Placement]) -> Network {
+  for candidate in candidates { _ = @add(candidate) }
+  self
+}
+
+// Gives each of these requirements a new course at home, which only it accepts.
+pub fn Network.with_new_courses(take self, requirements: [Size]) -> Network {
+  for index in requirements {
+    @edges[(source, requirement_node(index))] = Edge { capacity: 1 }
+  }
+
+  self
+}
+
+pub fn Network.has_ticket(self, ticket: Ticket) -> Bool { @ticket_nodes.has(ticket) }
+
+// This network has to have been made from the earlier one.
+pub fn Network.edges_added_to(self, earlier: Network) -> List<(Int, Int)> {
+  @edges.keys()[earlier.edges.size..]
+}
+
 fn Network.graph_of(self, edges: [(Int, Int)]) -> graph.Network {
   graph.Network.from_edges(@node_count, edges) else panic("the network is too large")
 }
@@ -82,8 +105,7 @@ fn Network.graph_of(self, edges: [(Int, Int)]) -> graph.Network {
 fn Network.cheapest_flow(self, max_size: Int) -> Flow { @flow_by_cost(max_size, edge => edge.cost) }
 
 fn Network.flow_by_cost(self, max_size: Int, cost_of: fn(Edge) -> u32) -> Flow {
-  network =
-    graph.Network.from_edges(@node_count, @edges.keys()) else panic("the network is too large")
+  network = @graph_of(@edges.keys())
   capacities = @edges.map((_, edge) => edge.capacity)
   network.min_cost_flow(source, sink, capacities, @edges.map((_, edge) => cost_of(edge)), max_size)
 }
@@ -99,7 +121,7 @@ fn Network.is_within_transfer_limit(self, flow: Flow) -> Bool {
 }
 
 // Ties don't matter here, and the flow is much quicker without the costs that break them.
-fn Network.can_fill(self, goal: Size) -> Bool {
+pub fn Network.can_fill(self, goal: Size) -> Bool {
   flow = @flow_by_cost(goal, edge => if edge.is_transfer { 1 } else { 0 })
   flow.total == goal and @is_within_transfer_limit(flow)
 }
@@ -113,55 +135,6 @@ fn Network.largest_allowed_flow(self, size_over_limit: Int) -> Flow {
   }
 
   best
-}
-
-// Returns the cost of sending one more unit to each node, by rerouting the flow where that's
-// needed. An extra edge from the source to the sink makes every node that carries flow reachable.
-fn Network.marginal_costs(self, flow: Flow, transfer_price: i32, bypass_cost: i32) -> List<Size> {
-  var moves: List<(Int, Int)> = [(source, sink)], costs: List<i32> = [bypass_cost]
-  for number, entry in @edges.entry_list() {
-    (from, to) = entry.key
-    cost = if entry.value.is_transfer { transfer_price } else { 0 }
-    if flow.edge_flows[number] < entry.value.capacity {
-      moves.push((from, to))
-      costs.push(cost)
-    }
-
-    if flow.edge_flows[number] > 0 {
-      moves.push((to, from))
-      costs.push(-cost)
-    }
-  }
-
-  // allow(slow-guard): it only checks the one start.
-  paths = @graph_of(moves).bellman_ford([source], costs) catch _ {
-    panic("the flow wasn't the cheapest")
-  }
-
-  to_sink = paths.cost(sink) else panic("the bypass reaches the sink")
-
-  // A node that's further than the sink is of no more use than one that's just as far.
-  List.filled_by(@node_count, node => min(paths.cost(node) else to_sink, to_sink))
-}
-
-// An edge's price is how much more it costs to reach its end than its start. The degree's transfer
-// limit only has a price if it's what stopped the flow. Otherwise this is just a minimum cut.
-fn Network.prices(self, flow: Flow, requirement_count: Size, binding_limit: u32?) -> Prices {
-  degree_transfer = Int(binding_limit is not none)
-  costs = @marginal_costs(flow, i32(degree_transfer), i32(binding_limit else 0) + 1)
-
-  Prices {
-    least_cost: costs[sink],
-    tickets: Map.of_pairs(@ticket_nodes.map((ticket, node) => (ticket, costs[node]))),
-    places: List.filled_by(
-      requirement_count,
-      index => costs[sink] - costs[requirement_node(index)],
-    ),
-    transfer_places: List.filled_by(requirement_count, index => {
-      max(costs[requirement_node(index)] - costs[gate_node(index)], 0)
-    }),
-    degree_transfer,
-  }
 }
 
 // An assignment, and the prices that show that none is larger.
@@ -194,68 +167,6 @@ pub fn can_fill(catalog: Catalog, candidates: [Placement], goal: Size) -> Bool {
   network_of(catalog, candidates).can_fill(goal)
 }
 
-fn network_of(catalog: Catalog, candidates: [Placement]) -> Network {
-  var network = Network(catalog)
-  for candidate in candidates { _ = network.add(candidate) }
-  network
-}
-
-// Answers whether one more attempt would fill more places than are filled now.
-pub type Forecast {
-  network: Network,
-  filled: Size,
-  answers: Map<List<(Int, Int)>, Bool> = Map(),
-  // By requirement. Cross-listed courses may each add different edges, but they share these.
-  outlooks: Map<Size, Outlook> = Map(),
-}
-
-// What a new course at home would do for a requirement. The dead ends would gain nothing even if
-// they each had one at once.
-type Outlook = gain | dead_end | unclear
-
-pub fn Forecast.new(catalog: Catalog, candidates: [Placement], filled: Size) -> Forecast {
-  Forecast { network: network_of(catalog, candidates), filled }
-}
-
-// The candidates are those of one attempt at home.
-pub fn Forecast.gains_from(edit self, candidates: [Placement]) -> Bool {
-  // Outlooks take flows too, so they only pay for a course that's new and cross-listed.
-  unseen = candidates.filter(each => not @network.ticket_nodes.has(each.ticket))
-  if unseen.size > 1 {
-    if unseen.any(each => @outlook(each.requirement) == :gain) { return true }
-    if candidates.all(each => @outlook(each.requirement) == :dead_end) { return false }
-  }
-
-  var network = copy @network
-  for candidate in candidates { _ = network.add(candidate) }
-
-  // Most of a group's courses would add the same edges, so one flow answers for them all.
-  new_edges = network.edges.keys()[@network.edges.size..]
-  goal = @filled + 1
-  @answers.get_or_insert_by(new_edges, () => network.can_fill(goal))
-}
-
-fn Forecast.outlook(edit self, requirement: Size) -> Outlook {
-  if @outlooks.get(requirement) is some(known) { return known }
-
-  found: Outlook = if @gains_from_new_courses([requirement]) {
-    :gain
-  } else {
-    dead_ends = @outlooks.keys().filter(each => @outlooks[each] == :dead_end)
-    if @gains_from_new_courses(dead_ends + [requirement]) { :unclear } else { :dead_end }
-  }
-
-  @outlooks[requirement] = found
-  found
-}
-
-// Gives each of these requirements a new course that only it accepts. One attempt fills at most one
-// place in each, so it couldn't do more.
-fn Forecast.gains_from_new_courses(self, requirements: [Size]) -> Bool {
-  var network = copy @network
-  for index in requirements {
-    network.edges[(source, requirement_node(index))] = Edge { capacity: 1 }
-  }
-
-  network.can_fill(@filled + 1)
+pub fn network_of(catalog: Catalog, candidates: [Placement]) -> Network {
+  Network(catalog).with_candidates(candidates)
 }
