@@ -56,10 +56,16 @@ type Unused struct {
 type Reason string
 
 const (
-	NotPassed     Reason = "not_passed"
-	NotInDegree   Reason = "not_in_degree" // No requirement lists the course or an equivalent.
-	Repeated      Reason = "repeated"      // Another attempt at the same course counts instead.
-	GradeTooLow   Reason = "grade_too_low" // For every requirement that lists it, or for an unfinished one.
+	NotPassed Reason = "not_passed"
+	// No requirement lists the course or an equivalent.
+	NotInDegree Reason = "not_in_degree"
+	// Another attempt at the same course counts instead.
+	Repeated Reason = "repeated"
+	// No requirement accepts the grade, or only full ones do, while an unfinished one lists the course.
+	GradeTooLow Reason = "grade_too_low"
+	// An unfinished requirement accepts the grade, but a transfer limit keeps the attempt out. This is
+	// the reason even if another unfinished requirement wants a better grade.
 	TransferLimit Reason = "transfer_limit"
-	NotNeeded     Reason = "not_needed" // Every requirement that lists it is full.
+	// Every requirement that lists the course is full.
+	NotNeeded Reason = "not_needed"
 )

@@ -10,8 +10,8 @@ import ./transcript { Attempt, Grade }
 // A course to pass at the university itself, with at least that grade.
 pub data Suggestion { course: Text, min_grade: Grade, is_retake: Bool }
 
-// A course, and the grades at which one more requirement begins to accept it.
-type Offering { code: Name, thresholds: List<Grade> = [] }
+// A course's first code, and the grades at which one more requirement begins to accept it.
+type ListedCourse { code: Name, thresholds: List<Grade> = [] }
 
 // Returns each course that would, by itself, fill more than `filled` places. It may do that
 // indirectly, by freeing another course or some of a transfer limit.
@@ -19,11 +19,11 @@ pub fn helpful_courses(catalog: Catalog, attempts: [Attempt], filled: Size) -> L
   attempted = Set.of(attempts.filter_map(attempt => catalog.course_of(attempt.course)))
   var forecast = Forecast(catalog, candidates(catalog, attempts), filled)
   var suggestions = List<Suggestion>()
-  for course, offering in offerings(catalog) {
-    for grade in offering.thresholds.sorted_by(each => each.rank) {
-      if forecast.gains_from(candidates(catalog, [Attempt { course: offering.code, grade }])) {
+  for course, listed in listed_courses(catalog) {
+    for grade in listed.thresholds.sorted_by(each => each.rank) {
+      if forecast.gains_from(candidates(catalog, [Attempt { course: listed.code, grade }])) {
         is_retake = attempted.has(course)
-        suggestions.push(Suggestion { course: offering.code, min_grade: grade, is_retake })
+        suggestions.push(Suggestion { course: listed.code, min_grade: grade, is_retake })
         break
       }
     }
@@ -40,20 +40,20 @@ pub fn suggested_codes(catalog: Catalog) -> List<Text> {
     }
   }
 
-  offerings(catalog).map((_, offering) => offering.code)
+  listed_courses(catalog).map((_, listed) => listed.code)
 }
 
-fn offerings(catalog: Catalog) -> Map<Course, Offering> {
-  claim every course, offering in result { catalog.course_of(offering.code) == course }
+fn listed_courses(catalog: Catalog) -> Map<Course, ListedCourse> {
+  claim every course, listed in result { catalog.course_of(listed.code) == course }
   claim every requirement in catalog.requirements {
     every course, _ in requirement.courses { result.has(course) }
   }
 
-  var found = Map<Course, Offering>()
+  var found = Map<Course, ListedCourse>()
   for requirement in catalog.requirements {
     for course, code in requirement.courses {
-      edit offering = found.get_or_insert(course, Offering { code })
-      offering.thresholds.push_unique(requirement.min_grade)
+      edit listed = found.get_or_insert(course, ListedCourse { code })
+      listed.thresholds.push_unique(requirement.min_grade)
     }
   }
 

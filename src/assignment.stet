@@ -12,15 +12,15 @@ pub fn best_assignment(catalog: Catalog, attempts: [Attempt]) -> List<Placement>
     if is_allowed(catalog, attempts, rival) { rival.size <= result.size }
   }
 
-  options = candidates(catalog, attempts)
-  Proposal { chosen, prices } = propose(catalog, options)
+  all_candidates = candidates(catalog, attempts)
+  Proposal { chosen, prices } = propose(catalog, all_candidates)
   if not keeps_limits(catalog, chosen) { panic("the flow broke one of the catalog's limits") }
-  if not prices.rule_out_more_than(chosen.size, catalog, options) {
+  if not prices.rule_out_more_than(chosen.size, catalog, all_candidates) {
     panic("the flow may have missed a larger assignment")
   }
 
   var placements = chosen
-  settle(catalog, options, edit placements)
+  settle(catalog, all_candidates, edit placements)
   placements
 }
 

@@ -7,7 +7,7 @@ import ./catalog { Catalog }
 import ./eligibility { is_listed_or_approved }
 import ./placement { Placement, is_allowed, is_settled }
 import ./transcript { Attempt, Grade, in_standard_order }
-import ./unused { Unused, is_still_wanted, unused_attempts }
+import ./unused { Unused, unused_attempts }
 
 pub data Report {
   degree: Text,

@@ -22,11 +22,6 @@ pub spec fn is_as_good(catalog: Catalog, better: Attempt, attempt: Attempt) -> B
     )
 }
 
-pub spec fn is_in_degree(catalog: Catalog, code: Str) -> Bool {
-  catalog.course_of(code) is some(course)
-    and any requirement in catalog.requirements { requirement.courses.has(course) }
-}
-
 // Whatever could count in `weaker` has an attempt in `stronger` that's as good.
 pub spec fn covers(catalog: Catalog, stronger: [Attempt], weaker: [Attempt]) -> Bool {
   every attempt in weaker {

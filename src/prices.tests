@@ -6,14 +6,14 @@ test "prices rule out only what's impossible, with or without a transfer limit" 
   (limit, most) = each((limit_member(none), 2), (limit_member(1), 1))
   catalog =
     catalog_of(limit + `"requirements": [{"name": "R", "places": 3, "courses": ["X", "Y", "Z"]}]`)
-  options = candidates(catalog, transcript_of("X:A:transfer Y:A:transfer"))
-  prices = propose(catalog, options).prices
-  expect prices.rule_out_more_than(most, catalog, options)
-  expect not prices.rule_out_more_than(most - 1, catalog, options)
+  all_candidates = candidates(catalog, transcript_of("X:A:transfer Y:A:transfer"))
+  prices = propose(catalog, all_candidates).prices
+  expect prices.rule_out_more_than(most, catalog, all_candidates)
+  expect not prices.rule_out_more_than(most - 1, catalog, all_candidates)
   expect not prices.rule_out_more_than(
     most,
     catalog,
-    options + candidates(catalog, transcript_of("Z:A")),
+    all_candidates + candidates(catalog, transcript_of("Z:A")),
   )
 }
 
@@ -29,8 +29,8 @@ test "one spare transfer is no use when the next place would take two" {
       `
       + limit
   )
-  options = candidates(catalog, transcript_of("X:C X:A:transfer Y:A:transfer"))
-  proposal = propose(catalog, options)
+  all_candidates = candidates(catalog, transcript_of("X:C X:A:transfer Y:A:transfer"))
+  proposal = propose(catalog, all_candidates)
   expect proposal.chosen.size == most
-  expect proposal.prices.rule_out_more_than(most, catalog, options)
+  expect proposal.prices.rule_out_more_than(most, catalog, all_candidates)
 }

@@ -2,7 +2,7 @@
 
 import json { Json }
 import ./advice { suggested_codes }
-import ./bounds { is_as_good, is_in_degree }
+import ./bounds { is_as_good }
 import ./catalog { Catalog }
 import ./eligibility { could_count, is_eligible_anywhere }
 import ./numbering { Course }
@@ -43,7 +43,7 @@ pub fn possible_steps(catalog: Catalog, attempts: [Attempt], options: Options) -
 
   offers = distinct_courses(catalog, options.offered else suggested_codes(catalog))
   prove every code: Text {
-    if is_in_degree(catalog, code) and is_offered(catalog, options, code) {
+    if is_listed_anywhere(catalog, code) and is_offered(catalog, options, code) {
       any each in offers { catalog.course_of(each.code) == catalog.course_of(code) }
     }
   }
@@ -115,9 +115,12 @@ type Offer { course: Course, code: Name }
 
 // Returns each of these courses that a requirement lists, once, under the first of its codes.
 fn distinct_courses(catalog: Catalog, codes: [Text]) -> List<Offer> {
-  claim every each in result { is_in_degree(catalog, each.code) and codes.has(each.code) }
+  claim every each in result {
+    is_listed_anywhere(catalog, each.code) and codes.has(each.code)
+  }
+
   claim every code in codes {
-    if is_in_degree(catalog, code) {
+    if is_listed_anywhere(catalog, code) {
       any each in result { catalog.course_of(each.code) == catalog.course_of(code) }
     }
   }
@@ -129,7 +132,7 @@ fn distinct_courses(catalog: Catalog, codes: [Text]) -> List<Offer> {
     }
 
     invariant every done in codes[..at] {
-      if is_in_degree(catalog, done) {
+      if is_listed_anywhere(catalog, done) {
         catalog.course_of(done) is some(course) and seen.has(course)
       }
     }
@@ -144,7 +147,7 @@ fn distinct_courses(catalog: Catalog, codes: [Text]) -> List<Offer> {
 }
 
 fn listed_course(catalog: Catalog, code: Str) -> Course? {
-  claim result == if is_in_degree(catalog, code) { catalog.course_of(code) } else { none }
+  claim result == if is_listed_anywhere(catalog, code) { catalog.course_of(code) } else { none }
 
   course = try catalog.course_of(code)
   if catalog.requirements.any(each => each.courses.has(course)) { course } else { none }
@@ -196,6 +199,12 @@ pub spec fn is_unfinished(catalog: Catalog, transcript: [Attempt], attempt: Atte
       and begun.is_transfer == attempt.is_transfer
       and begun.approved_for == attempt.approved_for
   }
+}
+
+// Unlike `could_count`, this takes no account of approvals.
+spec fn is_listed_anywhere(catalog: Catalog, code: Str) -> Bool {
+  catalog.course_of(code) is some(course)
+    and any requirement in catalog.requirements { requirement.courses.has(course) }
 }
 
 pub spec fn is_offered(catalog: Catalog, options: Options, code: Str) -> Bool {

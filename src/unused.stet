@@ -5,12 +5,16 @@ import ./eligibility { is_eligible, is_eligible_anywhere, is_listed_or_approved 
 import ./placement { Placement, candidates, has_missing_place }
 import ./transcript { Attempt }
 
-// An attempt gets the first of these that applies.
+// An attempt gets the first of these that applies. Here a requirement that the attempt is approved
+// for counts as listing its course.
 pub type Reason =
   | not_passed
   | not_in_degree
   | repeated
+  // No requirement accepts the grade, or only full ones do, while an unfinished one lists the
+  // course.
   | grade_too_low
+  // An unfinished requirement accepts the grade, even if another wants a better one.
   | transfer_limit
   | not_needed
 
@@ -46,14 +50,16 @@ fn reason_for(catalog: Catalog, attempt: Attempt, placements: [Placement]) -> Re
   course = catalog.key_of(attempt.course)
   if placements.any(each => each.ticket.course == course) { return :repeated }
 
-  options = candidates(catalog, [attempt])
-  if options.is_empty() { return :grade_too_low }
+  accepted = candidates(catalog, [attempt])
+  if accepted.is_empty() { return :grade_too_low }
 
   // Nothing but a transfer limit keeps an unused course out of an empty place that accepts it.
-  if options.any(option => has_missing_place(catalog, placements, option.requirement)) {
+  if accepted.any(each => has_missing_place(catalog, placements, each.requirement)) {
     return :transfer_limit
   }
 
+  // Those that accept it are all full. So if an unfinished requirement lists it, that one wants a
+  // better grade, and the student mustn't be told that the course isn't needed.
   for index, requirement in catalog.requirements {
     if is_eligible(catalog, attempt, course, requirement)
         and has_missing_place(catalog, placements, index) {

@@ -159,24 +159,26 @@ pub fn courses_of(catalog: Catalog, requirement: Requirement) -> List<Text> {
 }
 
 // Every seat that would be allowed if it were the only one, apart from the transfer limits.
-pub fn options_for(catalog: Catalog, transcript: [Attempt]) -> List<Seat> {
-  var options = List<Seat>()
+pub fn candidates_for(catalog: Catalog, transcript: [Attempt]) -> List<Seat> {
+  var candidates = List<Seat>()
   for attempt in transcript {
-    for requirement in 0..catalog.requirements.size { options.push(Seat { attempt, requirement }) }
+    for requirement in 0..catalog.requirements.size {
+      candidates.push(Seat { attempt, requirement })
+    }
   }
 
-  options.filter(seat => is_accepted(catalog, seat))
+  candidates.filter(seat => is_accepted(catalog, seat))
 }
 
 pub fn best_merit(catalog: Catalog, transcript: [Attempt]) -> Merit {
-  best_merit_from(catalog, [], options_for(catalog, transcript))
+  best_merit_from(catalog, [], candidates_for(catalog, transcript))
 }
 
-fn best_merit_from(catalog: Catalog, taken: [Seat], options: [Seat]) -> Merit {
+fn best_merit_from(catalog: Catalog, taken: [Seat], candidates: [Seat]) -> Merit {
   var best = merit_of(catalog, taken)
-  for index, seat in options {
+  for index, seat in candidates {
     if not can_add(catalog, taken, seat) { continue }
-    merit = best_merit_from(catalog, taken + [seat], options[index + 1..])
+    merit = best_merit_from(catalog, taken + [seat], candidates[index + 1..])
     if merit.is_better_than(best) { best = merit }
   }
 
@@ -185,21 +187,21 @@ fn best_merit_from(catalog: Catalog, taken: [Seat], options: [Seat]) -> Merit {
 
 // What the seats could become if one course left its place for one with fewer courses to spare, or
 // left one that takes it only by approval for one that lists it and has as many to spare.
-pub fn after_one_move(catalog: Catalog, options: [Seat], seats: [Seat]) -> List<List<Seat>> {
+pub fn after_one_move(catalog: Catalog, candidates: [Seat], seats: [Seat]) -> List<List<Seat>> {
   spare = catalog.requirements.map(each => to_spare(catalog, each))
   var outcomes = List<List<Seat>>()
   for index, seat in seats {
     others = seats[..index] + seats[index + 1..]
     codes = equivalents_of(catalog, seat.attempt.course)
-    for option in options {
-      if not codes.has(option.attempt.course) { continue }
-      is_earlier = if spare[option.requirement] == spare[seat.requirement] {
-        needs_approval(catalog, seat) and not needs_approval(catalog, option)
+    for candidate in candidates {
+      if not codes.has(candidate.attempt.course) { continue }
+      is_earlier = if spare[candidate.requirement] == spare[seat.requirement] {
+        needs_approval(catalog, seat) and not needs_approval(catalog, candidate)
       } else {
-        spare[option.requirement] < spare[seat.requirement]
+        spare[candidate.requirement] < spare[seat.requirement]
       }
 
-      if is_earlier and can_add(catalog, others, option) { outcomes.push(others + [option]) }
+      if is_earlier and can_add(catalog, others, candidate) { outcomes.push(others + [candidate]) }
     }
   }
 
@@ -213,13 +215,13 @@ fn needs_approval(catalog: Catalog, seat: Seat) -> Bool {
 
 // Every way that the seats could end up, if courses moved in any order until none could.
 pub fn after_all_moves(catalog: Catalog, transcript: [Attempt], seats: [Seat]) -> List<Set<Seat>> {
-  options = Set.of(options_for(catalog, transcript)).keys()
+  candidates = Set.of(candidates_for(catalog, transcript)).keys()
   var pending: List<List<Seat>> = [copy seats]
   var seen = Set<List<Seat>>()
   var endings = List<Set<Seat>>()
   while pending.pop() is some(current) {
-    if not seen.add(options.filter(each => current.has(each))) { continue }
-    outcomes = after_one_move(catalog, options, current)
+    if not seen.add(candidates.filter(each => current.has(each))) { continue }
+    outcomes = after_one_move(catalog, candidates, current)
     if outcomes.is_empty() { endings.push(Set.of(current)) }
     pending.extend(outcomes)
   }

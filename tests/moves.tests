@@ -15,7 +15,7 @@ test "no course is left in a place that it could leave for one that comes first"
   var rng = random.new(each(0..2000))
   Sample { written, catalog, transcript } = retaken_sample(edit rng)
   seats = seats_in(audit(catalog, transcript))
-  expect model.after_one_move(written, model.options_for(written, transcript), seats) == []
+  expect model.after_one_move(written, model.candidates_for(written, transcript), seats) == []
 }
 
 test "a report differs from the flow's assignment only by such moves" {
@@ -31,10 +31,10 @@ test "after any moves, a place has its best attempt, and a transfer only if none
   report = audit(catalog, transcript)
   expect report.requirements.all(each => each.filled_by == in_standard_order(each.filled_by))
 
-  options = model.options_for(written, transcript)
+  candidates = model.candidates_for(written, transcript)
   for seat in seats_in(report) {
     equivalents = model.equivalents_of(written, seat.attempt.course)
-    rivals = options.filter(
+    rivals = candidates.filter(
       each => each.requirement == seat.requirement and equivalents.has(each.attempt.course)
     )
     expect rivals.min_by(

@@ -61,16 +61,16 @@ test "an unused attempt has the first reason that's true of it" {
 
 // Each reason has its own test, so none is given just because the others don't apply.
 fn is_true(reason: Reason, written: Catalog, seats: [Seat], attempt: Attempt) -> Bool {
-  options = model.options_for(written, [attempt])
+  candidates = model.candidates_for(written, [attempt])
   wanted_by = unfinished_requirements_for(written, seats, attempt)
   match reason {
     :not_passed => attempt.grade.mark is "F" | "NP" | "W" | "I" | "IP"
     :not_in_degree =>
       not written.requirements.any(each => model.is_eligible(written, attempt, each))
     :repeated => has_course(written, seats.map(seat => seat.attempt), attempt.course)
-    :grade_too_low => options.is_empty()
-      or (not wanted_by.is_empty() and options.all(seat => not wanted_by.has(seat.requirement)))
-    :transfer_limit => options.any(seat => {
+    :grade_too_low => candidates.is_empty()
+      or (not wanted_by.is_empty() and candidates.all(seat => not wanted_by.has(seat.requirement)))
+    :transfer_limit => candidates.any(seat => {
       not model.can_add(written, seats, seat)
         and model.can_add(without_transfer_limits(written), seats, seat)
     })
