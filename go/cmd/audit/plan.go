@@ -1,7 +1,6 @@
 package main
 
 import (
-	"encoding/csv"
 	"fmt"
 	"io"
 	"strings"
@@ -36,16 +35,4 @@ func plan(out io.Writer, degree *degreeaudit.Degree, transcript []byte, options 
 	fmt.Fprint(out, "After that plan, ")
 	printReport(out, &made.Report)
 	return nil
-}
-
-// addCodes reads the list as CSV, so that a code with a comma in it can be quoted.
-func addCodes(codes *[]string, list string) error {
-	reader := csv.NewReader(strings.NewReader(list))
-	reader.FieldsPerRecord = -1
-	reader.TrimLeadingSpace = true
-	lines, err := reader.ReadAll()
-	for _, line := range lines {
-		*codes = append(*codes, line...)
-	}
-	return err
 }
