@@ -79,31 +79,27 @@ fn is_accepted(catalog: Catalog, seat: Seat) -> Bool {
     and (not seat.attempt.is_transfer or is_at_least(catalog, grade, catalog.min_transfer_grade))
 }
 
-// The indexes of the permits that name both the course and the requirement.
-pub fn permits_for(catalog: Catalog, code: Str, requirement: Str) -> List<Int> {
+// The permit holds the course, and one of the requirements that it names lists the course.
+pub fn applies(catalog: Catalog, permit: Permit, code: Str) -> Bool {
+  is_listed(catalog, code, permit.courses, permit.groups)
+    and catalog.requirements.any(
+      each => permit.requirements.has(each.name)
+        and is_listed(catalog, code, each.courses, each.groups)
+    )
+}
+
+// The indexes of the permits that apply to the course and name the requirement.
+pub fn permits_for(catalog: Catalog, code: Str, requirement: Name) -> List<Int> {
   var found = List<Int>()
   for index, permit in catalog.double_counting {
-    if not permit.requirements.any(name => name == requirement) { continue }
-    if is_listed(catalog, code, permit.courses, permit.groups) { found.push(index) }
+    if permit.requirements.has(requirement) and applies(catalog, permit, code) { found.push(index) }
   }
 
   found
 }
 
-pub fn can_affect(catalog: Catalog, permit: Permit, code: Str) -> Bool {
-  catalog.requirements.any(
-    each => permit.requirements.has(each.name)
-      and is_listed(catalog, code, each.courses, each.groups)
-  )
-}
-
-pub fn applies(catalog: Catalog, permit: Permit, code: Str) -> Bool {
-  is_listed(catalog, code, permit.courses, permit.groups) and can_affect(catalog, permit, code)
-}
-
-fn permit_of(catalog: Catalog, seat: Seat) -> Int? {
+fn permits_of(catalog: Catalog, seat: Seat) -> List<Int> {
   permits_for(catalog, seat.attempt.course, catalog.requirements[seat.requirement].name)
-    .first_where(index => can_affect(catalog, catalog.double_counting[index], seat.attempt.course))
 }
 
 pub fn can_add(catalog: Catalog, seats: [Seat], seat: Seat) -> Bool {
@@ -118,7 +114,8 @@ pub fn can_add(catalog: Catalog, seats: [Seat], seat: Seat) -> Bool {
 
   codes = equivalents_of(catalog, seat.attempt.course)
   not seats.any(
-    each => codes.has(each.attempt.course) and permit_of(catalog, each) == permit_of(catalog, seat)
+    each => codes.has(each.attempt.course)
+      and permits_of(catalog, each) == permits_of(catalog, seat)
   )
 }
 

@@ -6,7 +6,7 @@ import /src/plan { PlannedStep }
 import /src/source { Catalog }
 import /src/steps { Options, Step }
 import /src/transcript { Attempt, Grade }
-import ./model { courses_of, equivalents_of, is_eligible, is_listed, permits_for }
+import ./model { applies, courses_of, equivalents_of, is_eligible }
 import ./samples { Sample }
 
 pub fn attempt_for(step: PlannedStep) -> Attempt {
@@ -100,8 +100,5 @@ fn is_in_degree(catalog: Catalog, attempt: Attempt) -> Bool {
 }
 
 fn has_permit(catalog: Catalog, code: Str) -> Bool {
-  catalog.requirements.any(
-    each => is_listed(catalog, code, each.courses, each.groups)
-      and not permits_for(catalog, code, each.name).is_empty()
-  )
+  catalog.double_counting.any(permit => applies(catalog, permit, code))
 }

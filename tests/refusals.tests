@@ -150,9 +150,8 @@ fn mistakes_in(written: Catalog) -> List<Problem> {
 
   short = shortfall(written, written.requirements)
   for index, requirement in written.requirements {
-    naming = written.double_counting.filter(permit => permit.requirements.has(requirement.name))
     for code in codes {
-      if naming.count(permit => model.applies(written, permit, code)) > 1 {
+      if model.permits_for(written, code, requirement.name).size > 1 {
         mistakes.push(:overlapping_permits(code, requirement.name))
       }
     }
@@ -195,9 +194,7 @@ fn permit_mistakes(written: Catalog) -> List<Problem> {
     if names.size >= 2 and not permit.only_one { mistakes.push(:ambiguous_permit(names)) }
 
     for code in permit.courses {
-      if not model.can_affect(written, permit, code) {
-        mistakes.push(:unlisted_permit_course(code))
-      }
+      if not model.applies(written, permit, code) { mistakes.push(:unlisted_permit_course(code)) }
     }
   }
 

@@ -80,7 +80,7 @@ fn add_only_one(edit written: source.Catalog) {
 fn drop_unlisted_courses(edit written: source.Catalog) {
   written.double_counting = written.double_counting.map(permit => Permit {
     ..permit,
-    courses: permit.courses.filter(code => model.can_affect(written, permit, code)),
+    courses: permit.courses.filter(code => model.applies(written, permit, code)),
   })
 }
 
