@@ -1,8 +1,11 @@
-// The rules in SPEC.md. They follow from the claim on `compile`, that it keeps a catalog's meaning,
-// and those on `audit`, that its report shows an allowed assignment and that none is larger. The
-// rules for plans in NOTES.md come last.
+// What's proved of the rules in NOTES.md, under their numbers. Rules 7 and 10 are only tested, in
+// tests/rules.tests and go/cmd/audit/quoting_test.go.
+//
+// Read each promise's `require` and `claim` lines. What follows them is its proof, whose lemmas are
+// in src/proofs/. A promise about `written` uses the terms in src/meaning.stet, and one about a
+// compiled `catalog` uses those in src/placement.stet.
 
-part src/proofs/reordered, src/proofs/written
+part src/proofs/counting, src/proofs/reordered, src/proofs/written
 
 import ./src/audit { Report, audit }
 import ./src/bounds { is_as_good, weaker_fills_no_more }
@@ -14,13 +17,13 @@ import ./src/meaning {
   seats_in, uses_permit,
 }
 import ./src/numbering { CourseKey }
-import ./src/placement { Placement, Ticket, is_allowed, is_candidate }
+import ./src/placement { Placement, Ticket, is_allowed, is_candidate, is_settled }
 import ./src/plan { Plan, falls_short, plan }
 import ./src/source
 import ./src/steps { Options, could_become }
 import ./src/transcript { Attempt, in_standard_order }
 
-// ---- From the catalog as it was written to the report ----
+// ---- Rules 1 and 2: a report shows what the written catalog allows ----
 
 pub proof fn a_report_keeps_the_written_rules(written: source.Catalog, transcript: [Attempt]) {
   claim if compile(written) returns catalog and audit(catalog, transcript) returns report {
@@ -56,24 +59,29 @@ pub spec fn is_report_of(report: Report, written: source.Catalog, seats: [Seat])
     }
 }
 
-pub proof fn no_written_way_does_better(
-  written: source.Catalog,
+// ---- Rule 1: no course fills two places without a permit ----
+
+// This covers retakes and equivalents too, since it doesn't matter which attempts the two are.
+pub proof fn a_course_fills_two_places_only_by_a_permit(
+  catalog: Catalog,
   transcript: [Attempt],
-  way: List<Seat>,
+  placements: [Placement],
+  first: Size,
+  second: Size,
 ) {
-  require allows(written, transcript, way)
+  require is_allowed(catalog, transcript, placements), first < second < placements.size
+  require catalog.key_of(placements[first].attempt.course)
+    == catalog.key_of(placements[second].attempt.course)
 
-  claim if compile(written) returns catalog and audit(catalog, transcript) returns report {
-    report.filled >= way.size and (report.is_complete or not fills_every_place(written, way))
-  }
+  claim placements[first].requirement != placements[second].requirement
+  claim has_permit(catalog, placements[first]) or has_permit(catalog, placements[second])
+}
 
-  if compile(written) returns catalog {
-    spec placements = way.map(seat => placement_of(catalog, seat))
-    allowed_alike(written, catalog, transcript, placements, way)
-    if fills_every_place(written, way) {
-      no_way_to_graduate_is_hidden(catalog, transcript, placements)
-    }
-  }
+pub spec fn has_permit(catalog: Catalog, placement: Placement) -> Bool {
+  placement.ticket.permit is not none
+    and catalog.is_permit_for(
+      placement.ticket.permit, placement.ticket.course, placement.requirement,
+    )
 }
 
 // The harm to rule out, whatever `allows` says of pairs: however often a course is retaken, under
@@ -95,6 +103,62 @@ pub proof fn a_course_never_outruns_its_permits(
 
   if compile(written) returns catalog { within_permits(written, catalog, transcript, seats, code) }
 }
+
+// The harm that `only_one` rules out, whatever `allows` says, and whichever attempts are approved.
+pub proof fn a_course_fills_only_one_of_a_permits_requirements(
+  written: source.Catalog,
+  transcript: [Attempt],
+  permit: source.Permit,
+  code: Text,
+  first: Size,
+  second: Size,
+) {
+  require any each in written.double_counting { each == permit }
+  require applies(written, permit, code)
+
+  claim if compile(written) returns catalog and audit(catalog, transcript) returns report {
+    first == second
+      or not counts_under(written, permit, code, report, first)
+      or not counts_under(written, permit, code, report, second)
+  }
+
+  if compile(written) returns catalog and audit(catalog, transcript) returns report {
+    seated_under_only_once(written, catalog, transcript, permit, code, report, first, second)
+  }
+
+  a_report_keeps_the_written_rules(written, transcript)
+}
+
+// The permit names the requirement with this index, and the report has the course there.
+pub spec fn counts_under(
+  written: source.Catalog,
+  permit: source.Permit,
+  code: Str,
+  report: Report,
+  index: Int,
+) -> Bool {
+  report.requirements.get(index) is some(progress)
+    and (any name in permit.requirements { name == progress.name })
+    and any attempt in progress.filled_by { is_same_course(written, code, attempt.course) }
+}
+
+// Where a requirement lists a course, a permit applies exactly when it names them both.
+pub proof fn a_listed_course_uses_the_permit_that_names_both(
+  written: source.Catalog,
+  seat: Seat,
+  index: Size,
+) {
+  claim if compile(written) returns _
+      and written.requirements.get(seat.requirement) is some(requirement)
+      and is_listed(written, seat.attempt.course, requirement.courses, requirement.groups) {
+    uses_permit(written, seat, index)
+      == (written.double_counting.get(index) is some(permit)
+        and is_listed(written, seat.attempt.course, permit.courses, permit.groups)
+        and any name in permit.requirements { name == requirement.name })
+  }
+}
+
+// ---- Rule 2: a place needs an accepted attempt, a good enough grade and room in the limits ----
 
 // The harm that an approval must never do, whatever `allows` says.
 pub proof fn an_approval_waives_nothing_else(written: source.Catalog, transcript: [Attempt]) {
@@ -121,147 +185,6 @@ pub proof fn an_approval_waives_nothing_else(written: source.Catalog, transcript
   a_report_keeps_the_written_rules(written, transcript)
 }
 
-// The harm that `only_one` rules out, whatever `allows` says, and whichever attempts are approved.
-pub proof fn a_course_fills_only_one_of_a_permits_requirements(
-  written: source.Catalog,
-  transcript: [Attempt],
-  permit: source.Permit,
-  code: Text,
-  first: Size,
-  second: Size,
-) {
-  require any each in written.double_counting { each == permit }
-  require applies(written, permit, code)
-
-  claim if compile(written) returns catalog and audit(catalog, transcript) returns report {
-    first == second
-      or not counts_under(written, permit, code, report, first)
-      or not counts_under(written, permit, code, report, second)
-  }
-
-  if compile(written) returns catalog and audit(catalog, transcript) returns report {
-    prove every seats: List<Seat> {
-      if allows(written, transcript, seats) and is_report_of(report, written, seats) {
-        first == second
-          or not counts_under(written, permit, code, report, first)
-          or not counts_under(written, permit, code, report, second)
-      }
-    } by {
-      seated_under(written, permit, code, report, seats, first)
-      seated_under(written, permit, code, report, seats, second)
-      prove every later in 0..seats.size {
-        every earlier in 0..later {
-          not is_under(written, permit, code, seats[earlier])
-            or not is_under(written, permit, code, seats[later])
-        }
-      } by {
-        clash_under_one_permit(written, catalog, permit, code, seats[earlier], seats[later])
-      }
-    }
-  }
-
-  a_report_keeps_the_written_rules(written, transcript)
-}
-
-// The permit names the requirement with this index, and the report has the course there.
-pub spec fn counts_under(
-  written: source.Catalog,
-  permit: source.Permit,
-  code: Str,
-  report: Report,
-  index: Int,
-) -> Bool {
-  report.requirements.get(index) is some(progress)
-    and (any name in permit.requirements { name == progress.name })
-    and any attempt in progress.filled_by { is_same_course(written, code, attempt.course) }
-}
-
-pub proof fn the_order_of_permits_never_changes_the_places_filled(
-  written: source.Catalog,
-  reordered: source.Catalog,
-  transcript: [Attempt],
-) {
-  require is_permutation(written.double_counting, reordered.double_counting)
-  require identical(reordered, source.Catalog {
-    ..written,
-    double_counting: reordered.double_counting,
-  })
-
-  claim if compile(written) returns first
-      and compile(reordered) returns second
-      and audit(first, transcript) returns before
-      and audit(second, transcript) returns after {
-    before.filled == after.filled
-  }
-
-  no_fewer_when_reordered(written, reordered, transcript)
-  no_fewer_when_reordered(reordered, written, transcript)
-}
-
-// Where a requirement lists a course, a permit applies exactly when it names them both.
-pub proof fn a_listed_course_uses_the_permit_that_names_both(
-  written: source.Catalog,
-  seat: Seat,
-  index: Size,
-) {
-  claim if compile(written) returns _
-      and written.requirements.get(seat.requirement) is some(requirement)
-      and is_listed(written, seat.attempt.course, requirement.courses, requirement.groups) {
-    uses_permit(written, seat, index)
-      == (written.double_counting.get(index) is some(permit)
-        and is_listed(written, seat.attempt.course, permit.courses, permit.groups)
-        and any name in permit.requirements { name == requirement.name })
-  }
-}
-
-// ---- Of any compiled catalog ----
-
-// This covers retakes and equivalents too, since it doesn't matter which attempts the two are.
-pub proof fn a_course_fills_two_places_only_by_a_permit(
-  catalog: Catalog,
-  transcript: [Attempt],
-  placements: [Placement],
-  first: Size,
-  second: Size,
-) {
-  require is_allowed(catalog, transcript, placements), first < second < placements.size
-  require catalog.key_of(placements[first].attempt.course)
-    == catalog.key_of(placements[second].attempt.course)
-
-  claim placements[first].requirement != placements[second].requirement
-  claim has_permit(catalog, placements[first]) or has_permit(catalog, placements[second])
-}
-
-pub spec fn has_permit(catalog: Catalog, placement: Placement) -> Bool {
-  placement.ticket.permit is not none
-    and catalog.is_permit_for(
-      placement.ticket.permit, placement.ticket.course, placement.requirement,
-    )
-}
-
-// A course fills at most one place without a permit, and at most one under each permit.
-pub proof fn each_permit_gives_one_more_place(
-  catalog: Catalog,
-  transcript: [Attempt],
-  placements: [Placement],
-  key: CourseKey,
-  permits: [Int],
-) {
-  require is_allowed(catalog, transcript, placements)
-  require every requirement in 0..catalog.requirements.size {
-    every permit: Size {
-      if catalog.is_permit_for(permit, key, requirement) { permits.has(permit) }
-    }
-  }
-
-  claim placements.count(each => catalog.key_of(each.attempt.course) == key) <= 1 + permits.size
-
-  spec own = placements.filter(each => catalog.key_of(each.attempt.course) == key)
-  pigeonhole(own, each => permit_number(each), [-1] + permits)
-}
-
-spec fn permit_number(placement: Placement) -> Int { placement.ticket.permit else -1 }
-
 pub proof fn only_passed_courses_count(
   catalog: Catalog,
   transcript: [Attempt],
@@ -273,6 +196,57 @@ pub proof fn only_passed_courses_count(
     each.attempt.grade is not :f | :no_pass | :withdrawn | :incomplete | :in_progress
   }
 }
+
+// ---- Rule 3: no valid way to graduate is hidden ----
+
+pub proof fn no_written_way_does_better(
+  written: source.Catalog,
+  transcript: [Attempt],
+  way: List<Seat>,
+) {
+  require allows(written, transcript, way)
+
+  claim if compile(written) returns catalog and audit(catalog, transcript) returns report {
+    report.filled >= way.size and (report.is_complete or not fills_every_place(written, way))
+  }
+
+  if compile(written) returns catalog {
+    spec placements = way.map(seat => placement_of(catalog, seat))
+    allowed_alike(written, catalog, transcript, placements, way)
+    if fills_every_place(written, way) {
+      no_way_to_graduate_is_hidden(catalog, transcript, placements)
+    }
+  }
+}
+
+pub proof fn no_way_to_graduate_is_hidden(
+  catalog: Catalog,
+  transcript: [Attempt],
+  way: List<Placement>,
+) {
+  require is_allowed(catalog, transcript, way)
+  require every index, requirement in catalog.requirements {
+    filled_in(way, index) == requirement.places
+  }
+
+  claim if audit(catalog, transcript) returns report { report.is_complete }
+
+  prove every placements: List<Placement> {
+    if is_allowed(catalog, transcript, placements) and placements.size >= way.size {
+      every index in 0..catalog.requirements.size {
+        filled_in(placements, index) == filled_in(way, index)
+      }
+    }
+  } by {
+    no_shortfall(placements, way, catalog.requirements.size)
+  }
+}
+
+pub spec fn filled_in(placements: [Placement], requirement: Int) -> Int {
+  placements.count(each => each.requirement == requirement)
+}
+
+// ---- Rule 4: another course or an approval never loses a place ----
 
 // `longer` has every attempt that `shorter` has, and any others, in any order.
 pub proof fn more_courses_never_fill_fewer_places(
@@ -308,6 +282,8 @@ pub proof fn an_approval_never_fills_fewer_places(
   }
 }
 
+// ---- Rule 5: order decides nothing ----
+
 pub proof fn order_never_changes_the_report(catalog: Catalog, a: [Attempt], b: [Attempt]) {
   require is_permutation(a, b)
 
@@ -316,58 +292,60 @@ pub proof fn order_never_changes_the_report(catalog: Catalog, a: [Attempt], b: [
   prove in_standard_order(a) == in_standard_order(b)
 }
 
-pub proof fn no_way_to_graduate_is_hidden(
+pub proof fn order_never_changes_a_plan(
   catalog: Catalog,
-  transcript: [Attempt],
-  way: List<Placement>,
+  a: [Attempt],
+  b: [Attempt],
+  options: Options,
+  reordered: Options,
 ) {
-  require is_allowed(catalog, transcript, way)
-  require every index, requirement in catalog.requirements {
-    filled_in(way, index) == requirement.places
+  require is_permutation(a, b), options.wishes == reordered.wishes
+  require (options.offered is none) == (reordered.offered is none)
+  require is_permutation(options.offered else [], reordered.offered else [])
+
+  claim if plan(catalog, a, options) returns first and plan(catalog, b, reordered) returns second {
+    first == second
   }
 
-  claim if audit(catalog, transcript) returns report { report.is_complete }
+  prove in_standard_order(a) == in_standard_order(b)
+  prove options.in_standard_order() == reordered.in_standard_order()
+}
 
-  prove every placements: List<Placement> {
-    if is_allowed(catalog, transcript, placements) and placements.size >= way.size {
-      every index in 0..catalog.requirements.size {
-        filled_in(placements, index) == filled_in(way, index)
-      }
+pub proof fn the_order_of_permits_never_changes_the_places_filled(
+  written: source.Catalog,
+  reordered: source.Catalog,
+  transcript: [Attempt],
+) {
+  require is_permutation(written.double_counting, reordered.double_counting)
+  require identical(reordered, source.Catalog {
+    ..written,
+    double_counting: reordered.double_counting,
+  })
+
+  claim if compile(written) returns first
+      and compile(reordered) returns second
+      and audit(first, transcript) returns before
+      and audit(second, transcript) returns after {
+    before.filled == after.filled
+  }
+
+  no_fewer_when_reordered(written, reordered, transcript)
+  no_fewer_when_reordered(reordered, written, transcript)
+}
+
+// ---- Rule 6: no course is left where it could move to a place that comes first ----
+
+pub proof fn no_course_is_left_where_it_could_move(catalog: Catalog, transcript: [Attempt]) {
+  claim if audit(catalog, transcript) returns report {
+    any placements: List<Placement> {
+      is_allowed(catalog, transcript, placements)
+        and is_settled(catalog, transcript, placements)
+        and report.shows(catalog, placements)
     }
-  } by {
-    no_shortfall(placements, way, catalog.requirements.size)
   }
 }
 
-pub spec fn filled_in(placements: [Placement], requirement: Int) -> Int {
-  placements.count(each => each.requirement == requirement)
-}
-
-// If `a` never has more than `b` in any of the first requirements, it can't make up for having
-// less.
-proof fn no_shortfall(a: [Placement], b: [Placement], count: Int) {
-  require count >= 0, every index in 0..count { filled_in(a, index) <= filled_in(b, index) }
-
-  spec total_a = a.count(each => each.requirement < count)
-  spec total_b = b.count(each => each.requirement < count)
-  claim total_a <= total_b
-  claim if total_a == total_b {
-    every index in 0..count { filled_in(a, index) == filled_in(b, index) }
-  }
-
-  if count > 0 {
-    no_shortfall(a, b, count - 1)
-    split_off_last(a, count)  // A total is the earlier requirements' places and the last one's.
-    split_off_last(b, count)  // Both totals split in the same way.
-  }
-}
-
-proof fn split_off_last(placements: [Placement], count: Int) {
-  claim placements.count(each => each.requirement < count)
-    == placements.count(each => each.requirement < count - 1) + filled_in(placements, count - 1)
-}
-
-// ---- Of any plan ----
+// ---- Rule 8: following a plan fills as many places as any courses could ----
 
 // `other` is what the transcript would be after any other choice of courses, with any grades.
 pub proof fn no_choice_of_courses_beats_following_a_plan(
@@ -410,6 +388,8 @@ pub spec fn follows(catalog: Catalog, transcript: [Attempt], made: Plan, later: 
     }
 }
 
+// ---- Rule 9: a plan asks for no more than is needed ----
+
 pub proof fn a_plan_asks_for_no_more_than_is_needed(
   catalog: Catalog,
   transcript: [Attempt],
@@ -422,53 +402,5 @@ pub proof fn a_plan_asks_for_no_more_than_is_needed(
       and falls_short(catalog, transcript, made.steps, at, later)
       and audit(catalog, later) returns report {
     report.filled < made.report.filled
-  }
-}
-
-pub proof fn order_never_changes_a_plan(
-  catalog: Catalog,
-  a: [Attempt],
-  b: [Attempt],
-  options: Options,
-  reordered: Options,
-) {
-  require is_permutation(a, b), options.wishes == reordered.wishes
-  require (options.offered is none) == (reordered.offered is none)
-  require is_permutation(options.offered else [], reordered.offered else [])
-
-  claim if plan(catalog, a, options) returns first and plan(catalog, b, reordered) returns second {
-    first == second
-  }
-
-  prove in_standard_order(a) == in_standard_order(b)
-  prove options.in_standard_order() == reordered.in_standard_order()
-}
-
-proof fn as_full_is_as_complete(
-  catalog: Catalog,
-  a: [Attempt],
-  first: Report,
-  b: [Attempt],
-  second: Report,
-) {
-  require any way: List<Placement> { is_allowed(catalog, a, way) and first.shows(catalog, way) }
-  require any way: List<Placement> { is_allowed(catalog, b, way) and second.shows(catalog, way) }
-
-  claim if first.filled >= second.filled and second.is_complete { first.is_complete }
-
-  prove every mine: List<Placement> {
-    every way: List<Placement> {
-      if is_allowed(catalog, a, mine)
-          and first.shows(catalog, mine)
-          and is_allowed(catalog, b, way)
-          and second.shows(catalog, way)
-          and first.filled >= second.filled
-          and second.is_complete {
-        first.is_complete
-      }
-    }
-  } by {
-    prove mine.count(each => each.requirement < catalog.requirements.size) == mine.size
-    no_shortfall(mine, way, catalog.requirements.size)
   }
 }

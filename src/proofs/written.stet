@@ -175,6 +175,40 @@ spec fn is_under(written: source.Catalog, permit: source.Permit, code: Str, seat
     and is_same_course(written, code, seat.attempt.course)
 }
 
+proof fn seated_under_only_once(
+  written: source.Catalog,
+  catalog: Catalog,
+  transcript: [Attempt],
+  permit: source.Permit,
+  code: Text,
+  report: Report,
+  first: Size,
+  second: Size,
+) {
+  require is_compiled_from(catalog, written)
+  require any each in written.double_counting { each == permit }
+  require applies(written, permit, code)
+
+  claim every seats: List<Seat> {
+    if allows(written, transcript, seats) and is_report_of(report, written, seats) {
+      first == second
+        or not counts_under(written, permit, code, report, first)
+        or not counts_under(written, permit, code, report, second)
+    }
+  } by {
+    seated_under(written, permit, code, report, seats, first)
+    seated_under(written, permit, code, report, seats, second)
+    prove every later in 0..seats.size {
+      every earlier in 0..later {
+        not is_under(written, permit, code, seats[earlier])
+          or not is_under(written, permit, code, seats[later])
+      }
+    } by {
+      clash_under_one_permit(written, catalog, permit, code, seats[earlier], seats[later])
+    }
+  }
+}
+
 proof fn seated_under(
   written: source.Catalog,
   permit: source.Permit,
