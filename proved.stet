@@ -182,6 +182,11 @@ pub proof fn an_approval_waives_nothing_else(written: source.Catalog, transcript
     }
   }
 
+  if compile(written) returns catalog and audit(catalog, transcript) returns report {
+    // The report's count of a requirement's transfers is the one that `allows` limits.
+    transfers_are_shown(written, report)
+  }
+
   a_report_keeps_the_written_rules(written, transcript)
 }
 

@@ -77,3 +77,14 @@ proof fn as_full_is_as_complete(
     no_shortfall(mine, way, catalog.requirements.size)
   }
 }
+
+proof fn transfers_are_shown(written: source.Catalog, report: Report) {
+  claim every seats: List<Seat> {
+    if is_report_of(report, written, seats) {
+      every index, progress in report.requirements {
+        progress.filled_by.count(attempt => attempt.is_transfer)
+          == seats.count(seat => seat.requirement == index and seat.attempt.is_transfer)
+      }
+    }
+  }
+}
