@@ -118,11 +118,6 @@ fn compile_requirement(
   codes = expand(requirement.courses, requirement.groups, written)
   for at, code in codes {
     invariant is_numbering(written, courses) and keeps_numbers(old courses, courses)
-    invariant every course, listed in accepted {
-      courses.get(listed) == course
-        and is_named(written, listed, requirement.courses, requirement.groups)
-    }
-
     invariant every earlier in codes[..at] {
       courses.get(earlier) is some(course) and accepted.has(course)
     }

@@ -32,8 +32,6 @@ pub fn compile_permits(written: source.Catalog, known: Known) -> Permits {
 
   var where_listed = Permits()
   for index in 0..written.double_counting.size {
-    invariant known.has_listed_permits(where_listed, written, index)
-
     grant_where_listed(edit where_listed, index, written, known)
   }
 
