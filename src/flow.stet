@@ -94,7 +94,8 @@ pub fn Network.has_ticket(self, ticket: Ticket) -> Bool { @ticket_nodes.has(tick
 
 // This network has to have been made from the earlier one.
 pub fn Network.edges_added_to(self, earlier: Network) -> List<(Int, Int)> {
-  @edges.keys()[earlier.edges.size..]
+  first = earlier.edges.size
+  List.filled_by(@edges.size - first, at => @edges.key_at(first + at))
 }
 
 fn Network.graph_of(self, edges: [(Int, Int)]) -> graph.Network {
