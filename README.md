@@ -1,36 +1,64 @@
 # Degree Requirements Audit
 
-A Stet library, called from Go, that compiles one catalog year of a degree and assigns a student's
-courses to its places by flow matching. It fills as many places as the rules allow, and reports
-what's missing, which courses would help, and why any attempt went unused. It also plans the courses
-that finish the degree.
+This program tells a student how close they are to a degree, and what to take in order to finish it.
+It's a library written in Stet, which a university's records service calls from Go. A small command
+comes with it.
 
-## Try it
+A *catalog* gives a degree's requirements for one year. Each *requirement* lists some courses and has a
+number of *places*, so "any two of these four electives" is a requirement with two places. A
+*transcript* is a list of *attempts*, one for each time that the student took a course. An attempt is
+either *at home*, which means at this university, or a *transfer* from another school.
 
-You need Stet, Go 1.22 or later, and a C compiler.
+A course often suits several requirements, but it may fill only one place, unless the catalog has a
+*permit* that lets it count again. Giving each course to the first requirement that lists it could then
+hide a way to graduate. So an *audit* weighs all the courses together, and fills as many places as the
+rules allow. Its report says what's missing, which courses would help, and why any attempt went unused.
+A *plan* goes further, and gives the courses and grades that would finish the degree.
+
+## Run an audit
+
+You need Stet, Go 1.22 or later, and a C compiler. From the top of this project, these commands build
+the library and audit a made-up student:
 
 ```sh
 stet release degree_audit.stet --lib c -o go/lib
 cd go
-go run ./cmd/audit examples/transcript.json examples/cs-2026.json examples/cs-2024.json
-go test ./...
+go run ./cmd/audit examples/transcript.json examples/cs-2026.json
 ```
 
-That audits one made-up student under two catalog years. It begins:
+The last one prints this report:
 
 ```text
 BS Computer Science 2026: not complete, 8 of 10 places filled
   Core: CC:COMP1 (A, transfer), CS201 (B), needs 1 more of CS250
   Mathematics: MATH140 (C+)
   Electives: STAT200 (A-), CS310 (B-)
+  Humanities: PHIL220 (P), needs 1 more of HIST150 ART110 MUS120
+  Writing: CC:WRIT1 (B, transfer), PHIL220 (P)
+  - unused: CC:ART1 (B+, transfer), transfer limit
+  - unused: CS250 (D+), grade too low
+  - unused: CS201 (F), not passed
+  + would help: retake ART110, with D- or better
+  + would help: retake CS101, with C or better
+  + would help: retake CS250, with C or better
+  + would help: retake ENG101, with D- or better
+  + would help: take HIST150, with D- or better
+  + would help: take MUS120, with D- or better
 ```
 
-To print a plan, add `-plan`. Both lists are optional, and `-offered ''` offers nothing.
+PHIL220 counts twice because the catalog has a permit for Writing. Retaking CS101 or ENG101 would help
+because this degree lets transfers fill only two places, and CC:ART1 is waiting for one. Name more
+catalogs, such as `examples/cs-2024.json`, to get a report for each.
+
+To print a plan, add `-plan`. `-offered` lists the courses that are still taught, and `-wishes` those
+that the student would like. Both lists are optional, and `-offered ''` offers nothing.
 
 ```sh
 go run ./cmd/audit -plan -offered CS250,HIST150,MUS120 -wishes ART110,MUS120 \
   examples/transcript.json examples/cs-2026.json
 ```
+
+Its output begins with the plan's steps, and goes on to the report that they would lead to:
 
 ```text
 Plan for BS Computer Science 2026: completes the degree
@@ -111,7 +139,8 @@ passed. [NOTES.md](NOTES.md) has the exact rules. If the degree can't be finishe
 false, and `Report` shows what would still be missing.
 
 With 40 places and 2,000 listed courses, a plan takes 10 to 110 ms, or up to 0.4 s if each of 40
-requirements lists half or more of them. A degree of 420 places takes several seconds.
+requirements lists half or more of them. One extreme shape takes longer, as [Limits](#limits) says. A
+degree of 420 places takes several seconds, or half a minute with many approved transfers.
 
 ## Approve a course
 
@@ -135,8 +164,9 @@ That student also has an approved attempt in progress, so with `-plan` there's t
 ```
 
 Every minimum grade and transfer limit still applies, and the attempt can still count where its course
-is listed. Between requirements with equally many courses to spare, the one that lists the course comes
-first. The approval doesn't pass to other attempts at the course, and changes no choices.
+is listed. The audit favors requirements with few *courses to spare*, which are those that a requirement
+lists, less its places. Between two with equally many, the one that lists the course comes first. The
+approval doesn't pass to other attempts at the course, and changes no choices.
 
 ## Write a catalog
 
@@ -147,12 +177,12 @@ transfer limit, leave `max_transfer_places` out.
 | Field | Meaning |
 |-|-|
 | `requirements` | Each has a `name`, a number of `places`, and the `courses` and `groups` that can fill them. It may have its own `min_grade` and `max_transfer_places`. |
-| `groups` | Named lists of courses. |
-| `equivalents` | Lists of codes that stand for one course, such as an old number or another school's. Lists that share a code are joined, but if requirements list a course under several codes, one list must hold them all. |
-| `min_grade`, `min_transfer_grade` | The lowest grade that counts anywhere, and the lowest for a transfer. Both default to D-. An attempt has to meet every minimum that applies. |
-| `pass_counts_as` | The letter that a P is worth. It defaults to D-. |
-| `max_transfer_places` | How many of the degree's places transfers may fill. There's no limit by default. |
-| `double_counting` | Permits. Each lets its `courses` and `groups` fill one place each among its `requirements`, besides any that they fill elsewhere. Each code in its `courses` must be listed by one of those requirements. If it names several, it needs `"only_one": true`. |
+| `groups` | These are named lists of courses. |
+| `equivalents` | These are lists of codes that stand for one course, such as an old number or another school's. Lists that share a code are joined, but if requirements list a course under several codes, one list must hold them all. |
+| `min_grade`, `min_transfer_grade` | These are the lowest grade that counts anywhere, and the lowest for a transfer. Both default to D-. An attempt has to meet every minimum that applies. |
+| `pass_counts_as` | This is the letter that a P is worth. It defaults to D-. |
+| `max_transfer_places` | This is how many of the degree's places transfers may fill. There's no limit by default. |
+| `double_counting` | This lists the permits. Each lets its `courses` and `groups` fill one place each among its `requirements`, besides any that they fill elsewhere. Each code in its `courses` must be listed by one of those requirements. If it names several, it needs `"only_one": true`. |
 
 A permit has two forms. This one counts X in Writing, and in one other requirement too, such as Core:
 
@@ -172,32 +202,55 @@ requirement doesn't list the course, since an approval could put it there.
 
 ## Limits
 
+Some mistakes in a transcript or a catalog go unnoticed:
 - Only `is_transfer` marks a transfer, and the records service answers for it. Another school's
   course without it escapes the transfer limits and the transfer minimum.
-- Equivalents go both ways, so a transfer can't stand for either of two different courses. Listing
-  CC:1 with CS101, and again with CS102, is refused if requirements list both of those.
 - There's no list of valid codes. A misspelled code is refused in a permit's `courses`, and goes
   unnoticed anywhere else. In `equivalents`, it can let a course count under both its numbers. In
   `Offered`, it keeps the course out of a plan.
+- Equivalents go both ways, so a transfer can't stand for either of two different courses. Listing
+  CC:1 with CS101, and again with CS102, is refused if requirements list both of those. If they list
+  only one of them, the shared equivalent merges the two courses without warning.
+- A permit that holds no courses, or names no requirements, can be accepted and do nothing.
 - An approval for a name that the catalog lacks counts for nothing, so a misspelled one isn't an error.
 - A course counts once, however many of its attempts are approved, unless a permit says otherwise. So
   two different seminars need two codes.
-- A plan leaves out a wish that isn't needed.
-- A plan isn't always the shortest possible. It may take two wished courses where one with a permit
-  would fill both places.
-- A plan knows nothing of prerequisites or timetables. Its steps are in order of preference, which
-  isn't an order to take them in.
+- An approved attempt under a code that the catalog doesn't know can count a course twice. An A in X and
+  an approved A in CC:X fill two places, unless the catalog lists those codes as equivalents.
 
-## How sure it is
+A plan has limits of its own:
+- It leaves out a wish that isn't needed.
+- It isn't always the shortest possible. It may take two wished courses where one with a permit would
+  fill both places.
+- It knows nothing of prerequisites or timetables. Its steps are in order of preference, which isn't an
+  order to take them in.
+- It relies on any I (incomplete) on the transcript, even one that has lapsed. The records service has
+  to drop such an attempt.
+- Without `Offered`, it can name another school's code as a course to take, if a requirement lists that.
+- A space after a code in `-offered`, as in `-offered 'X ,Y'`, keeps that course out of the plan.
 
-[src/meaning.stet](src/meaning.stet) says what a catalog allows as it was written, and calls none of
-the code that compiles or audits. [proved.stet](proved.stet) has the main claims.
+Two more concern building and speed:
+- A caller that uses `go mod vendor` doesn't build, since the library's C header is left behind.
+- One extreme shape of 40 places and 2,000 courses can take over a second to audit or plan. In it, Core
+  lists only X and needs a B, and Electives lists X and Y. Each of 38 more requirements lists half of
+  the courses, and they have nine minimum grades among them. Transfers fill those 38, which is the
+  degree's limit. The student also has a C in X at home, and transferred As in X and Y, and nothing is
+  offered.
 
-**Proved** of every catalog that compiles:
+## What's proved, and what's only tested
+
+Stet proves a claim for every possible input, while a test tries only some. [NOTES.md](NOTES.md)
+numbers the rules that must always hold, and [proved.stet](proved.stet) has their claims under the same
+numbers. [src/meaning.stet](src/meaning.stet) says what a catalog allows as it was written, and calls
+none of the code that compiles or audits. To check everything, run `stet prove --thorough` and then
+`stet test --thorough --scripts`, which also runs the Go tests.
+
+These things are **proved** of every catalog that compiles:
 - Two codes are one course exactly when its lists of equivalents link them.
 - Each requirement keeps its places, its transfer limit, and exactly its courses and its groups'.
   The degree keeps its transfer limit.
-- Where a requirement lists a course, a permit applies exactly when it names them both.
+- A course counts in a requirement under a permit exactly when that permit applies to the course and
+  names the requirement.
 - A requirement accepts an attempt exactly when it lists the course or the attempt is approved for it,
   and the grade meets its minimum, the degree's and, for a transfer, the transfer minimum. A failed,
   withdrawn or unfinished attempt is never accepted.
@@ -206,7 +259,7 @@ the code that compiles or audits. [proved.stet](proved.stet) has the main claims
 - No two permits that apply to one course name the same requirement.
 - If requirements list a course under several codes, one list of equivalents holds them all.
 
-**Checked on every audit,** by checks that are proved to mean this of the written catalog:
+These are **checked on every audit,** by checks that are proved to mean this of the written catalog:
 - Every filled place has an attempt on the transcript that the requirement accepts. No requirement
   is overfilled, and no transfer limit is passed.
 - A course fills at most one place, and one more for each permit that lists it, among that permit's
@@ -217,14 +270,15 @@ the code that compiles or audits. [proved.stet](proved.stet) has the main claims
   the one that it names.
 - No allowed assignment fills more places.
 
-The flow search isn't proved. If its answer failed a check, `Audit` would return an error and no
-report. That this never happens is only tested. Courses then move toward required places, and the
-moves are proved to keep all of the above.
+The search for the best assignment, which sends flow through a network, isn't proved. If its answer
+failed a check, `Audit` would return an error and no report. That this never happens is only tested.
+Courses then move toward requirements with fewer courses to spare, and the moves are proved to keep all
+of the above.
 
-**Proved** of every report that's given:
+These are **proved** of every report that's given:
 - It shows that assignment, and says "complete" exactly when no place is missing.
 - No course could move by itself, within the limits, to a missing place in a requirement with fewer
-  courses to spare. A requirement's courses to spare are those it lists, less its places.
+  courses to spare.
 - Nor could a course move in that way from a requirement that takes it only by approval to one that
   lists it and has equally many to spare.
 - No attempt is `not_needed` while a requirement with a missing place lists its course, or is the one
@@ -236,7 +290,7 @@ moves are proved to keep all of the above.
 - The order of the catalog's permits doesn't change the total of places filled. That it doesn't decide
   whether the catalog is refused is only tested.
 
-**Checked on every plan,** by checks that are proved to mean this:
+These are **checked on every plan,** by checks that are proved to mean this:
 - A student who follows the plan fills as many places as any choice of offered and unfinished courses
   could without a new approval.
 - If any such choice would graduate, the plan says that it completes the degree. If it says so, a
@@ -251,7 +305,7 @@ transfer as the step says. Every finished attempt has to stay on the transcript,
 The search for steps and grades isn't proved. If its answer failed a check, `Plan` would return an
 error and no plan. That this never happens is only tested.
 
-**Proved** of every plan that's given:
+These are **proved** of every plan that's given:
 - A requirement lists each step's course, or the step is approved for one.
 - A step is either an offered course, taken at the university with no approval, or one of the student's
   unfinished attempts, with the same approval and the same `is_transfer`.
@@ -260,23 +314,24 @@ error and no plan. That this never happens is only tested.
 The proofs begin after the JSON is read, and end before the answer is written as JSON. They rely on
 the claims of Stet's own libraries. They don't say that a good catalog is accepted.
 
-**Only tested,** with approvals added to half of the generated transcripts:
-
-| What | How |
-|-|-|
-| A catalog is refused exactly when NOTES.md says, for a mistake that it has | Against a separate model, on 3,000 generated catalogs. Blanks and nulls by replacing each text or value in turn. Unknown or repeated fields, and values out of range, by examples |
-| A transcript with a blank course is refused, and the error says which attempt | Against what a catalog refuses, on 500 generated codes |
-| The order of the permits doesn't decide a refusal | By reversing them in 4,000 catalogs that have several for a course |
-| An audit gives a report, and the flow settles ties by transfers and then by courses to spare | Against a model that tries every assignment, on 12,000 generated cases |
-| Only single moves follow the flow, and each uses its best attempt, at home if one will do | Against a model that tries every order of moves, on 2,000 cases with many retakes. Which move wins, by an example |
-| The choices, a suggestion's code, `is_retake`, and the reasons for unused attempts | Against that model, on 4,000 cases |
-| The helpful courses are exactly those that would fill another place | By adding each course and auditing again, on 2,000 small cases and 200 crowded ones |
-| A plan is given, and its steps, their order, kinds, codes, approvals, grades and requirements, and its report are as NOTES.md says | Against a model that drops one step and tries one letter at a time, on 4,000 small cases. The steps and grades also on 600 with many choices |
-| A transcript with no approvals gets the report and plan that it did before there were any | By the examples and generated cases that have none |
-| A plan for 40 places and 2,000 courses takes under a second | By timing five shapes of catalog for three students, with plans that finish and that fall short |
-| JSON, including the grades' marks and the defaults | By examples, and by passing generated cases through it |
-| The Go package, audits and plans that run at once, and a degree of 420 places | By examples |
-| The command refuses a damaged transcript, and fails if it can't write its report | By damaging each field in turn, and by an example |
-| The command's flags, and how it prints a plan and an approval | By examples |
-| No text adds a line to a printed report or plan, and choices don't run together | By putting each control character, separator and space in every text, and by examples |
-| Time grows in step with the number of courses that a catalog lists | By timing 400 and 25,600 |
+Everything else is **only tested.** The examples are in src/, by subject, and the Go tests are in go/.
+The tests in tests/ generate thousands of catalogs and transcripts, half of them with approvals, and
+compare the answers with slow models that follow the rules literally.
+- A model checks that a catalog is refused exactly when it should be, for a mistake that it has. Other
+  tests blank each text, make each value null, and reverse the permits. Unknown or repeated fields, and
+  values out of range, have examples. A transcript's blank courses are compared with a catalog's.
+- A model that tries every assignment checks that an audit gives a report, and that ties go to the
+  fewest transfers and then to the fewest courses to spare. It also checks the choices, the codes in
+  suggestions, `is_retake`, and the reasons for unused attempts.
+- A model that tries every order of moves checks that only single moves follow, each with its best
+  attempt. Examples show which of two moves wins.
+- Adding each course and auditing again shows that the helpful courses are exactly those that would
+  fill another place.
+- A model that drops one step and tries one letter at a time checks that a plan is given, and checks
+  its steps and their order, codes and grades. The plan's report is compared with an ordinary audit.
+- Examples cover JSON and its defaults, the Go package, audits and plans that run at once, and a degree
+  of 420 places. They also cover the command's flags, its output and its errors.
+- Putting each control character, separator and space in every text shows that none adds a line to a
+  printed report or plan, and that choices don't run together.
+- Timed tests check that a plan for 40 places and 2,000 courses takes under a second in five shapes of
+  catalog, and that time grows in step with the number of courses that a catalog lists.

@@ -1,5 +1,5 @@
-// A catalog or a transcript is refused exactly when NOTES.md says, and for a mistake that it really
-// has. These cases go in as JSON, through the calls that Go makes.
+// A catalog or a transcript is refused exactly when README.md and NOTES.md say, and for a mistake
+// that it really has. These cases go in as JSON, through the calls that Go makes.
 
 import json { Tree }
 import random { Rng }
