@@ -8,7 +8,7 @@ import ./compiled { has_same_terms, is_compiled_from }
 import ./groups { expand }
 import ./meaning {
   applies_to_each_course, is_in_a_requirement, is_named, is_unambiguous, keeps_permits_apart,
-  merges_only_on_purpose,
+  merges_only_on_purpose, names_only_requirements,
 }
 import ./merges { accidental_merge }
 import ./numbering { Course, is_numbering, keeps_numbers, number_course, number_equivalents }
@@ -25,7 +25,9 @@ pub fn compile(written: source.Catalog) -> Catalog {
 
   claim if succeeds {
     every permit in written.double_counting {
-      is_unambiguous(permit) and applies_to_each_course(written, permit)
+      names_only_requirements(written, permit)
+        and is_unambiguous(permit)
+        and applies_to_each_course(written, permit)
     }
   }
 

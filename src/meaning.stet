@@ -70,6 +70,12 @@ pub spec fn keeps_permits_apart(written: Catalog) -> Bool {
   }
 }
 
+pub spec fn names_only_requirements(written: Catalog, permit: Permit) -> Bool {
+  every name in permit.requirements {
+    any each in written.requirements { each.name == name }
+  }
+}
+
 pub spec fn is_unambiguous(permit: Permit) -> Bool {
   permit.only_one or every name in permit.requirements { name == permit.requirements[0] }
 }

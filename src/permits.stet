@@ -7,7 +7,9 @@ part proofs/permits
 
 import ./catalog { Permits, Requirement }
 import ./groups { expand }
-import ./meaning { applies, applies_in, applies_to_each_course, is_listed, is_unambiguous }
+import ./meaning {
+  applies, applies_in, applies_to_each_course, is_listed, is_unambiguous, names_only_requirements,
+}
 import ./numbering { Course, is_numbering }
 import ./problem { Problem }
 import ./source
@@ -26,7 +28,9 @@ pub fn compile_permits(written: source.Catalog, known: Known) -> Permits {
   claim if succeeds { known.has_all_permits(result, written) }
   claim if succeeds {
     every permit in written.double_counting {
-      is_unambiguous(permit) and applies_to_each_course(written, permit)
+      names_only_requirements(written, permit)
+        and is_unambiguous(permit)
+        and applies_to_each_course(written, permit)
     }
   }
 
@@ -48,6 +52,9 @@ pub fn compile_permits(written: source.Catalog, known: Known) -> Permits {
 fn grant_where_listed(edit permits: Permits, index: Size, written: source.Catalog, known: Known) {
   proved require known.is_from(written), known.has_listed_permits(permits, written, index)
   claim if succeeds { known.has_listed_permits(permits, written, index + 1) }
+  claim if succeeds {
+    names_only_requirements(written, written.double_counting[index])
+  }
 
   permit = written.double_counting[index]
   held = held_courses(permit, written, known)
@@ -61,6 +68,7 @@ fn grant_where_listed(edit permits: Permits, index: Size, written: source.Catalo
     }
 
     requirement = known.index_of(name)
+    prove written.requirements[requirement].name == name
     spec before = permits
     for count, course in held {
       invariant every key: (Course, Size) {
@@ -107,6 +115,7 @@ fn grant_wherever_named(where_listed: Permits, written: source.Catalog, known: K
   permits
 }
 
+// Grants the permit with this index to one course, in each of its requirements.
 fn grant_in_each(
   edit permits: Permits,
   index: Size,
@@ -182,5 +191,38 @@ fn check_courses(permit: source.Permit, known: Known) {
     is_applied = known.courses.get(code) is some(course)
       and known.requirements.any(each => each.courses.has(course) and named.has(each.name))
     if not is_applied { fail Problem.unlisted_permit_course(code) }
+  }
+}
+
+// ---- What `compile_permits` needs, and what it promises ----
+
+pub spec fn are_names_of(names: Set<Text>, requirements: [source.Requirement]) -> Bool {
+  names.size == requirements.size
+    and every index, requirement in requirements { names.position(requirement.name) == index }
+}
+
+pub spec fn Known.is_from(self, written: source.Catalog) -> Bool {
+  is_numbering(written, @courses)
+    and are_names_of(@names, written.requirements)
+    and @requirements.size == written.requirements.size
+    and every index, original in written.requirements {
+      @requirements[index].name == original.name
+        and (every course, code in @requirements[index].courses { @courses.get(code) == course })
+        and every code: Text {
+          (@courses.get(code) is some(course) and @requirements[index].courses.has(course))
+            == is_listed(written, code, original.courses, original.groups)
+        }
+    }
+}
+
+// The table has a permit for a course and a requirement exactly when that one applies there.
+pub spec fn Known.has_all_permits(self, permits: Permits, written: source.Catalog) -> Bool {
+  every code: Text {
+    every at: Size {
+      every index: Size {
+        (@courses.get(code) is some(course) and permits.get((course, at)) == index)
+          == applies_in(written, index, code, at)
+      }
+    }
   }
 }

@@ -1,24 +1,5 @@
 part of permits
 
-pub spec fn are_names_of(names: Set<Text>, requirements: [source.Requirement]) -> Bool {
-  names.size == requirements.size
-    and every index, requirement in requirements { names.position(requirement.name) == index }
-}
-
-pub spec fn Known.is_from(self, written: source.Catalog) -> Bool {
-  is_numbering(written, @courses)
-    and are_names_of(@names, written.requirements)
-    and @requirements.size == written.requirements.size
-    and every index, original in written.requirements {
-      @requirements[index].name == original.name
-        and (every course, code in @requirements[index].courses { @courses.get(code) == course })
-        and every code: Text {
-          (@courses.get(code) is some(course) and @requirements[index].courses.has(course))
-            == is_listed(written, code, original.courses, original.groups)
-        }
-    }
-}
-
 // Each course that a requirement lists has the permit that applies there, if it's among the first
 // `count`.
 spec fn Known.has_listed_permits(
@@ -32,17 +13,6 @@ spec fn Known.has_listed_permits(
       every index: Size {
         (permits.get((course, at)) == index)
           == (index < count and applies_in(written, index, code, at))
-      }
-    }
-  }
-}
-
-pub spec fn Known.has_all_permits(self, permits: Permits, written: source.Catalog) -> Bool {
-  every code: Text {
-    every at: Size {
-      every index: Size {
-        (@courses.get(code) is some(course) and permits.get((course, at)) == index)
-          == applies_in(written, index, code, at)
       }
     }
   }
