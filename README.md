@@ -102,8 +102,8 @@ fmt.Println(report.IsComplete, report.Missing, report.Helpful[0].Course) // fals
 Compile each catalog year once, and share it between goroutines. The library stores nothing, so the
 records service chooses the student's year and passes the whole transcript. If that's in JSON, give
 it to `AuditJSON` as it is, since Go's own reader would guess at a repeated or null field.
-[go/report.go](go/report.go) describes the report. A 42-place degree takes under 10 ms to audit if
-it lists a few hundred courses, and about 75 ms if it lists 10,000.
+[go/report.go](go/report.go) describes the report. A 42-place degree usually takes under 10 ms to
+audit if it lists a few hundred courses, and about 75 ms if it lists 10,000.
 
 A transcript is refused as a whole, for an audit or a plan, if any attempt's course is empty or only
 whitespace. The error is an `ErrInvalidTranscript` that counts attempts from 0, so `"[1].course": can't
@@ -254,8 +254,8 @@ These things are **proved** of every catalog that compiles:
 - A requirement accepts an attempt exactly when it lists the course or the attempt is approved for it,
   and the grade meets its minimum, the degree's and, for a transfer, the transfer minimum. A failed,
   withdrawn or unfinished attempt is never accepted.
-- A permit that names different requirements has `only_one`, and each code in a permit's `courses` is
-  listed by a requirement that it names.
+- A permit names only the catalog's requirements, and has `only_one` if it names different ones. Each
+  code in its `courses` is listed by a requirement that it names.
 - No two permits that apply to one course name the same requirement.
 - If requirements list a course under several codes, one list of equivalents holds them all.
 
@@ -315,7 +315,7 @@ The proofs begin after the JSON is read, and end before the answer is written as
 the claims of Stet's own libraries. They don't say that a good catalog is accepted.
 
 Everything else is **only tested.** The examples are in src/, by subject, and the Go tests are in go/.
-The tests in tests/ generate thousands of catalogs and transcripts, half of them with approvals, and
+The tests in tests/ generate thousands of catalogs and transcripts, many of them with approvals, and
 compare the answers with slow models that follow the rules literally.
 - A model checks that a catalog is refused exactly when it should be, for a mistake that it has. Other
   tests blank each text, make each value null, and reverse the permits. Unknown or repeated fields, and
