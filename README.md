@@ -249,8 +249,8 @@ These things are **proved** of every catalog that compiles:
 - Two codes are one course exactly when its lists of equivalents link them.
 - Each requirement keeps its places, its transfer limit, and exactly its courses and its groups'.
   The degree keeps its transfer limit.
-- A course counts in a requirement under a permit exactly when that permit applies to the course and
-  names the requirement.
+- A course's place in a requirement comes under a permit exactly when that permit applies to the course
+  and names the requirement.
 - A requirement accepts an attempt exactly when it lists the course or the attempt is approved for it,
   and the grade meets its minimum, the degree's and, for a transfer, the transfer minimum. A failed,
   withdrawn or unfinished attempt is never accepted.
